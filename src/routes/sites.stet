@@ -5,11 +5,31 @@ import json { Json }
 import server/http { Request, Response, SignedIn }
 import server/verbs { Verbs }
 import /src/model/site { Site, Slug }
+import ./paging { Paging }
 import /src/state { database }
 
-pub fn add_routes(edit router: http.Router<Text>) { router.write("PUT /sites/:site_id", put) }
+pub fn add_routes(edit router: http.Router<Text>) {
+  router.read("GET /sites", list)
+  router.read("GET /sites/:site_id", show)
+
+  // allow(mass-assignment): a planner chooses every field of a site.
+  router.write("PUT /sites/:site_id", put)
+}
 
 data SiteReply is Json { id: Text, site: Flat<Site> }
+data SitesReply is Json { sites: List<SiteReply>, next: Text? }
+
+fn list(_: SignedIn<Text>, request: Request, paging: Paging) -> SitesReply {
+  database.read(request, state => {
+    page = state.sites.all()
+      .page(paging.cursor, paging.limit, (id, site) => SiteReply { id, site: Flat(site) })
+    SitesReply { sites: page.items, next: page.next }
+  })
+}
+
+fn show(_: SignedIn<Text>, site_id: Slug) -> SiteReply {
+  SiteReply { id: site_id, site: Flat(error.found(database.state().sites.get(site_id))) }
+}
 
 fn put(caller: SignedIn<Text>, request: Request, site_id: Slug, site: Site) -> Response {
   has_counter = site.bicycle is not none or site.vehicle is not none
