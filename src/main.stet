@@ -10,12 +10,14 @@ import server/http
 import server/members
 import server/saved_state
 import ./routes/accounts
+import ./routes/counts
 import ./routes/sites
 import ./state { database }
 
 fn add_routes(edit router: http.Router<Text>) {
   accounts.add_routes(edit router)
   sites.add_routes(edit router)
+  counts.add_routes(edit router)
   router.health("/healthz", () => true)
 }
 
@@ -28,7 +30,7 @@ fn main() {
   host = settings.host("HOST") else "127.0.0.1"
   port = settings.port("PORT") else 8080
   http_config = http.Config {
-    max_body: 65_536,
+    max_body: 262_144,  // A year of hours takes about 60 KB, or more if it's indented.
     staff_role: accounts.admin_role,
     logged_params: ["id", "site_id"],
   }

@@ -21,3 +21,8 @@ pub fn site_json(kind: Str) -> Text {
     counter,
   )
 }
+
+// `counts` is a JSON list.
+pub fn upload_json(direction: Str, start: Str, counts: Str) -> Text {
+  "\{\"direction\":\"{direction}\",\"start\":\"{start}\",\"counts\":{counts}}"
+}

@@ -1,22 +1,56 @@
 // The stored data, and the rules that every change to it has to follow.
+import time { Date }
 import server/saved_state { Tx }
 import server/store
-import ./model/site { Site }
+import ./model/counts { CountedDay }
+import ./model/site { Mode, Site }
 
-pub type State { pub sites: store.Table<Text, Site> = store.Table() }
+pub type State {
+  pub sites: store.Table<Text, Site> = store.Table(),
+  pub days: store.Table<(Text, Text, Date), CountedDay> = store.Table(),  // by `day_key`
+}
+
 pub State is store.Tables
 
 pub const database = saved_state.Database<State>.new()
+
+pub fn day_key(site_id: Str, mode: Mode, date: Date) -> (Text, Text, Date) {
+  (site_id, mode.name, date)
+}
 
 pub State is saved_state.Stored {
   keeps_members = true
 
   fn rules(before: State, after: State, edit tx: Tx) {
-    State { sites } = after  // A new table won't compile until it's listed here.
+    State { sites, days } = after  // A new table won't compile until it's listed here.
 
     // Planners are the only members.
     is_planner = tx.members.get(tx.user_id) is not none
     only_planners = is_planner or sites.all_changes(before.sites, (_, _, _) => false)
     tx.guard_rule("only planners change sites", only_planners)
+
+    // A direction that was left out would look like an empty lane.
+    has_every_direction = days.all_changes(before.days, ((site_id, mode_name, _), _, saved) => {
+      day = saved else return true
+      mode = Mode.from_name(mode_name) else return false
+      sites.get(site_id)?.counter(mode)?.directions.size == day.directions.size
+    })
+
+    tx.guard_rule("a counted day has each of its counter's directions", has_every_direction)
+
+    // Counts are stored by the direction's position and the local hour.
+    keeps_meaning = sites.all_changes(before.sites, (site_id, old_site, new_site) => {
+      Mode.all.all(mode => {
+        before.days.count_under((site_id, mode.name)) == 0
+          or (old_site?.time_zone == new_site?.time_zone
+            and old_site?.counter(mode)?.directions == new_site?.counter(mode)?.directions)
+      })
+    })
+
+    tx.guard_rule(
+      "counts keep their time zone and directions",
+      keeps_meaning,
+      message: "The time zone and directions of a counter that has counts can't change.",
+    )
   }
 }

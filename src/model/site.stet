@@ -4,6 +4,7 @@ import tzdata
 import zone { Zone }
 
 pub type Mode = bicycle | vehicle
+pub Mode is Json
 
 // A name that planners choose for use in paths and uploads, such as "elm-st" or "north".
 pub type Slug = Text where is_slug(it), "must be 1 to 64 lower-case letters, digits or hyphens"

@@ -1,0 +1,100 @@
+import tasks
+import server/scenarios { Reply, TestClient }
+import /src/scenes { admin, site_json, upload_json, with_server }
+
+with scenarios
+
+const bicycles = "/sites/elm/counts/bicycle"
+const in_may = "{bicycles}?from=2026-05-01&through=2026-05-31"
+const late_evening = "2026-05-04T22:00:00+02:00"
+
+fn planner_with_site() -> TestClient {
+  planner = admin()
+  expect planner.put("/sites/elm", site_json("short")).status() == 201
+  planner
+}
+
+fn send(client: TestClient, start: Str, counts: Str) -> Reply {
+  client.post(bicycles, upload_json("north", start, counts))
+}
+
+test "counts are filed by local day, and what wasn't counted stays null" {
+  with_server(() => {
+    planner = planner_with_site()
+    expect send(planner, late_evening, "[7,null,0,3]").int_at("added") == 3
+    shown = planner.get(in_may)
+    expect shown.int_at("days.size") == 2 and shown.text_at("days.1.date") == "2026-05-05"
+    expect shown.json_at("days.0.hours.north") == "[{"null,".repeat(22)}7,null]"
+    expect shown.json_at("days.1.hours.north") == "[0,3{",null".repeat(22)}]"
+    expect shown.json_at("days.1.hours.south") == "[null{",null".repeat(23)}]"
+    expect shown.json_at("days.0.posted_by") == `["planner:admin"]`
+    expect planner.get(in_may.replace("bicycle", "vehicle")).int_at("days.size") == 0
+  })
+}
+
+test "a count that's sent again replaces the first, and null erases nothing" {
+  with_server(() => {
+    planner = planner_with_site()
+    _ = send(planner, late_evening, "[7,8,9]")
+    expect send(planner, late_evening, "[7,null,4,1]").body
+      == `{"added":1,"replaced":1,"unchanged":1}`
+    shown = planner.get(in_may)
+    expect shown.int_at("days.0.hours.north.22") == 7 and shown.int_at("days.0.hours.north.23") == 8
+    expect shown.int_at("days.1.hours.north.0") == 4
+  })
+}
+
+test "a bad upload saves nothing" {
+  with_server(() => {
+    planner = planner_with_site()
+    for counts in ["[]", "[1,-1]", "[1,100001]", "[1,2.5]"] {
+      expect send(planner, late_evening, counts).status() == 400
+    }
+
+    expect send(planner, "2026-05-04T22:30:00+02:00", "[1]").text_at("error") == "not_on_the_hour"
+    expect send(planner, "1969-12-31T00:00:00Z", "[1]").status() == 400
+    expect send(planner, "9999-12-31T23:00:00Z", "[null,1]").text_at("error") == "future_hour"
+    expect planner.post(bicycles, upload_json("east", late_evening, "[1]")).text_at("field")
+      == "direction"
+    expect planner.post("/sites/oak/counts/bicycle", upload_json("north", late_evening, "[1]"))
+        .status()
+      == 404
+    expect planner.get(in_may).int_at("days.size") == 0
+
+    // It's just after 09:00 UTC.
+    expect send(planner, "2027-03-01T08:00:00Z", "[5,0]").text_at("error") == "future_hour"
+    expect send(planner, "2027-03-01T08:00:00Z", "[5,null]").int_at("added") == 1
+  })
+}
+
+test "a counter's directions and time zone are fixed while it has counts" {
+  with_server(() => {
+    planner = planner_with_site()
+    _ = send(planner, late_evening, "[7]")
+    site = site_json("short")
+    swapped = site.replace(`"north","south"`, `"south","north"`)
+    expect planner.put("/sites/elm", swapped).status() == 409
+    expect planner.put("/sites/elm", site.replace("Oslo", "London")).status() == 409
+    expect planner.put("/sites/elm", site_json("permanent")).status() == 200
+
+    expect planner.delete("{bicycles}/2026-05-05").status() == 404
+    expect planner.delete("{bicycles}/2026-05-04").status() == 204
+    expect planner.put("/sites/elm", swapped).status() == 200
+  })
+}
+
+// This runs many times, with crashes, power losses and disk faults, and the uploads in any order.
+test "whatever fails, overlapping uploads are kept once they're accepted, and never added up" {
+  with_server(() => {
+    planner = planner_with_site()
+    uploads = ["[1,2]", "[null,2,3]", "[null,null,3,4]"]
+    replies = simulate(() => tasks.map_index(3, i => send(planner, late_evening, uploads[i])))
+    for i, reply in replies {
+      retry = send(planner, late_evening, uploads[i])
+      expect retry.int_at("replaced") == 0
+      if reply.end is :status(200) { expect retry.int_at("unchanged") == 2 }
+    }
+
+    expect send(planner, late_evening, "[1,2,3,4]").int_at("unchanged") == 4
+  })
+}
