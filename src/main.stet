@@ -12,11 +12,13 @@ import server/saved_state
 import ./routes/accounts
 import ./routes/counts
 import ./routes/sites
+import ./routes/sources
 import ./state { database }
 
 fn add_routes(edit router: http.Router<Text>) {
   accounts.add_routes(edit router)
   sites.add_routes(edit router)
+  sources.add_routes(edit router)
   counts.add_routes(edit router)
   router.health("/healthz", () => true)
 }

@@ -26,3 +26,10 @@ pub fn site_json(kind: Str) -> Text {
 pub fn upload_json(direction: Str, start: Str, counts: Str) -> Text {
   "\{\"direction\":\"{direction}\",\"start\":\"{start}\",\"counts\":{counts}}"
 }
+
+// Adds a source that's assigned to one site, and signs in with its key.
+pub fn add_source(planner: TestClient, id: Str, site_id: Str) -> TestClient {
+  _ = planner.put("/sources/{id}", "\{\"sites\":[\"{site_id}\"]}")
+  key = planner.post("/sources/{id}/key", "\{}").text_at("key")
+  as_user(id).with_header("authorization", "Bearer {key}")
+}

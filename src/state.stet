@@ -3,9 +3,22 @@ import time { Date }
 import server/saved_state { Tx }
 import server/store
 import ./model/counts { CountedDay }
-import ./model/site { Mode, Site }
+import ./model/site { Mode, Site, Slug }
+
+// A device or a contractor, and the sites that it may post counts for.
+pub data Source { sites: List<Slug>, key_id: Text? = none }
+
+pub data SourceIndexes { caller: store.Index<Text> }
+
+pub SourceIndexes is store.Indexes<Text, Source> {
+  // Whoever signs in with a key has this as their id.
+  fn add_keys(edit self, _id: Text, source: Source) {
+    if source.key_id is some(key_id) { @caller.add_unique("key:{key_id}") }
+  }
+}
 
 pub type State {
+  pub sources: store.Table<Text, Source, store.InMemory, SourceIndexes> = store.Table(),
   pub sites: store.Table<Text, Site> = store.Table(),
   pub days: store.Table<(Text, Text, Date), CountedDay> = store.Table(),  // by `day_key`
 }
@@ -18,16 +31,31 @@ pub fn day_key(site_id: Str, mode: Mode, date: Date) -> (Text, Text, Date) {
   (site_id, mode.name, date)
 }
 
+// The name that the caller's counts are filed under, or none if they may not post for this site.
+pub fn State.poster(self, tx: Tx, site_id: Str) -> Text? {
+  if tx.members.get(tx.user_id) is some(planner) { return "planner:{planner.name}" }
+  (id, source) = try @sources.find(it => it.caller, tx.user_id)
+  if source.sites.has(site_id) { "source:{id}" } else { none }
+}
+
 pub State is saved_state.Stored {
   keeps_members = true
 
   fn rules(before: State, after: State, edit tx: Tx) {
-    State { sites, days } = after  // A new table won't compile until it's listed here.
+    State { sources, sites, days } = after  // A new table won't compile until it's listed here.
 
     // Planners are the only members.
     is_planner = tx.members.get(tx.user_id) is not none
-    only_planners = is_planner or sites.all_changes(before.sites, (_, _, _) => false)
-    tx.guard_rule("only planners change sites", only_planners)
+    only_planners = is_planner
+      or (sites.all_changes(before.sites, (_, _, _) => false)
+        and sources.all_changes(before.sources, (_, _, _) => false))
+    tx.guard_rule("only planners change sites and sources", only_planners)
+
+    only_assigned = is_planner or days.all_changes(before.days, ((site_id, _, _), _, saved) => {
+      saved is not none and before.poster(tx, site_id) is not none
+    })
+
+    tx.guard_rule("a source only posts counts, and only for its own sites", only_assigned)
 
     // A direction that was left out would look like an empty lane.
     has_every_direction = days.all_changes(before.days, ((site_id, mode_name, _), _, saved) => {

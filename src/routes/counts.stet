@@ -17,8 +17,12 @@ const clock_slack = 5m
 
 pub fn add_routes(edit router: http.Router<Text>) {
   router.read("GET /sites/:site_id/counts/:mode", list)
-  router.write("POST /sites/:site_id/counts/:mode", post)
   router.write("DELETE /sites/:site_id/counts/:mode/:date", delete)
+
+  // This is the only route that a source's key opens.
+  router.with(http.Options { caller_kinds: ["_", "team_key"] }, group => {
+    group.write("POST /sites/:site_id/counts/:mode", post)
+  })
 }
 
 type Series = List<Count?> where 1 <= it.size <= max_hours
@@ -36,8 +40,9 @@ fn post(
   upload: Upload,
 ) -> Response {
   database.write(request, caller, (state, tx) => {
-    planner = error.found(tx.members.get(tx.user_id))
-    http.json_of(200, save(edit state, site_id, mode, upload, "planner:{planner.name}", tx.now))
+    poster = state.poster(tx, site_id)
+      else fail error.forbidden("this source isn't assigned to that site", code: "not_assigned")
+    http.json_of(200, save(edit state, site_id, mode, upload, poster, tx.now))
   })
 }
 

@@ -1,0 +1,80 @@
+// The routes for devices and contractors, which post counts with a key that a planner gives them.
+import error
+import json { Json }
+import server/account
+import server/api_keys
+import server/http { Request, Response, SignedIn }
+import server/members
+import server/verbs { Verbs }
+import /src/model/site { Slug }
+import /src/state { database, Source }
+import ./paging { Paging }
+
+pub fn add_routes(edit router: http.Router<Text>) {
+  router.read("GET /sources", list)
+  router.write("PUT /sources/:id", put)
+  router.write("DELETE /sources/:id/key", revoke_key)
+
+  // This may check a password, so it gets a longer time limit.
+  router.with(members.slow, group => group.write("POST /sources/:id/key", issue_key))
+}
+
+data SourceReply is Json { id: Text, sites: List<Slug>, has_key: Bool }
+data SourcesReply is Json { sources: List<SourceReply>, next: Text? }
+
+fn SourceReply.of(id: Str, source: Source) -> SourceReply {
+  SourceReply { id, sites: source.sites, has_key: source.key_id is not none }
+}
+
+fn list(_: SignedIn<Text>, request: Request, paging: Paging) -> SourcesReply {
+  database.read(request, state => {
+    page = state.sources.all()
+      .page(paging.cursor, paging.limit, (id, source) => SourceReply.of(id, source))
+    SourcesReply { sources: page.items, next: page.next }
+  })
+}
+
+data Assignment is Json { sites: List<Slug> }
+
+fn put(caller: SignedIn<Text>, request: Request, id: Slug, assignment: Assignment) -> Response {
+  database.write(request, caller, (state, _) => {
+    for index, site_id in assignment.sites {
+      error.check(state.sites.has(site_id), "sites[{index}] isn't a site", code: "unknown_site")
+    }
+
+    earlier = state.sources.get(id)
+    source = Source { sites: assignment.sites, key_id: earlier?.key_id }
+    state.sources.put(id, source)
+    http.json_of(if earlier is none { 201 } else { 200 }, SourceReply.of(id, source))
+  })
+}
+
+// A new key ends the source's old one. A key outlasts the session that made it, so this needs the
+// planner's password unless they logged in during the last ten minutes.
+fn issue_key(caller: SignedIn<Text>, request: Request, id: Slug) -> Response {
+  password = account.password_if_sent(request)
+  api_keys.create(
+    request,
+    caller,
+    password,
+    id,
+    database,
+    password_grace: 10m,
+    (state, tx, key) => {
+      var source = error.found(state.sources.get(id))
+      if source.key_id is some(old_key) { api_keys.revoke(edit tx, :team(id), old_key) }
+      source.key_id = key.id
+      state.sources.put(id, source)
+      http.json_of(201, SourceReply.of(id, source))
+    },
+    rights: :team(id),
+  )
+}
+
+fn revoke_key(caller: SignedIn<Text>, request: Request, id: Slug) -> Response {
+  database.write(request, caller, (state, tx) => {
+    if not state.sources.update(id, source => { source.key_id = none }) { fail error.not_found() }
+    api_keys.revoke_team_keys(edit tx, id)
+    http.empty(204)
+  })
+}

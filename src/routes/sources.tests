@@ -1,0 +1,56 @@
+import server/scenarios { TestClient, day, wait }
+import /src/scenes { add_source, admin, site_json, upload_json, with_server }
+
+with scenarios
+
+fn planner_with_sites() -> TestClient {
+  planner = admin()
+  for id in ["elm", "oak"] { _ = planner.put("/sites/{id}", site_json("short")) }
+  planner
+}
+
+fn post_count(client: TestClient, site_id: Str) -> Int {
+  upload = upload_json("north", "2026-05-04T08:00:00Z", "[5]")
+  client.post("/sites/{site_id}/counts/bicycle", upload).status()
+}
+
+test "a source posts for the sites that it's assigned to now, and does nothing else" {
+  with_server(() => {
+    planner = planner_with_sites()
+    acme = add_source(planner, "acme", "elm")
+    expect post_count(acme, "elm") == 200 and post_count(acme, "oak") == 403
+    shown = planner.get("/sites/elm/counts/bicycle?from=2026-05-04&through=2026-05-04")
+    expect shown.json_at("days.0.posted_by") == `["source:acme"]`
+
+    expect acme.get("/sites").status() == 401
+    expect acme.put("/sources/acme", `{"sites":["oak"]}`).status() == 401
+    expect acme.delete("/sites/elm/counts/bicycle/2026-05-04").status() == 401
+
+    expect planner.put("/sources/acme", `{"sites":["fir"]}`).text_at("error") == "unknown_site"
+    expect planner.put("/sources/acme", `{"sites":["oak"]}`).status() == 200
+    expect post_count(acme, "elm") == 403 and post_count(acme, "oak") == 200
+  })
+}
+
+test "a key ends when it's replaced or revoked" {
+  with_server(() => {
+    planner = planner_with_sites()
+    first = add_source(planner, "acme", "elm")
+    second = add_source(planner, "acme", "elm")
+    expect post_count(first, "elm") == 401 and post_count(second, "elm") == 200
+    expect planner.delete("/sources/acme/key").status() == 204
+    expect post_count(second, "elm") == 401
+    expect planner.get("/sources").json_at("sources.0.has_key") == "false"
+  })
+}
+
+test "an old session needs the password to make a key" {
+  with_server(() => {
+    planner = planner_with_sites()
+    expect planner.post("/sources/acme/key", `{}`).status() == 404
+    _ = planner.put("/sources/acme", `{"sites":[]}`)
+    wait(day)
+    expect planner.post("/sources/acme/key", `{}`).status() == 403
+    expect planner.post("/sources/acme/key", `{"password":"admin password"}`).status() == 201
+  })
+}

@@ -1,0 +1,46 @@
+// These break the rules in `State.rules` on purpose. The routes never do, so nothing else would
+// notice if one were weakened.
+import ./model/site { Counter }
+
+const elm = Site {
+  name: "Elm Street",
+  time_zone: "Europe/Oslo",
+  bicycle: Counter { kind: :short, directions: ["north", "south"] },
+}
+
+const may_day = Date { year: 2026, month: 5, day: 1 }
+
+// Whether a source that's assigned to Elm Street, and not to Oak Street, may make this edit.
+fn source_may(make_edit: fn(edit State)) -> Bool {
+  var before = State {}
+  for id in ["elm", "oak"] { before.sites.put(id, elm) }
+  before.sources.put("acme", Source { sites: ["elm"], key_id: "1" })
+  before.days.put(day_key("elm", :bicycle, may_day), CountedDay.blank(2, 24))
+  var after = copy before, tx = saved_state.fake_tx("key:1", Moment.epoch())
+  make_edit(edit after)
+  saved_state.run_rules(before, after, edit tx)
+  tx.broken_rule is none
+}
+
+fn add_day(edit state: State, site_id: Str, mode: Mode, directions: Size) {
+  state.days.put(
+    day_key(site_id, mode, Date { ..may_day, day: 2 }),
+    CountedDay.blank(directions, 24),
+  )
+}
+
+test "only planners change sites and sources" {
+  expect not source_may(state => state.sites.put("fir", elm))
+  expect not source_may(state => state.sources.put("acme", Source { sites: ["oak"], key_id: "1" }))
+}
+
+test "a source only posts counts, and only for its own sites" {
+  expect source_may(state => add_day(edit state, "elm", :bicycle, 2))
+  expect not source_may(state => add_day(edit state, "oak", :bicycle, 2))
+  expect not source_may(state => state.days.remove(day_key("elm", :bicycle, may_day)))
+}
+
+test "a counted day has each of its counter's directions" {
+  expect not source_may(state => add_day(edit state, "elm", :bicycle, 1))
+  expect not source_may(state => add_day(edit state, "elm", :vehicle, 2))
+}
