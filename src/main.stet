@@ -11,6 +11,7 @@ import server/members
 import server/saved_state
 import ./routes/accounts
 import ./routes/counts
+import ./routes/marks
 import ./routes/sites
 import ./routes/sources
 import ./state { database }
@@ -20,6 +21,7 @@ fn add_routes(edit router: http.Router<Text>) {
   sites.add_routes(edit router)
   sources.add_routes(edit router)
   counts.add_routes(edit router)
+  marks.add_routes(edit router)
   router.health("/healthz", () => true)
 }
 

@@ -3,6 +3,7 @@ import time { Date }
 import server/saved_state { Tx }
 import server/store
 import ./model/counts { CountedDay }
+import ./model/mark { Mark }
 import ./model/site { Mode, Site, Slug }
 
 // A device or a contractor, and the sites that it may post counts for.
@@ -21,6 +22,7 @@ pub type State {
   pub sources: store.Table<Text, Source, store.InMemory, SourceIndexes> = store.Table(),
   pub sites: store.Table<Text, Site> = store.Table(),
   pub days: store.Table<(Text, Text, Date), CountedDay> = store.Table(),  // by `day_key`
+  pub marks: store.Table<Text, Mark> = store.Table(),
 }
 
 pub State is store.Tables
@@ -42,14 +44,16 @@ pub State is saved_state.Stored {
   keeps_members = true
 
   fn rules(before: State, after: State, edit tx: Tx) {
-    State { sources, sites, days } = after  // A new table won't compile until it's listed here.
+    // A new table won't compile until it's listed here.
+    State { sources, sites, days, marks } = after
 
     // Planners are the only members.
     is_planner = tx.members.get(tx.user_id) is not none
     only_planners = is_planner
       or (sites.all_changes(before.sites, (_, _, _) => false)
-        and sources.all_changes(before.sources, (_, _, _) => false))
-    tx.guard_rule("only planners change sites and sources", only_planners)
+        and sources.all_changes(before.sources, (_, _, _) => false)
+        and marks.all_changes(before.marks, (_, _, _) => false))
+    tx.guard_rule("only planners change sites, sources and marks", only_planners)
 
     only_assigned = is_planner or days.all_changes(before.days, ((site_id, _, _), _, saved) => {
       saved is not none and before.poster(tx, site_id) is not none

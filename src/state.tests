@@ -29,7 +29,9 @@ fn add_day(edit state: State, site_id: Str, mode: Mode, directions: Size) {
   )
 }
 
-test "only planners change sites and sources" {
+test "only planners change sites, sources and marks" {
+  festival = Mark { reason: :festival, from: may_day, through: may_day }
+  expect not source_may(state => state.marks.put("1", festival))
   expect not source_may(state => state.sites.put("fir", elm))
   expect not source_may(state => state.sources.put("acme", Source { sites: ["oak"], key_id: "1" }))
 }

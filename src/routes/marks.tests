@@ -1,0 +1,28 @@
+import server/scenarios
+import /src/scenes { admin, site_json, with_server }
+
+with scenarios
+
+const closure = `{"reason":"closure","from":"2026-05-04","through":"2026-05-06","site":"elm"}`
+
+test "a mark is listed until it's removed" {
+  with_server(() => {
+    planner = admin()
+    _ = planner.put("/sites/elm", site_json("short"))
+    id = planner.post("/marks", closure).text_at("id")
+    expect planner.get("/marks").text_at("marks.0.through") == "2026-05-06"
+    expect planner.delete("/marks/{id}").status() == 204
+    expect planner.delete("/marks/{id}").status() == 404
+    expect planner.get("/marks").int_at("marks.size") == 0
+  })
+}
+
+test "a mark that could cover nothing is refused" {
+  with_server(() => {
+    planner = admin()
+    expect planner.post("/marks", closure).text_at("error") == "unknown_site"
+    _ = planner.put("/sites/elm", site_json("short"))
+    expect planner.post("/marks", closure.replace("05-06", "05-03")).status() == 400
+    expect planner.post("/marks", closure.replace("closure", "rain")).status() == 400
+  })
+}
