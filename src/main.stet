@@ -1,5 +1,5 @@
-// Expands short bicycle and vehicle counts into yearly averages. model/ has what's stored, and
-// routes/ has the HTTP API. NOTES.md lists the rules that must always hold.
+// Expands short bicycle and vehicle counts into yearly averages. model/ has what's stored, method/
+// has the statistics, and routes/ has the HTTP API. NOTES.md lists the rules that must hold.
 
 import cores
 import settings
@@ -14,6 +14,7 @@ import ./routes/counts
 import ./routes/marks
 import ./routes/sites
 import ./routes/sources
+import ./routes/years
 import ./state { database }
 
 fn add_routes(edit router: http.Router<Text>) {
@@ -22,6 +23,7 @@ fn add_routes(edit router: http.Router<Text>) {
   sources.add_routes(edit router)
   counts.add_routes(edit router)
   marks.add_routes(edit router)
+  years.add_routes(edit router)
   router.health("/healthz", () => true)
 }
 

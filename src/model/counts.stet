@@ -18,6 +18,8 @@ pub type HoursByDirection = List<Hours> where 1 <= it.size <= max_directions
 // including any that hasn't reported.
 pub data CountedDay { directions: HoursByDirection, posted_by: List<Text> = [] }
 
+pub data DatedCounts { date: Date, counts: CountedDay }
+
 pub fn CountedDay.blank(directions: Size, length: DayLength) -> CountedDay {
   require 1 <= directions <= max_directions
 

@@ -1,0 +1,80 @@
+// Decides which days the method may use. The rest of it sees only those.
+import json { Json }
+import time { Date }
+import /src/model/counts { Count, CountedDay, DatedCounts }
+import /src/model/mark { Mark }
+import ./stuck
+
+// Travelers in all of a site's directions, over a day or a part of one.
+pub type Volume = Int where 0 <= it <= 10_400_000
+
+// `morning` is from 07:00 to 09:00, and `midday` from 11:00 to 13:00.
+pub data UsableDay {
+  date: Date,
+  total: Volume,
+  morning: Volume,
+  midday: Volume,
+  posted_by: List<Text>,
+}
+
+pub type Flaw = closure | festival | stuck | missing_hours
+pub data LeftOutDay is Json { date: Date, reason: Flaw }
+
+pub data Screened { usable: List<UsableDay>, left_out: List<LeftOutDay> }
+
+// `days` are one counter's, in order, and `marks` are those that apply at its site.
+pub fn screen(days: [DatedCounts], marks: [Mark]) -> Screened {
+  // Marked days go first, or a closure's zeros could make the days around it look stuck.
+  ordinary = days.filter(day => mark_on(day.date, marks) is none)
+  stuck_dates = stuck.stuck_dates(ordinary)
+  Screened {
+    usable: ordinary.filter_map(day => usable_day(day, stuck_dates)),
+    left_out: days.filter_map(day => LeftOutDay {
+      date: day.date,
+      reason: try flaw(day, marks, stuck_dates),
+    }),
+  }
+}
+
+pub fn Screened.within(self, year: Int) -> Screened {
+  Screened {
+    usable: @usable.filter(day => day.date.year == year),
+    left_out: @left_out.filter(day => day.date.year == year),
+  }
+}
+
+fn mark_on(date: Date, marks: [Mark]) -> read Mark? {
+  marks.first_where(mark => mark.from <= date <= mark.through)
+}
+
+fn usable_day(day: DatedCounts, stuck_dates: Set<Date>) -> UsableDay? {
+  if stuck_dates.has(day.date) or not is_complete(day.counts) { return none }
+  directions = day.counts.directions
+  UsableDay {
+    date: day.date,
+    total: directions.sum(hours => traffic(hours)),
+    morning: directions.sum(hours => traffic(hours[7..9])),
+    midday: directions.sum(hours => traffic(hours[11..13])),
+    posted_by: day.counts.posted_by,
+  }
+}
+
+fn flaw(day: DatedCounts, marks: [Mark], stuck_dates: Set<Date>) -> Flaw? {
+  if mark_on(day.date, marks) is some(mark) {
+    return match mark.reason {
+      :closure => :closure
+      :festival => :festival
+    }
+  }
+
+  if stuck_dates.has(day.date) { return :stuck }
+  if is_complete(day.counts) { none } else { :missing_hours }
+}
+
+fn is_complete(day: CountedDay) -> Bool {
+  day.directions.all(hours => hours.all(count => count is not none))
+}
+
+fn traffic(hours: [Count?]) -> Int {
+  hours.sum(count => Int(count else panic("only complete days are added up")))
+}

@@ -1,0 +1,75 @@
+const monday = Date { year: 2026, month: 5, day: 4 }
+
+fn date_of(day: Int) -> Date { monday.plus_days(day) else panic("that's a date") }
+
+// A week of hours from Monday on, at about `level` each, with no number twice running.
+fn busy(level: Int) -> List<Count?> { List.filled_by(7 * 24, hour => Count.of(level + hour % 2)) }
+
+fn set(take hours: List<Count?>, from: Int, length: Int, count: Count?) -> List<Count?> {
+  for hour in from..from + length { hours[hour] = count }
+  hours
+}
+
+// These hours are southbound, and the northbound side always works.
+fn week_with(south: [Count?]) -> List<DatedCounts> {
+  List.filled_by(7, day => DatedCounts {
+    date: date_of(day),
+    counts: CountedDay { directions: [copy busy(50)[..24], copy south[day * 24..day * 24 + 24]] },
+  })
+}
+
+fn flaws(south: [Count?], marks: [Mark] = []) -> Text {
+  screened = screen(week_with(south), marks)
+  expect screened.usable.size + screened.left_out.size == 7
+  screened.left_out.map(day => "{day.date.weekday()}:{day.reason.name}").join(" ")
+}
+
+test "a usable day adds up its directions" {
+  day = screen(week_with(set(set(busy(10), 7, 1, 300), 12, 1, 100)), []).usable[0]
+  expect day.total == 1212 + 252 + 289 + 90
+  expect day.morning == 101 + 310 and day.midday == 101 + 111
+}
+
+test "one missing hour in one direction leaves the day out, even at night" {
+  expect flaws(busy(10)) == ""
+  expect flaws(set(busy(10), 24 + 3, 1, none)) == "2:missing_hours"
+}
+
+fn flaws_of_run(level: Int, from: Int, length: Int, count: Count) -> Text {
+  flaws(set(busy(level), from, length, count))
+}
+
+// The street's level, and then the run's first hour, length and number. 33 is 09:00 on Tuesday.
+test flaws_of_run {
+  50, 33, 5, 7   => ""
+  50, 33, 6, 5   => "2:stuck"
+  50, 45, 6, 7   => "2:stuck 3:stuck"
+  50, 33, 11, 4  => ""
+  50, 33, 12, 4  => "2:stuck"
+  500, 42, 15, 0 => ""
+  100, 33, 1, 0  => "2:stuck"
+  99, 33, 3, 0   => ""
+  10, 33, 4, 0   => "2:stuck"
+  9, 33, 8, 0    => ""
+  1, 33, 9, 0    => "2:stuck"
+  0, 24, 48, 0   => ""
+  0, 24, 71, 0   => "2:stuck 3:stuck 4:stuck"
+}
+
+test "a dead counter that skips some reports isn't an empty street" {
+  var hours = List<Count?>.filled(7 * 24, 0)
+  for day in [1, 3, 5] { hours[day * 24] = none }
+  expect screen(week_with(hours), []).usable.is_empty()
+}
+
+test "a closure's zeros don't make the next night look stuck" {
+  hours = set(busy(50), 24, 24 + 5, 0)
+  expect flaws(hours) == "2:stuck 3:stuck"
+  expect flaws(hours, [Mark { reason: :closure, from: date_of(1), through: date_of(1) }])
+    == "2:closure"
+}
+
+test "a mark covers its first and last days" {
+  festival = Mark { reason: :festival, from: date_of(4), through: date_of(5) }
+  expect flaws(busy(10), [festival]) == "5:festival 6:festival"
+}
