@@ -1,0 +1,47 @@
+// Groups of permanent counters, and the factors that they lend to short counts.
+import /src/model/site { Mode }
+import ./profile { Profile, day_kinds }
+import ./shape { Pattern, Shape }
+
+// What a day's count is multiplied by to give the year's daily average. It's rounded before it's
+// used, so the factor that a planner sees is the one that was applied. The largest comes from a
+// site that's full all year, apart from one traveler in five Sundays.
+pub type Factor = Ratio where 0 <= it <= 100_000_000
+pub type Ratio = Decimal(6)
+
+pub fn to_factor(ratio: F64) -> Factor {
+  rounded =
+    Ratio.from_float(ratio, :half_even) else panic("a profile has traffic on every kind of day")
+  Factor.of(rounded) else panic("no day is that much quieter than the average")
+}
+
+pub type Group {
+  pub readonly mode: Mode,
+  pub readonly pattern: Pattern,
+  pub readonly members: List<Frozen<Profile>>,
+  pub readonly shape: Shape,
+  pub readonly factors: List<Factor>,  // by kind of day
+}
+
+// Returns a group for each pattern that any of this mode's profiles has.
+pub fn group(profiles: [Frozen<Profile>], mode: Mode) -> List<Group> {
+  var groups = List<Group>()
+  for pattern in Pattern.all {
+    members =
+      profiles.filter(profile => profile.sample.mode == mode and profile.shape.pattern() == pattern)
+    if members.is_empty() { continue }
+    shape = Shape.mean(members.map(member => member.shape))
+    groups.push(Group { mode, pattern, shape, factors: factors_of(members), members })
+  }
+
+  groups
+}
+
+// Each member counts the same, however busy it is. Averaging levels, and not their factors, keeps
+// one site's nearly empty winter Sunday from swamping the rest.
+fn factors_of(members: [Frozen<Profile>]) -> List<Factor> {
+  List.filled_by(
+    day_kinds,
+    kind => to_factor(F64(members.size) / members.sum(member => member.levels[kind])),
+  )
+}

@@ -1,0 +1,54 @@
+// When in the week a street is busy, which tells a commuter route from a leisure one. It doesn't
+// depend on how busy the street is, and a week's count is enough to see it.
+import ./screening { UsableDay }
+
+pub type Pattern = commuter | leisure
+
+// Each share is from 0 to 1, and is none if the days can't show it.
+pub data Shape {
+  weekend_share: F64?,  // a weekend day's traffic, out of that and a weekday's
+  morning_share: F64?,  // the weekday morning rush, out of that and midday
+}
+
+pub fn Shape.of(days: [UsableDay]) -> Shape {
+  var weekdays = Totals {}, weekends = Totals {}
+  for day in days {
+    edit totals = if day.date.weekday() <= 5 { weekdays } else { weekends }
+    totals.add(day)
+  }
+
+  // Multiplying each total by the other's days compares their averages.
+  Shape {
+    weekend_share: share(weekends.total * weekdays.days, weekdays.total * weekends.days),
+    morning_share: share(weekdays.morning, weekdays.midday),
+  }
+}
+
+type Totals { days: Int = 0, total: Int = 0, morning: Int = 0, midday: Int = 0 }
+
+fn Totals.add(edit self, day: UsableDay) {
+  @days += 1
+  @total += day.total
+  @morning += day.morning
+  @midday += day.midday
+}
+
+fn share(part: Int, rest: Int) -> F64? {
+  if part + rest == 0 { none } else { F64(part) / F64(part + rest) }
+}
+
+// A share that isn't known leans neither way.
+pub fn Shape.pattern(self) -> Pattern {
+  if (@weekend_share else 0.5) > (@morning_share else 0.5) { :leisure } else { :commuter }
+}
+
+pub fn Shape.mean(shapes: [Shape]) -> Shape {
+  Shape {
+    weekend_share: mean(shapes.filter_map(shape => shape.weekend_share)),
+    morning_share: mean(shapes.filter_map(shape => shape.morning_share)),
+  }
+}
+
+fn mean(shares: [F64]) -> F64? {
+  if shares.is_empty() { none } else { shares.sum() / F64(shares.size) }
+}
