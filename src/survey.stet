@@ -1,6 +1,7 @@
 // Reads one mode's counts for one year out of the store, for the method. Nothing that's worked out
 // from them is saved, so a new mark or a corrected count shows in the next reply.
 import time { Date }
+import ./method/profile { Profile, Sample }
 import ./method/screening { Screened }
 import ./model/counts { DatedCounts }
 import ./model/mark { Mark }
@@ -32,4 +33,25 @@ pub fn Survey.screen(self, state: State, site_id: Str) -> Screened {
     .map(row => DatedCounts { date: row.key().2, counts: row.value() })
   marks = @marks.filter(mark => mark.site is none or mark.site == site_id)
   screening.screen(days, marks).within(@year)
+}
+
+pub fn Survey.sample(self, state: State, site_id: Str) -> Sample {
+  Sample { site_id, mode: @mode, days: @screen(state, site_id).usable }
+}
+
+// The permanent counters. Those in `patchy` have too many gaps this year to lend their patterns.
+pub data Network { profiles: List<Frozen<Profile>> = [], patchy: List<Sample> = [] }
+
+pub fn Survey.network(self, state: State) -> Network {
+  var network = Network {}
+  for row in state.sites.all() {
+    if row.value().counter(@mode)?.kind != :permanent { continue }
+    sample = @sample(state, row.key())
+    match Profile.of(sample, @year) {
+      some(profile) => network.profiles.push(Frozen.of(profile))
+      none => network.patchy.push(sample)
+    }
+  }
+
+  network
 }

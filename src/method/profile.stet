@@ -13,6 +13,21 @@ pub type DayKind = Int where 0 <= it < day_kinds
 
 pub fn kind_of(date: Date) -> DayKind { (date.month - 1) * 7 + date.weekday() - 1 }
 
+// The months, from 1 to 12, in which some day of the week has no counted traffic.
+pub fn Sample.months_with_gaps(self) -> List<Int> {
+  var has_traffic = [false; day_kinds]
+  for day in @days {
+    if day.total > 0 { has_traffic[kind_of(day.date)] = true }
+  }
+
+  var months = List<Int>()
+  for month in 0..12 {
+    if has_traffic[month * 7..month * 7 + 7].has(false) { months.push(month + 1) }
+  }
+
+  months
+}
+
 pub type Profile {
   pub readonly sample: Sample,
   pub readonly shape: Shape,

@@ -16,10 +16,10 @@ test "losing most of the summer doesn't lower the average" {
 test "a counter that never saw traffic on some kind of day has no profile" {
   dates = whole_year().filter(date => date.month != 2 or date.weekday() != 7)
   var counted = sample("elm", :commuter, 3, dates)
-  expect Profile.of(counted, 2026) is none
+  expect Profile.of(counted, 2026) is none and counted.months_with_gaps() == [2]
 
   counted.days.append(sample("elm", :commuter, 0, [on(2, 1)]).days)
-  expect Profile.of(counted, 2026) is none
+  expect Profile.of(counted, 2026) is none and counted.months_with_gaps() == [2]
 }
 
 test "a leap year has 366 days" {

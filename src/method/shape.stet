@@ -1,11 +1,13 @@
 // When in the week a street is busy, which tells a commuter route from a leisure one. It doesn't
 // depend on how busy the street is, and a week's count is enough to see it.
+import json { Json }
 import ./screening { UsableDay }
 
 pub type Pattern = commuter | leisure
+pub Pattern is Json
 
 // Each share is from 0 to 1, and is none if the days can't show it.
-pub data Shape {
+pub data Shape is Json {
   weekend_share: F64?,  // a weekend day's traffic, out of that and a weekday's
   morning_share: F64?,  // the weekday morning rush, out of that and midday
 }

@@ -4,13 +4,19 @@ import json { Json }
 import time { Date }
 import server/http { Request, SignedIn }
 import server/verbs { Verbs }
+import /src/method/groups { Factor, Group }
 import /src/method/screening { LeftOutDay }
+import /src/method/shape { Pattern, Shape }
 import /src/model/site { Counter, Mode, Slug }
 import /src/state { database, State }
 import /src/survey { Survey, Year }
 
 pub fn add_routes(edit router: http.Router<Text>) {
-  router.read("GET /years/:year/:mode/days/:site_id", show_days)
+  // A report may screen a whole year of every permanent counter.
+  router.with(http.Options { cpu: 30s }, group => {
+    group.read("GET /years/:year/:mode/days/:site_id", show_days)
+    group.read("GET /years/:year/:mode/groups", show_groups)
+  })
 }
 
 fn find_counter(state: State, site_id: Str, mode: Mode) -> Counter {
@@ -33,6 +39,43 @@ fn show_days(
     DaysReply {
       usable: screened.usable.map(day => DayTotal { date: day.date, count: day.total }),
       left_out: screened.left_out,
+    }
+  })
+}
+
+data MemberReply is Json { site: Text, usable_days: Int, shape: Shape }
+
+// `factors` has a row for each month, which goes from Monday to Sunday.
+data GroupReply is Json {
+  pattern: Pattern,
+  shape: Shape,
+  members: List<MemberReply>,
+  factors: List<List<Factor>>,
+}
+
+data PatchyReply is Json { site: Text, months_with_gaps: List<Int> }
+data GroupsReply is Json { groups: List<GroupReply>, ungrouped: List<PatchyReply> }
+
+fn GroupReply.of(group: Group) -> GroupReply {
+  members = group.members.map(member => MemberReply {
+    site: member.sample.site_id,
+    usable_days: member.sample.days.size,
+    shape: member.shape,
+  })
+
+  factors = group.factors.chunks(7).map(month => copy month)
+  GroupReply { pattern: group.pattern, shape: group.shape, members, factors }
+}
+
+fn show_groups(_: SignedIn<Text>, request: Request, year: Year, mode: Mode) -> GroupsReply {
+  database.read(request, state => {
+    network = Survey(state, mode, year).network(state)
+    GroupsReply {
+      groups: groups.group(network.profiles, mode).map(group => GroupReply.of(group)),
+      ungrouped: network.patchy.map(sample => PatchyReply {
+        site: sample.site_id,
+        months_with_gaps: sample.months_with_gaps(),
+      }),
     }
   })
 }

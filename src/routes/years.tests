@@ -1,5 +1,8 @@
 import server/scenarios { TestClient }
-import /src/scenes { admin, site_json, upload_json, with_server }
+import /src/method/town { on }
+import /src/scenes {
+  add_permanent, add_street, post_traffic, admin, site_json, upload_json, with_server,
+}
 
 with scenarios
 
@@ -57,5 +60,42 @@ test "a site's mark applies there, and the city's everywhere" {
     expect planner.get("/years/2026/bicycle/days/elm").int_at("usable.size") == 1
     expect planner.get("/years/2026/bicycle/days/oak").json_at("left_out")
       == `[{"date":"2026-05-06","reason":"festival"}]`
+  })
+}
+
+test "only permanent counters with a whole year of that mode are grouped" {
+  with_server(() => {
+    planner = admin()
+    add_permanent(planner, "bridge", :commuter, 10)
+    add_permanent(planner, "lake", :leisure, 10)
+    add_permanent(planner, "ring-road", :commuter, 10, :vehicle)
+    add_street(planner, "new", "permanent")
+    post_traffic(planner, "new", :commuter, 10, on(2, 26).through(on(12, 31)))
+    add_street(planner, "elm", "short")
+    post_traffic(planner, "elm", :commuter, 10, town.whole_year())
+
+    shown = planner.get("/years/2026/bicycle/groups")
+    expect shown.int_at("groups.size") == 2 and shown.text_at("groups.1.pattern") == "leisure"
+    expect shown.int_at("groups.0.members.size") == 1
+      and shown.text_at("groups.0.members.0.site") == "bridge"
+    expect shown.json_at("ungrouped.0") == `{"site":"new","months_with_gaps":[1,2]}`
+    expect shown.text_at("ungrouped.1.site") == "ring-road"
+
+    // A Sunday in July has 15 units.
+    expect shown.json_at("groups.1.factors.6.6")
+      == (town.true_average(:leisure, 1) / 28.0 / 15.0).to_fixed(6)
+  })
+}
+
+test "a festival's crowds change the factors until it's marked" {
+  with_server(() => {
+    planner = admin()
+    add_permanent(planner, "lake", :leisure, 10)
+    factors = planner.get("/years/2026/bicycle/groups").json_at("groups.0.factors")
+
+    post_traffic(planner, "lake", :leisure, 900, [on(6, 20), on(6, 21)])
+    expect planner.get("/years/2026/bicycle/groups").json_at("groups.0.factors") != factors
+    _ = planner.post("/marks", `{"reason":"festival","from":"2026-06-20","through":"2026-06-21"}`)
+    expect planner.get("/years/2026/bicycle/groups").json_at("groups.0.factors") == factors
   })
 }
