@@ -54,3 +54,15 @@ pub fn Shape.mean(shapes: [Shape]) -> Shape {
 fn mean(shares: [F64]) -> F64? {
   if shares.is_empty() { none } else { shares.sum() / F64(shares.size) }
 }
+
+// The squared distance over the shares that both have, or none if there aren't any.
+pub fn Shape.distance(self, other: Shape) -> F64? {
+  weekend = squared_gap(@weekend_share, other.weekend_share)
+  morning = squared_gap(@morning_share, other.morning_share)
+  if weekend is none and morning is none { none } else { (weekend else 0.0) + (morning else 0.0) }
+}
+
+fn squared_gap(a: F64?, b: F64?) -> F64? {
+  gap = (try a) - (try b)
+  gap * gap
+}

@@ -1,0 +1,65 @@
+// A yearly daily average, along with all that it was worked out from.
+import json { Json }
+import time { Date }
+import /src/model/site { Mode }
+import ./groups { Factor, Group }
+import ./profile { Profile, Sample, kind_of }
+import ./screening { UsableDay, Volume }
+import ./shape { Shape }
+
+pub data ScaledDay is Json { date: Date, count: Volume, factor: Factor, posted_by: List<Text> }
+
+// `daily_average` is the mean of each day's count times its factor, to the nearest whole traveler.
+pub type Estimate { pub readonly days: List<ScaledDay>, pub readonly daily_average: Int }
+
+fn Estimate.of(take days: List<ScaledDay>) -> Estimate {
+  require days.size > 0
+
+  var total: i128 = 0
+  for day in days { total += i128(day.count) * i128(day.factor.units) }
+  divisor = i128(days.size) * 1_000_000
+  Estimate { daily_average: Int((total + divisor / 2) / divisor), days }
+}
+
+fn scale(day: UsableDay, factor: Factor) -> ScaledDay {
+  ScaledDay { date: day.date, count: day.total, factor, posted_by: day.posted_by }
+}
+
+// A counter with a whole year borrows nothing. Its factors only make up for its own missing days,
+// and are all 1 if there are none.
+pub fn measure(profile: Profile) -> Estimate {
+  counted_share = F64(profile.sample.days.size) / F64(profile.days_in_year)
+  Estimate.of(
+    profile.sample.days.map(
+      day => scale(day, groups.to_factor(profile.weights[kind_of(day.date)] * counted_share))
+    )
+  )
+}
+
+pub type Obstacle = no_usable_days | no_permanent_counters | pattern_unknown
+pub Obstacle is Json
+
+pub data Expansion { estimate: Estimate, shape: Shape, group: read Group }
+
+// Scales a short count by the group of its own mode whose shape is closest to it.
+pub fn expand(sample: Sample, candidates: [Group]) -> Expansion {
+  if sample.days.is_empty() { fail Obstacle.no_usable_days }
+  if not candidates.any(group => group.mode == sample.mode) { fail Obstacle.no_permanent_counters }
+
+  shape = Shape.of(sample.days)
+  group = closest(candidates, sample.mode, shape) else fail Obstacle.pattern_unknown
+  estimate = Estimate.of(sample.days.map(day => scale(day, group.factors[kind_of(day.date)])))
+  Expansion { estimate, shape, group }
+}
+
+// A tie goes to the earlier group.
+fn closest(candidates: [Group], mode: Mode, shape: Shape) -> read Group? {
+  var best: Size? = none, least = F64.infinity()
+  for index, group in candidates {
+    if group.mode != mode { continue }
+    distance = shape.distance(group.shape) else continue
+    if distance < least { (best, least) = (some(index), distance) }
+  }
+
+  candidates[try best]
+}

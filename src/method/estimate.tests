@@ -1,0 +1,58 @@
+import ./shape { Pattern }
+import ./town { on, permanent, profile_of, sample, true_average, whole_year }
+
+fn town_groups(mode: Mode) -> List<Group> {
+  groups.group(
+    [permanent("bridge", :commuter, 70, mode), permanent("lake", :leisure, 4, mode)],
+    mode,
+  )
+}
+
+fn is_rounded(estimate: Estimate, truth: F64) -> Bool {
+  (F64(estimate.daily_average) - truth).abs() < 0.51
+}
+
+test "a week in any season gives the true average of a street that follows a pattern" {
+  (pattern, first) = (each(Pattern.all), each(on(1, 12), on(3, 28), on(7, 1)))
+  week = first.through(first.plus_days(6) else panic("that's a date"))
+  candidates = town_groups(:bicycle)
+  expansion = expand(sample("elm", pattern, 5, week), candidates)
+  expect expansion.group.pattern == pattern
+  expect is_rounded(expansion.estimate, true_average(pattern, 5))
+  expect expansion.estimate.days.map(day => day.date) == week
+}
+
+test "weekdays alone show the pattern, and a weekend alone doesn't" {
+  candidates = town_groups(:bicycle)
+  expect expand(sample("elm", :leisure, 5, [on(5, 5)]), candidates).group.pattern == :leisure
+  expect expand(
+    sample("elm", :leisure, 5, [on(5, 9), on(5, 10)]),
+    candidates,
+  ) fails :pattern_unknown
+  expect expand(sample("elm", :leisure, 5, []), candidates) fails :no_usable_days
+}
+
+test "a bicycle count takes a poor bicycle match, or none, before a perfect match among cars" {
+  counted = sample("elm", :commuter, 5, on(5, 4).through(on(5, 10)))
+  cars = town_groups(:vehicle)
+  expect expand(counted, cars) fails :no_permanent_counters
+
+  mixed = cars + groups.group([permanent("lake", :leisure, 4)], :bicycle)
+  expect expand(counted, mixed).group.mode == :bicycle
+}
+
+test "a permanent counter's factors only make up for its gaps" {
+  whole = measure(permanent("lake", :leisure, 4))
+  expect whole.days.all(day => day.factor == 1) and is_rounded(whole, true_average(:leisure, 4))
+
+  dates = whole_year().filter(date => date.day <= 7 or date.month != 7)
+  expect is_rounded(
+    measure(profile_of(sample("lake", :leisure, 4, dates))),
+    true_average(:leisure, 4),
+  )
+}
+
+test "the busiest year times the largest factor doesn't overflow" {
+  day = ScaledDay { date: on(1, 1), count: 10_400_000, factor: 100_000_000, posted_by: [] }
+  expect Estimate.of(List.filled(366, day)).daily_average == 1_040_000_000_000_000
+}
