@@ -11,6 +11,7 @@ import server/members
 import server/saved_state
 import ./routes/accounts
 import ./routes/counts
+import ./routes/estimates
 import ./routes/marks
 import ./routes/sites
 import ./routes/sources
@@ -24,6 +25,7 @@ fn add_routes(edit router: http.Router<Text>) {
   counts.add_routes(edit router)
   marks.add_routes(edit router)
   years.add_routes(edit router)
+  estimates.add_routes(edit router)
   router.health("/healthz", () => true)
 }
 

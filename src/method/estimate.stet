@@ -39,17 +39,16 @@ pub fn measure(profile: Profile) -> Estimate {
 pub type Obstacle = no_usable_days | no_permanent_counters | pattern_unknown
 pub Obstacle is Json
 
-pub data Expansion { estimate: Estimate, shape: Shape, group: read Group }
+pub data Expansion { estimate: Estimate, group: read Group }
 
 // Scales a short count by the group of its own mode whose shape is closest to it.
 pub fn expand(sample: Sample, candidates: [Group]) -> Expansion {
   if sample.days.is_empty() { fail Obstacle.no_usable_days }
   if not candidates.any(group => group.mode == sample.mode) { fail Obstacle.no_permanent_counters }
 
-  shape = Shape.of(sample.days)
-  group = closest(candidates, sample.mode, shape) else fail Obstacle.pattern_unknown
+  group = closest(candidates, sample.mode, Shape.of(sample.days)) else fail Obstacle.pattern_unknown
   estimate = Estimate.of(sample.days.map(day => scale(day, group.factors[kind_of(day.date)])))
-  Expansion { estimate, shape, group }
+  Expansion { estimate, group }
 }
 
 // A tie goes to the earlier group.

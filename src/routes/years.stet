@@ -11,15 +11,17 @@ import /src/model/site { Counter, Mode, Slug }
 import /src/state { database, State }
 import /src/survey { Survey, Year }
 
+// A report may screen a whole year of every permanent counter.
+pub const report_limits = http.Options { cpu: 30s }
+
 pub fn add_routes(edit router: http.Router<Text>) {
-  // A report may screen a whole year of every permanent counter.
-  router.with(http.Options { cpu: 30s }, group => {
+  router.with(report_limits, group => {
     group.read("GET /years/:year/:mode/days/:site_id", show_days)
     group.read("GET /years/:year/:mode/groups", show_groups)
   })
 }
 
-fn find_counter(state: State, site_id: Str, mode: Mode) -> Counter {
+pub fn find_counter(state: State, site_id: Str, mode: Mode) -> Counter {
   error.found(error.found(state.sites.get(site_id)).counter(mode))
 }
 

@@ -1,0 +1,178 @@
+// The routes for yearly daily averages.
+import error
+import json { Json }
+import server/http { Request, SignedIn }
+import server/verbs { Verbs }
+import /src/method/estimate { Estimate, Obstacle, ScaledDay }
+import /src/method/groups { Group }
+import /src/method/profile { Profile, Sample }
+import /src/method/screening { LeftOutDay, Screened }
+import /src/method/shape { Pattern, Shape }
+import /src/model/site { CounterKind, Mode, Slug }
+import /src/state { database, State }
+import /src/survey { Survey, Year }
+import ./paging { Paging }
+import ./years
+
+pub fn add_routes(edit router: http.Router<Text>) {
+  router.with(years.report_limits, group => {
+    group.read("GET /years/:year/:mode/estimates", list)
+    group.read("GET /years/:year/:mode/estimates/:site_id", show)
+  })
+}
+
+// A year has no factors until it's nearly over, so a planner may borrow another year's.
+data Borrowing is http.Query { factor_year: Year? }
+
+// The groups that short counts borrow from.
+data Lender { year: Year, groups: List<Group> }
+
+fn Lender.new(state: State, mode: Mode, year: Year) -> Lender {
+  Lender { year, groups: groups.group(Survey(state, mode, year).network(state).profiles, mode) }
+}
+
+type Method = measured | expanded
+
+data GroupUsed { year: Int, mode: Mode, pattern: Pattern, shape: Shape, sites: List<Text> }
+
+data EstimateReply {
+  site: Text,
+  mode: Mode,
+  year: Int,
+  daily_average: Int,
+  method: Method,
+  shape: Shape,
+  group: GroupUsed? = none,
+  days: List<ScaledDay>,
+  left_out: List<LeftOutDay>,
+}
+
+EstimateReply is Json { writes_null = true }
+
+// A permanent counter that's too patchy to stand alone is scaled like a short count.
+fn estimate_site(
+  survey: Survey,
+  lender: Lender,
+  site_id: Str,
+  kind: CounterKind,
+  screened: Screened,
+) -> EstimateReply {
+  sample = Sample { site_id, mode: survey.mode, days: screened.usable }
+  if kind == :permanent and Profile.of(sample, survey.year) is some(profile) {
+    return EstimateReply.of(
+      estimate.measure(profile),
+      :measured,
+      sample,
+      survey.year,
+      screened.left_out,
+    )
+  }
+
+  expansion = estimate.expand(sample, lender.groups)
+  var reply =
+    EstimateReply.of(expansion.estimate, :expanded, sample, survey.year, screened.left_out)
+  reply.group = GroupUsed.of(expansion.group, lender.year)
+  reply
+}
+
+fn EstimateReply.of(
+  found: Estimate,
+  method: Method,
+  sample: Sample,
+  year: Year,
+  left_out: [LeftOutDay],
+) -> EstimateReply {
+  EstimateReply {
+    site: sample.site_id,
+    mode: sample.mode,
+    year,
+    daily_average: found.daily_average,
+    method,
+    shape: Shape.of(sample.days),
+    days: found.days,
+    left_out,
+  }
+}
+
+fn GroupUsed.of(group: Group, year: Year) -> GroupUsed {
+  sites = group.members.map(member => member.sample.site_id)
+  GroupUsed { year, mode: group.mode, pattern: group.pattern, shape: group.shape, sites }
+}
+
+fn show(
+  _: SignedIn<Text>,
+  request: Request,
+  year: Year,
+  mode: Mode,
+  site_id: Slug,
+  borrowing: Borrowing,
+) -> EstimateReply {
+  database.read(request, state => {
+    counter = years.find_counter(state, site_id, mode)
+    survey = Survey(state, mode, year)
+    lender = Lender(state, mode, borrowing.factor_year else year)
+    estimate_site(
+      survey,
+      lender,
+      site_id,
+      counter.kind,
+      survey.screen(state, site_id),
+    ) catch obstacle {
+      fail refusal(obstacle)
+    }
+  })
+}
+
+fn refusal(obstacle: Obstacle) -> error.Error {
+  match obstacle {
+    :no_usable_days =>
+      error.new(422, "the site has no usable day in that year", code: "no_usable_days")
+    :no_permanent_counters => error.new(
+      422,
+      "no permanent counter of that mode covers the year, so try factor_year",
+      code: "no_permanent_counters",
+    )
+    :pattern_unknown => error.new(
+      422,
+      "the count needs a weekday with traffic to show its pattern",
+      code: "pattern_unknown",
+    )
+  }
+}
+
+data Unestimated is Json { site: Text, reason: Obstacle }
+
+data EstimatesReply is Json {
+  estimates: List<EstimateReply> = [],
+  unestimated: List<Unestimated> = [],
+  next: Text?,
+}
+
+// A page goes through `limit` of the sites that count this mode, and skips those that have no
+// counts in the year.
+fn list(
+  _: SignedIn<Text>,
+  request: Request,
+  year: Year,
+  mode: Mode,
+  borrowing: Borrowing,
+  paging: Paging,
+) -> EstimatesReply {
+  database.read(request, state => {
+    survey = Survey(state, mode, year)
+    lender = Lender(state, mode, borrowing.factor_year else year)
+    page = state.sites.all()
+      .page(paging.cursor, paging.limit, (id, site) => some((id, (try site.counter(mode)).kind)))
+    var reply = EstimatesReply { next: page.next }
+    for (site_id, kind) in page.items {
+      screened = survey.screen(state, site_id)
+      if screened.usable.is_empty() and screened.left_out.is_empty() { continue }
+      reply.estimates.push(estimate_site(survey, lender, site_id, kind, screened) catch reason {
+        reply.unestimated.push(Unestimated { site: site_id, reason })
+        continue
+      })
+    }
+
+    reply
+  })
+}

@@ -1,0 +1,113 @@
+import time { Date }
+import server/scenarios { Reply, TestClient }
+import /src/method/town { on, true_average }
+import /src/scenes {
+  add_permanent, add_source, add_street, admin, post_traffic, upload_json, with_server,
+}
+
+with scenarios
+
+const elm = "/years/2026/bicycle/estimates/elm"
+
+// Elm Street is a leisure route, which a contractor counted for a week in May.
+fn planner_with_count() -> TestClient {
+  planner = admin()
+  add_street(planner, "elm", "short")
+  post_traffic(add_source(planner, "acme", "elm"), "elm", :leisure, 3, on(5, 4).through(on(5, 10)))
+  planner
+}
+
+fn is_true_average(reply: Reply, pattern: Pattern, size: Int) -> Bool {
+  F64(reply.int_at("daily_average")) == true_average(pattern, size).round()
+}
+
+test "an estimate names the counts and factors that give it" {
+  with_server(() => {
+    planner = planner_with_count()
+    add_permanent(planner, "bridge", :commuter, 10)
+    add_permanent(planner, "lake", :leisure, 10)
+    shown = planner.get(elm)
+    expect is_true_average(shown, :leisure, 3) and shown.text_at("method") == "expanded"
+    expect shown.json_at("group.sites") == `["lake"]`
+      and shown.text_at("group.pattern") == "leisure"
+    expect shown.int_at("days.size") == 7 and shown.int_at("days.0.count") == 3 * 28 * 5
+    expect shown.json_at("days.0.posted_by") == `["source:acme"]`
+
+    published = planner.get("/years/2026/bicycle/groups")
+    var total = 0.0
+    for day in 0..7 {
+      factor = shown.json_at("days.{day}.factor")
+      expect factor == published.json_at("groups.1.factors.4.{day}")
+      total += F64(shown.int_at("days.{day}.count")) * (factor.to_float() else panic("a number"))
+    }
+
+    expect F64(shown.int_at("daily_average")) == (total / 7.0).round()
+
+    lake = planner.get("/years/2026/bicycle/estimates/lake")
+    expect is_true_average(lake, :leisure, 10) and lake.text_at("method") == "measured"
+    expect lake.int_at("days.size") == 365 and lake.json_at("group") == "null"
+  })
+}
+
+test "missing, stuck and marked days leave the estimate where it was, and are named" {
+  with_server(() => {
+    planner = planner_with_count()
+    add_permanent(planner, "lake", :leisure, 10)
+    counts = "/sites/elm/counts/bicycle"
+    _ = planner.post(counts, upload_json("north", "2026-05-11T00:00:00Z", "[1,2,3]"))
+    _ = planner.post(
+      counts,
+      upload_json("north", "2026-05-05T10:00:00Z", "[999,999,999,999,999,999]"),
+    )
+    post_traffic(planner, "elm", :leisure, 500, [on(5, 9)])
+    _ = planner.post("/marks", `{"reason":"festival","from":"2026-05-09","through":"2026-05-09"}`)
+
+    shown = planner.get(elm)
+    expect is_true_average(shown, :leisure, 3) and shown.int_at("days.size") == 5
+    reasons = List.filled_by(3, i => shown.text_at("left_out.{i}.reason"))
+    expect reasons == ["stuck", "festival", "missing_hours"]
+  })
+}
+
+test "a count gets no estimate from the other mode's counters" {
+  with_server(() => {
+    planner = planner_with_count()
+    add_permanent(planner, "ring-road", :leisure, 10, :vehicle)
+    refused = planner.get(elm)
+    expect refused.status() == 422 and refused.text_at("error") == "no_permanent_counters"
+    expect planner.get("/years/2026/vehicle/estimates/elm").text_at("error") == "no_usable_days"
+    expect planner.get("/years/2026/bicycle/estimates/oak").status() == 404
+  })
+}
+
+test "this year's count can borrow last year's factors" {
+  with_server(() => {
+    planner = planner_with_count()
+    add_permanent(planner, "lake", :leisure, 10)
+    february = Date { year: 2027, month: 2, day: 1 }
+    post_traffic(planner, "elm", :leisure, 6, february.through(february.with_day(7)))
+    path = "/years/2027/bicycle/estimates/elm"
+    expect planner.get(path).text_at("error") == "no_permanent_counters"
+    shown = planner.get("{path}?factor_year=2026")
+    expect is_true_average(shown, :leisure, 6) and shown.int_at("group.year") == 2026
+  })
+}
+
+test "the list has each counted site's estimate, or why it has none" {
+  with_server(() => {
+    planner = planner_with_count()
+    add_permanent(planner, "lake", :leisure, 10)
+    add_street(planner, "new", "permanent")
+    post_traffic(planner, "new", :leisure, 2, on(11, 1).through(on(12, 31)))
+    add_street(planner, "oak", "short")
+    post_traffic(planner, "oak", :leisure, 2, [on(5, 9)])
+    add_street(planner, "uncounted", "short")
+
+    first = planner.get("/years/2026/bicycle/estimates?limit=2")
+    expect first.int_at("estimates.size") == 2
+      and first.json_at("estimates.0") == planner.get(elm).body
+    rest = planner.get("/years/2026/bicycle/estimates?cursor={first.text_at("next")}")
+    expect rest.int_at("estimates.size") == 1 and rest.text_at("estimates.0.method") == "expanded"
+    expect rest.json_at("unestimated") == `[{"site":"oak","reason":"pattern_unknown"}]`
+  })
+}
