@@ -3,6 +3,7 @@ import error
 import json { Json }
 import server/http { Request, SignedIn }
 import server/verbs { Verbs }
+import /src/method/accuracy { Errors, Holdout }
 import /src/method/estimate { Estimate, Obstacle, ScaledDay }
 import /src/method/groups { Group }
 import /src/method/profile { Profile, Sample }
@@ -24,11 +25,23 @@ pub fn add_routes(edit router: http.Router<Text>) {
 // A year has no factors until it's nearly over, so a planner may borrow another year's.
 data Borrowing is http.Query { factor_year: Year? }
 
-// The groups that short counts borrow from.
-data Lender { year: Year, groups: List<Group> }
+// The permanent counters that short counts borrow from, and that the method is tested on.
+data Lender { year: Year, groups: List<Group>, holdouts: List<Holdout> }
 
 fn Lender.new(state: State, mode: Mode, year: Year) -> Lender {
-  Lender { year, groups: groups.group(Survey(state, mode, year).network(state).profiles, mode) }
+  profiles = Survey(state, mode, year).network(state).profiles
+  holdouts = profiles.map(profile => Holdout(profile, profiles, mode))
+  Lender { year, groups: groups.group(profiles, mode), holdouts }
+}
+
+// How the method does on counts like this one, at the sites of the group that scaled it.
+fn Lender.errors(self, count: Sample, pattern: Pattern) -> Errors? {
+  var trials = List<accuracy.Trial>()
+  for holdout in @holdouts {
+    if holdout.site.shape.pattern() == pattern { trials.append(holdout.trials_like(count)) }
+  }
+
+  Errors.of(trials)
 }
 
 type Method = measured | expanded
@@ -40,6 +53,7 @@ data EstimateReply {
   mode: Mode,
   year: Int,
   daily_average: Int,
+  errors: Errors? = none,
   method: Method,
   shape: Shape,
   group: GroupUsed? = none,
@@ -72,6 +86,7 @@ fn estimate_site(
   var reply =
     EstimateReply.of(expansion.estimate, :expanded, sample, survey.year, screened.left_out)
   reply.group = GroupUsed.of(expansion.group, lender.year)
+  reply.errors = lender.errors(sample, expansion.group.pattern)
   reply
 }
 

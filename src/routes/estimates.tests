@@ -111,3 +111,25 @@ test "the list has each counted site's estimate, or why it has none" {
     expect rest.json_at("unestimated") == `[{"site":"oak","reason":"pattern_unknown"}]`
   })
 }
+
+test "an estimate's errors come from its group's sites, and are null until there's one to test on" {
+  with_server(() => {
+    planner = planner_with_count()
+    add_permanent(planner, "lake", :leisure, 40)
+    expect planner.get(elm).json_at("errors") == "null"
+    expect planner.get("/years/2026/bicycle/accuracy").json_at("overall") == "null"
+
+    add_permanent(planner, "park", :leisure, 30)
+    add_permanent(planner, "bridge", :commuter, 10)
+    shown = planner.get(elm)
+    expect shown.json_at("errors.tested_on") == `["lake","park"]`
+    expect shown.int_at("errors.trials") == 18 and shown.json_at("errors.mean_percent") == "0.0"
+
+    // The bridge has no other commuter site to borrow from, so it does badly.
+    measured = planner.get("/years/2026/bicycle/accuracy")
+    expect measured.int_at("overall.trials") == 3 * 51
+      and measured.int_at("by_month.1.trials") == 3 * 4
+    expect measured.json_at("by_site.1.errors.p90_percent") == "0.0"
+    expect measured.json_at("by_site.0.errors.p90_percent").to_float() is some(p90) and p90 > 50.0
+  })
+}

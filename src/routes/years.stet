@@ -4,6 +4,7 @@ import json { Json }
 import time { Date }
 import server/http { Request, SignedIn }
 import server/verbs { Verbs }
+import /src/method/accuracy { Errors, Holdout, Trial }
 import /src/method/groups { Factor, Group }
 import /src/method/screening { LeftOutDay }
 import /src/method/shape { Pattern, Shape }
@@ -18,6 +19,7 @@ pub fn add_routes(edit router: http.Router<Text>) {
   router.with(report_limits, group => {
     group.read("GET /years/:year/:mode/days/:site_id", show_days)
     group.read("GET /years/:year/:mode/groups", show_groups)
+    group.read("GET /years/:year/:mode/accuracy", show_accuracy)
   })
 }
 
@@ -79,5 +81,33 @@ fn show_groups(_: SignedIn<Text>, request: Request, year: Year, mode: Mode) -> G
         months_with_gaps: sample.months_with_gaps(),
       }),
     }
+  })
+}
+
+data SiteErrors { site: Text, pattern: Pattern, errors: Errors? }
+SiteErrors is Json { writes_null = true }
+
+// `by_month` goes from January to December, by the Monday that each trial began on.
+data AccuracyReply { overall: Errors?, by_site: List<SiteErrors>, by_month: List<Errors?> }
+AccuracyReply is Json { writes_null = true }
+
+fn show_accuracy(_: SignedIn<Text>, request: Request, year: Year, mode: Mode) -> AccuracyReply {
+  database.read(request, state => {
+    profiles = Survey(state, mode, year).network(state).profiles
+    var by_site = List<SiteErrors>(), trials = List<Trial>()
+    for profile in profiles {
+      own = Holdout(profile, profiles, mode).weekly_trials()
+      by_site.push(SiteErrors {
+        site: profile.sample.site_id,
+        pattern: profile.shape.pattern(),
+        errors: Errors.of(own),
+      })
+
+      trials.append(own)
+    }
+
+    by_month =
+      List.filled_by(12, index => Errors.of(trials.filter(trial => trial.date.month == index + 1)))
+    AccuracyReply { overall: Errors.of(trials), by_site, by_month }
   })
 }

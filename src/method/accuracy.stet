@@ -1,0 +1,92 @@
+// Measures the method's error. Each permanent counter in turn is treated as if it had been counted
+// for just a few days, and the estimate from the other counters is compared with its real average.
+import json { Json }
+import time { Date }
+import /src/model/site { Mode }
+import ./estimate
+import ./groups { Group }
+import ./profile { Profile, Sample }
+import ./screening { UsableDay }
+
+// A permanent counter, and the groups that there would be without it.
+pub type Holdout { pub readonly site: Frozen<Profile>, groups: List<Group> }
+
+pub fn Holdout.new(site: Frozen<Profile>, profiles: [Frozen<Profile>], mode: Mode) -> Holdout {
+  others = profiles.filter(other => other.sample.site_id != site.sample.site_id)
+  Holdout { site, groups: groups.group(others, mode) }
+}
+
+// `percent` is above 0 if the estimate was too high.
+pub data Trial { site_id: Text, date: Date, percent: F64 }
+
+// Returns none if the method would have given no estimate for these days.
+fn Holdout.trial(self, take days: List<UsableDay>) -> Trial? {
+  sample = Sample { site_id: @site.sample.site_id, mode: @site.sample.mode, days }
+  expansion = estimate.expand(sample, @groups) catch _ { return none }
+  percent = (F64(expansion.estimate.daily_average) / @site.daily_average - 1.0) * 100.0
+  Trial { site_id: sample.site_id, date: sample.days[0].date, percent }
+}
+
+// Tries each week that's usable from Monday to Sunday.
+pub fn Holdout.weekly_trials(self) -> List<Trial> {
+  @site.sample.days
+    .chunks_by(day => day.date.monday())
+    .filter_map(week => if week.size == 7 { @trial(copy week) } else { none })
+}
+
+// How far a trial may be from the time of year of the count that it imitates.
+const nearby_weeks = 4
+
+// Tries the same days of the week as a real count, at about the same time of year, since two days
+// in winter do worse than two weeks in summer. A trial needs over half of those days.
+pub fn Holdout.trials_like(self, count: Sample) -> List<Trial> {
+  days = @site.sample.days
+  (first, own_first) = (count.days.first() else return [], days.first() else return [])
+  year_shift = time.days_between(new_year(first.date), new_year(own_first.date))
+  same_week = (year_shift + 3).floor_div(7)
+
+  var trials = List<Trial>()
+  for week in same_week - nearby_weeks..=same_week + nearby_weeks {
+    matching = count.days.filter_map(day => day_on(try day.date.plus_days(week * 7), days))
+    if matching.size * 2 > count.days.size and @trial(matching) is some(trial) {
+      trials.push(trial)
+    }
+  }
+
+  trials
+}
+
+fn new_year(date: Date) -> Date { Date { year: date.year, month: 1, day: 1 } }
+
+fn day_on(date: Date, days: [UsableDay]) -> UsableDay? {
+  day = try days.get(days.partition_point(day => day.date < date))
+  if day.date == date { day } else { none }
+}
+
+pub type Percent = Decimal(1)
+
+pub data Errors is Json {
+  trials: Int,
+  tested_on: List<Text>,
+  bias_percent: Percent,  // the mean error, which is above 0 if estimates run high
+  mean_percent: Percent,  // the mean size of an error
+  p90_percent: Percent,   // nine errors in ten were no larger than this
+}
+
+// Returns none without trials, since an error that wasn't measured isn't 0.
+pub fn Errors.of(trials: [Trial]) -> Errors? {
+  if trials.is_empty() { return none }
+  sizes = trials.map(trial => trial.percent.abs()).sorted_by(size => size)
+  Errors {
+    trials: trials.size,
+    tested_on: Set.of(trials.map(trial => trial.site_id)).keys(),
+    bias_percent: rounded(trials.sum(trial => trial.percent) / F64(trials.size)),
+    mean_percent: rounded(sizes.sum() / F64(sizes.size)),
+    p90_percent: rounded(sizes[(sizes.size * 9).ceil_div(10) - 1]),
+  }
+}
+
+fn rounded(percent: F64) -> Percent {
+  Percent.from_float(percent, :half_even)
+    else panic("an estimate is a bounded multiple of the truth")
+}

@@ -1,0 +1,53 @@
+import ./town { on, permanent, profile_of, sample, true_average, whole_year }
+
+fn holdout_of(profiles: [Frozen<Profile>]) -> Holdout { Holdout(profiles[0], profiles, :bicycle) }
+
+test "sites that share a pattern predict each other" {
+  holdout = holdout_of([permanent("lake", :leisure, 40), permanent("park", :leisure, 7)])
+  expect Errors.of(holdout.weekly_trials())
+    == Errors { trials: 51, tested_on: ["lake"], bias_percent: 0, mean_percent: 0, p90_percent: 0 }
+}
+
+test "a site is never tested against its own factors" {
+  lake = permanent("lake", :leisure, 1000)
+  expect Errors.of(holdout_of([lake]).weekly_trials()) is none
+
+  // By its own factors there would be no error. A winter week has five days of 1 unit and two of 3,
+  // where a commuter's has five of 2 and two of 1.
+  first_week = holdout_of([lake, permanent("bridge", :commuter, 5)]).weekly_trials()[0]
+  estimated = (5.0 * 1.0 / 2.0 + 2.0 * 3.0 / 1.0) / 7.0 * true_average(:commuter, 1000)
+  expect first_week.date == on(1, 5)
+  expect (first_week.percent - (estimated / true_average(:leisure, 1000) - 1.0) * 100.0).abs()
+    < 0.01
+}
+
+test "a count is imitated on the same days of the week, in the weeks around it" {
+  holdout = holdout_of([permanent("lake", :leisure, 40), permanent("park", :leisure, 7)])
+  year = each(2024, 2026, 2027)
+  tuesday = Date { year, month: 7, day: 1 }.monday().plus_days(1) else panic("that's a date")
+  trials = holdout.trials_like(sample("elm", :leisure, 1, [tuesday]))
+  expect trials.size == 9 and trials.all(trial => trial.date.weekday() == 2)
+  expect trials[4].date == on(6, 30)
+}
+
+test "a trial needs most of the count's days" {
+  dates = whole_year()
+    .filter(date => not on(7, 6) <= date <= on(7, 9) and not on(7, 13) <= date <= on(7, 15))
+  holdout =
+    holdout_of([profile_of(sample("lake", :leisure, 40, dates)), permanent("park", :leisure, 7)])
+  trials = holdout.trials_like(sample("elm", :leisure, 1, on(7, 6).through(on(7, 12))))
+  expect trials.size == 8 and trials[4].date == on(7, 16)
+  expect holdout.weekly_trials().size == 49
+}
+
+test "errors that cancel out still have a size" {
+  percents = [-30.0, 10.0, -10.0, 20.0, 1.0, -1.0, 2.0, -2.0, 5.0, -5.0]
+  errors = Errors.of(percents.map(percent => Trial { site_id: "lake", date: on(1, 5), percent }))
+  expect errors == Errors {
+    trials: 10,
+    tested_on: ["lake"],
+    bias_percent: -1,
+    mean_percent: 8.6,
+    p90_percent: 20,
+  }
+}
