@@ -133,3 +133,12 @@ test "an estimate's errors come from its group's sites, and are null until there
     expect measured.json_at("by_site.0.errors.p90_percent").to_float() is some(p90) and p90 > 50.0
   })
 }
+
+test "only planners see an estimate" {
+  with_server(() => {
+    planner = planner_with_count()
+    add_permanent(planner, "lake", :leisure, 10)
+    expect planner.get(elm).status() == 200 and scenarios.anonymous().get(elm).status() == 401
+    expect add_source(planner, "acme", "elm").get(elm).status() == 401
+  })
+}
