@@ -37,7 +37,7 @@ pub fn day_key(site_id: Str, mode: Mode, date: Date) -> (Text, Text, Date) {
 pub fn State.poster(self, tx: Tx, site_id: Str) -> Text? {
   if tx.members.get(tx.user_id) is some(planner) { return "planner:{planner.name}" }
   (id, source) = try @sources.find(it => it.caller, tx.user_id)
-  if source.sites.has(site_id) { "source:{id}" } else { none }
+  if source.sites.any(assigned => assigned == site_id) { "source:{id}" } else { none }
 }
 
 pub State is saved_state.Stored {

@@ -10,6 +10,9 @@ import ./screening { UsableDay }
 
 // A permanent counter, and the groups that there would be without it.
 pub type Holdout { pub readonly site: Frozen<Profile>, groups: List<Group> }
+  claim every group in @groups {
+    every member in group.members { member.sample.site_id != @site.sample.site_id }
+  }
 
 pub fn Holdout.new(site: Frozen<Profile>, profiles: [Frozen<Profile>], mode: Mode) -> Holdout {
   others = profiles.filter(other => other.sample.site_id != site.sample.site_id)

@@ -11,9 +11,15 @@ pub data ScaledDay is Json { date: Date, count: Volume, factor: Factor, posted_b
 
 // `daily_average` is the mean of each day's count times its factor, to the nearest whole traveler.
 pub type Estimate { pub readonly days: List<ScaledDay>, pub readonly daily_average: Int }
+  claim @days.size > 0
+  claim 2 * (@daily_average * @days.size * 1_000_000 - millionths(@days)).abs()
+    <= @days.size * 1_000_000
+
+spec fn millionths(days: [ScaledDay]) -> Int { days.sum(day => day.count * day.factor.units) }
 
 fn Estimate.of(take days: List<ScaledDay>) -> Estimate {
   require days.size > 0
+  claim result.days == days
 
   var total: i128 = 0
   for day in days { total += i128(day.count) * i128(day.factor.units) }
@@ -43,6 +49,21 @@ pub data Expansion { estimate: Estimate, group: read Group }
 
 // Scales a short count by the group of its own mode whose shape is closest to it.
 pub fn expand(sample: Sample, candidates: [Group]) -> Expansion {
+  // Only counters of the count's own mode lend it factors.
+  claim if succeeds {
+    every member in result.group.members { member.sample.mode == sample.mode }
+  }
+
+  // The estimate lists each of the count's days, with the named group's factor for that day.
+  claim if succeeds {
+    result.estimate.days.size == sample.days.size and every index, day in sample.days {
+      listed = result.estimate.days[index]
+      listed.date == day.date
+        and listed.count == day.total
+        and listed.factor == result.group.factors[kind_of(day.date)]
+    }
+  }
+
   if sample.days.is_empty() { fail Obstacle.no_usable_days }
   if not candidates.any(group => group.mode == sample.mode) { fail Obstacle.no_permanent_counters }
 

@@ -22,9 +22,17 @@ pub type Group {
   pub readonly shape: Shape,
   pub readonly factors: List<Factor>,  // by kind of day
 }
+  claim every member in @members { member.sample.mode == @mode }
+  claim @factors == factors_of(@members)
 
 // Returns a group for each pattern that any of this mode's profiles has.
 pub fn group(profiles: [Frozen<Profile>], mode: Mode) -> List<Group> {
+  claim every found in result {
+    found.mode == mode and every member in found.members {
+      any profile in profiles { identical(profile, member) }
+    }
+  }
+
   var groups = List<Group>()
   for pattern in Pattern.all {
     members =

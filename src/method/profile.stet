@@ -11,7 +11,11 @@ pub data Sample { site_id: Text, mode: Mode, days: List<UsableDay> }
 pub const day_kinds = 12 * 7
 pub type DayKind = Int where 0 <= it < day_kinds
 
-pub fn kind_of(date: Date) -> DayKind { (date.month - 1) * 7 + date.weekday() - 1 }
+pub fn kind_of(date: Date) -> DayKind {
+  claim result / 7 + 1 == date.month and result % 7 + 1 == date.weekday()
+
+  (date.month - 1) * 7 + date.weekday() - 1
+}
 
 // The months, from 1 to 12, in which some day of the week has no counted traffic.
 pub fn Sample.months_with_gaps(self) -> List<Int> {

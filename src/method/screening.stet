@@ -24,8 +24,15 @@ pub data Screened { usable: List<UsableDay>, left_out: List<LeftOutDay> }
 
 // `days` are one counter's, in order, and `marks` are those that apply at its site.
 pub fn screen(days: [DatedCounts], marks: [Mark]) -> Screened {
+  claim every used in result.usable { not is_marked(used.date, marks) }
+  claim every used in result.usable {
+    any day in days { is_whole_sum(used, day) }
+  }
+
+  claim every used in result.usable { not stuck.stuck_dates(unmarked(days, marks)).has(used.date) }
+
   // Marked days go first, or a closure's zeros could make the days around it look stuck.
-  ordinary = days.filter(day => mark_on(day.date, marks) is none)
+  ordinary = unmarked(days, marks)
   stuck_dates = stuck.stuck_dates(ordinary)
   Screened {
     usable: ordinary.filter_map(day => usable_day(day, stuck_dates)),
@@ -36,6 +43,31 @@ pub fn screen(days: [DatedCounts], marks: [Mark]) -> Screened {
   }
 }
 
+// What was counted on marked days, if anything, makes no difference to the days that are used.
+pub proof fn marked_days_are_ignored(a: [DatedCounts], b: [DatedCounts], marks: [Mark]) {
+  require identical(unmarked(a, marks), unmarked(b, marks))
+
+  claim if screen(a, marks) returns first {
+    if screen(b, marks) returns second { first.usable == second.usable }
+  }
+}
+
+spec fn is_marked(date: Date, marks: [Mark]) -> Bool {
+  any mark in marks { mark.from <= date and date <= mark.through }
+}
+
+spec fn has_every_hour(day: DatedCounts) -> Bool {
+  every hours in day.counts.directions {
+    every count in hours { count is not none }
+  }
+}
+
+spec fn is_whole_sum(used: UsableDay, day: DatedCounts) -> Bool {
+  used.date == day.date
+    and has_every_hour(day)
+    and used.total == day.counts.directions.sum(hours => hours.sum(count => Int(count else 0)))
+}
+
 pub fn Screened.within(self, year: Int) -> Screened {
   Screened {
     usable: @usable.filter(day => day.date.year == year),
@@ -43,11 +75,20 @@ pub fn Screened.within(self, year: Int) -> Screened {
   }
 }
 
+fn unmarked(days: [DatedCounts], marks: [Mark]) -> List<DatedCounts> {
+  claim result == days.filter(day => not is_marked(day.date, marks))
+
+  days.filter(day => mark_on(day.date, marks) is none)
+}
+
 fn mark_on(date: Date, marks: [Mark]) -> read Mark? {
   marks.first_where(mark => mark.from <= date <= mark.through)
 }
 
 fn usable_day(day: DatedCounts, stuck_dates: Set<Date>) -> UsableDay? {
+  claim if result is some(used) { is_whole_sum(used, day) }
+  claim (result is not none) == (has_every_hour(day) and not stuck_dates.has(day.date))
+
   if stuck_dates.has(day.date) or not is_complete(day.counts) { return none }
   directions = day.counts.directions
   UsableDay {
