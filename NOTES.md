@@ -16,3 +16,30 @@
 6. An error is measured on sites that had no part in the factors that they were tested with.
 7. A count that was accepted is never lost or counted twice, and only a planner or a source that's
    assigned to the site can post one.
+
+## Other rules
+- A count that's posted again replaces the earlier one, whoever sent that. A null erases nothing.
+- An upload is saved whole or not at all. Each count is 0 to 100,000, for an hour that starts on the
+  site's clock, in 1970 or later, and is over. A device's clock may be five minutes fast.
+- A day runs from midnight to midnight in the site's time zone, so it may have 23 or 25 hours. On
+  those days, times of day are taken as hours since midnight. A day on which the clocks change by
+  part of an hour can't be posted.
+- A direction is stuck if it repeats a number from 5 up for 6 hours running, or one from 1 to 4 for
+  12. Such a run goes on past midnight and across gaps, and spoils each day that it touches.
+- A run of zeros is stuck, or real, by how many daytime hours (09:00 to 18:00) it has, and by the
+  direction's hourly mean in the 72 counted hours on each side. It's stuck from 1 daytime hour if
+  that mean is at least 100, from 4 if it's 10, from 9 if it's 1, and from 27 on any street. If
+  nothing else was counted, 1 is enough.
+- A day with no counts at all is listed as neither usable nor left out.
+- The weekend is Saturday and Sunday. A public holiday is an ordinary day unless it's marked.
+- A mark covers both modes. One that takes all of a month's Sundays, say, leaves that counter without
+  a whole year, and if it covers the city, that year has no factors.
+- A site has one estimate for each mode and calendar year, from all of its usable days in that year.
+  One usable weekday is enough. A weekend alone gets 422 `pattern_unknown`.
+- If two groups are equally close, the commuter one is used.
+- Estimates aren't stored. They follow the counts and marks as they are now, so keep a copy of a
+  reply that you publish.
+- With `factor_year`, the errors are that year's too, so they don't include any change in patterns
+  between the two years.
+- Sites and sources can't be removed. A source's key works until it's revoked or replaced, even if
+  the planner who issued it is removed.

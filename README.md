@@ -1,4 +1,103 @@
 # Annual Street Traffic Estimates
 
-An HTTP service that expands short bicycle and vehicle counts into yearly averages. SPEC.md
-describes it.
+An HTTP service that turns a week's bicycle or vehicle count into a daily average for the year. It
+borrows weekday and seasonal patterns from a city's permanent counters, shows the counts and
+factors behind each estimate, and measures its own error. One server is for one city.
+
+## Running it
+
+    stet build
+    ADMIN_NAME=admin ADMIN_PASSWORD='a long password' tmp/main
+
+It listens on `HOST` and `PORT` (127.0.0.1:8080), and saves to `DATA` (data/). Set `HOSTS` to the
+names that it's called by once it's deployed. The two `ADMIN_` settings are needed only the first
+time.
+
+This adds a permanent counter with a made-up year, has a contractor count another street for a week
+in May, and asks for that street's estimate:
+
+```sh
+api() { path=$1; shift; curl -sS "127.0.0.1:8080$path" -H "Authorization: Bearer $token" "$@"; echo; }
+field() { sed "s/.*\"$1\":\"\([^\"]*\)\".*/\1/"; }
+hours() { seq "$1" | awk "{ print $2 }" | paste -sd, -; }
+
+token=$(curl -sS 127.0.0.1:8080/login --json '{"name":"admin","password":"a long password"}' | field token)
+api /sites/bridge -X PUT --json '{"name":"Old Bridge","time_zone":"Europe/Oslo",
+  "bicycle":{"kind":"permanent","directions":["north"]}}'
+api /sites/elm -X PUT --json '{"name":"Elm Street","time_zone":"Europe/Oslo",
+  "bicycle":{"kind":"short","directions":["east"]}}'
+api /sites/bridge/counts/bicycle --json '{"direction":"north","start":"2026-01-01T00:00:00+01:00",
+  "counts":['"$(hours 8760 '($1 > 2160 && $1 < 6552 ? 40 : 20) + $1 % 2')"']}'
+api /marks --json '{"reason":"festival","from":"2026-05-09","through":"2026-05-09"}'
+
+api /sources/acme -X PUT --json '{"sites":["elm"]}'
+key=$(api /sources/acme/key --json '{}' | field key)
+(token=$key; api /sites/elm/counts/bicycle --json '{"direction":"east",
+  "start":"2026-05-04T00:00:00+02:00","counts":['"$(hours 168 '10 + $1 % 2')"']}')
+
+api /years/2026/bicycle/estimates/elm
+```
+
+## Routes
+`:mode` is `bicycle` or `vehicle`. Planners may call everything, apart from adding and removing
+planners, which is for the administrator. A source is a device or a contractor, and its key can only
+post counts for the sites that it's assigned to. Lists of sites, sources, marks and estimates take
+`limit` (up to 200) and `cursor`, which is the `next` of the page before.
+
+| Route | What it does |
+|-|-|
+| `POST /login`, `POST /logout` | Starts a session from `name` and `password`, or ends it |
+| `PUT /me/password` | Takes `old_password` and `new_password` |
+| `GET`, `POST /planners`, `DELETE /planners/:id` | Lists, adds (`name`, `password`) or removes planners |
+| `GET /sites`, `GET`, `PUT /sites/:id` | A site has a `name`, a `time_zone`, and for either mode or both a `kind` (`permanent` or `short`) and 1 to 4 `directions` |
+| `GET /sources`, `PUT /sources/:id` | Assigns a source to its `sites` |
+| `POST`, `DELETE /sources/:id/key` | Issues a key in place of the old one, or revokes it. Ten minutes after logging in, issuing needs your `password` |
+| `POST /sites/:id/counts/:mode` | Takes one `direction`'s hourly `counts` from `start`, for up to 366 days. **Send null for an hour that wasn't counted** |
+| `GET /sites/:id/counts/:mode?from=&through=` | Shows the hours as they were posted |
+| `DELETE /sites/:id/counts/:mode/:date` | Removes a day's counts |
+| `GET`, `POST /marks`, `DELETE /marks/:id` | A mark has a `reason` (`closure` or `festival`), `from`, `through`, and optionally a `note` and a `site`. Without a site it covers the city |
+| `GET /years/:year/:mode/days/:site` | Which counted days are usable, and why the others aren't |
+| `GET /years/:year/:mode/groups` | The groups and their factors, by month and then from Monday to Sunday |
+| `GET /years/:year/:mode/estimates`, `…/estimates/:site` | Daily averages. Add `factor_year=` to borrow another year's factors, as you must until about December 7 |
+| `GET /years/:year/:mode/accuracy` | The errors of one-week counts, overall, by site and by month |
+| `GET /healthz` | Whether the server is up |
+
+## The method
+1. **Screening.** A day is usable if it isn't marked, every hour of every direction was counted, and
+   no direction was stuck. NOTES.md says what counts as stuck.
+2. **Permanent counters.** There are 84 kinds of day, one for each day of the week in each month. A
+   counter with usable traffic on all of them has a `measured` average, in which each kind weighs as
+   much as it does in the calendar. Any other is scaled like a short count.
+3. **Groups.** A site's `weekend_share` compares a weekend day with a weekday, and its
+   `morning_share` compares 07:00–09:00 with 11:00–13:00 on weekdays. It's a `leisure` site if the
+   first is larger, and otherwise a `commuter` one. A group's factor for a kind of day is 1 over its
+   members' mean level on those days, where a member's yearly average is 1.
+4. **Estimates.** A short count takes the group of its mode whose two shares are nearest its own.
+   Its `daily_average`, for all directions together, is the mean of each day's `count` × `factor`.
+5. **Errors.** Each permanent site of that group is left out in turn, and estimated from the same
+   days of the week as the count, in the nine weeks around it. `errors` has the mean error
+   (`bias_percent`), its mean size (`mean_percent`) and the size that nine in ten stayed within
+   (`p90_percent`). It's null if there was nothing to test on. With few sites in `tested_on`, or a
+   street that's much quieter than they are, expect the real error to be larger.
+
+## What's proved and what's tested
+These are proved of the functions in src/method, for any input that they return an answer for:
+- A day is used only if every hour of each of its directions was counted, and its total is their sum.
+- A marked day is never used, and what was counted on it makes no difference to which other days are
+  used, or to their totals.
+- A day that was found to be stuck is never used. Finding them is only tested.
+- A short count is scaled only by a group whose members all count the same mode.
+- A scaled estimate lists each usable day of the count, with its total and the named group's factor
+  for that month and day of the week. Any estimate's average is the mean of its listed counts times
+  their factors, to the nearest whole number.
+- A site that's held out to measure an error is in none of the groups that it's tested with.
+
+These are checked on every change to the data: only planners change sites, sources and marks; a
+source only posts for its own sites; a stored day has all of its counter's directions; and a
+counter that has counts keeps its directions and time zone.
+
+The rest is only tested, which includes reading the right counts and marks from the store, putting
+hours into local days, the arithmetic of factors and errors, choosing the closest group, giving an
+estimate whenever one is possible, and writing the replies. The tests use a made-up town whose true
+averages are known. They also upload at the same time through crashes and disk faults, call the
+routes as each kind of caller, and send the largest upload to the built server.
