@@ -1,0 +1,111 @@
+import /src/model/counts { CountedDay }
+import ./town { on }
+
+// Each direction has the same number of hours from January 1 on, and the last day is filled up with
+// hours that weren't counted.
+fn days_of(directions: [List<Count?>]) -> List<DatedCounts> {
+  List.filled_by(directions[0].size.ceil_div(24), day => DatedCounts {
+    date: date_of(day * 24),
+    counts: CountedDay {
+      directions: directions.map(
+        hours => List.filled_by(24, hour => hours.get(day * 24 + hour) else none)
+      ),
+    },
+  })
+}
+
+fn date_of(hour: Int) -> Date { on(1, 1).plus_days(hour / 24) else panic("that's a date") }
+
+// An even number of hours has a mean of `level`, with no number twice running.
+fn around(level: Int, hours: Size) -> List<Count?> {
+  List.filled_by(hours, hour => Count.of(level + hour % 2 * 2 - 1))
+}
+
+fn repeated(count: Count?, hours: Size) -> List<Count?> { List<Count?>.filled(hours, count) }
+
+fn found_in(directions: [List<Count?>]) -> List<Date> {
+  stuck_dates(days_of(directions)).keys().sorted()
+}
+
+test "any of a counter's directions can spoil a day" {
+  size = each(1..=max_directions)
+  var directions = List.filled(size, around(50, 72))
+  expect found_in(directions).is_empty()
+
+  directions[each(0..size)] = around(50, 30) + repeated(7, 6) + around(50, 36)
+  expect found_in(directions) == [on(1, 2)]
+}
+
+// One empty hour at noon is stuck if the mean around it is 100. Here it's 99, until the counted
+// hour that's `distance` away from it has a crowd, which is just enough.
+fn crowd_makes_noon_stuck(distance: Int, uncounted: Size) -> Bool {
+  side = around(99, 108 - uncounted)
+  var hours = side + repeated(none, uncounted) + repeated(0, 1) + repeated(none, uncounted) + side
+  at = 108 + distance + distance.sign() * uncounted
+  hours[at] = (hours[at] else panic("it was counted")) + 144
+  found_in([hours]) == [on(1, 5)]
+}
+
+test "zeros are judged by the 72 counted hours on each side" {
+  (side, uncounted) = (each(-1, 1), each(0, 30))
+  expect crowd_makes_noon_stuck(side, uncounted) and crowd_makes_noon_stuck(side * 72, uncounted)
+  expect not crowd_makes_noon_stuck(side * 73, uncounted)
+}
+
+test "daytime is from 09:00 to 18:00" {
+  hour = each(0..24)
+  var hours = around(500, 24)
+  hours[hour] = 0
+  expect found_in([hours]).is_empty() == (hour < 9 or hour > 17)
+}
+
+test "a counter that only ever counted one empty daytime hour is stuck" {
+  expect found_in([repeated(none, 12) + repeated(0, 1)]) == [on(1, 1)]
+  expect found_in([repeated(0, 9)]).is_empty()
+}
+
+// The rules in NOTES.md, asked of each hour by itself.
+fn is_plainly_stuck(hours: [Count?], hour: Size) -> Bool {
+  count = hours[hour] else return false
+  var counted = List<Int>()
+  for at, sent in hours {
+    if sent is not none { counted.push(at) }
+  }
+
+  before = counted.filter(at => at < hour and hours[at] != count).last() else -1
+  after = counted.first_where(at => at > hour and hours[at] != count) else hours.size
+  run = counted.filter(at => before < at < after)
+  if count > 0 { return run.size >= 12 or (count >= 5 and run.size >= 6) }
+
+  daytime = run.count(at => at % 24 is 9..=17)
+  nearby = counted.filter(at => at <= before).last_items(72)
+    + counted.filter(at => at >= after).first_items(72)
+  if nearby.is_empty() { return daytime >= 1 }
+  mean = F64(nearby.sum(at => Int(hours[at] else 0))) / F64(nearby.size)
+  daytime >= 27
+    or (daytime >= 9 and mean >= 1.0)
+    or (daytime >= 4 and mean >= 10.0)
+    or (daytime >= 1 and mean >= 100.0)
+}
+
+type Length = Int where 1 <= it <= 80
+type Level = Int where 1 <= it <= 300
+type Repeated = u32 where it <= 6
+type Spell = working(Level, Length) | frozen(Repeated, Length) | empty(Length) | silent(Length)
+type Spells = List<Spell> where 1 <= it.size <= 8
+
+test "stuck days are those that a plain reading of the rules finds" (spells: Spells) {
+  hours = spells.flat_map(spell => match spell {
+    :working(level, length) => around(level, length)
+    :frozen(count, length) => repeated(count, length)
+    :empty(length) => repeated(0, length)
+    :silent(length) => repeated(none, length)
+  })
+
+  var expected = List<Date>()
+  for hour in 0..hours.size {
+    if is_plainly_stuck(hours, hour) { _ = expected.push_unique(date_of(hour)) }
+  }
+
+  expect found_in([hours]) == expected
+}
