@@ -32,6 +32,30 @@ test "weekdays alone show the pattern, and a weekend alone doesn't" {
   expect expand(sample("elm", :leisure, 5, []), candidates) fails :no_usable_days
 }
 
+// The town's commuters have a weekend share of 1/3 and a morning share of 3/4, and its people at
+// leisure have 3/4 and 1/4. This street has 1,000 travelers on a weekday, and 100 of them come in
+// the morning or at midday.
+fn pattern_chosen(morning: Volume, weekend_total: Volume?) -> Pattern {
+  weekday = UsableDay { date: on(5, 8), total: 1000, morning, midday: 100 - morning, posted_by: [] }
+  var counted = Sample { site_id: "elm", mode: :bicycle, days: [weekday] }
+  if weekend_total is some(total) {
+    counted.days.push(UsableDay { ..weekday, date: on(5, 9), total })
+  }
+
+  expand(counted, town_groups(:bicycle)).group.pattern
+}
+
+// Either share can outweigh the other, and a tie goes to the commuters.
+test pattern_chosen {
+  55, 3000 => :leisure
+  45, 500  => :commuter
+  25, 500  => :leisure
+  75, 3000 => :commuter
+  49, none => :leisure
+  50, none => :commuter
+  51, none => :commuter
+}
+
 test "a bicycle count takes a poor bicycle match, or none, before a perfect match among cars" {
   counted = sample("elm", :commuter, 5, on(5, 4).through(on(5, 10)))
   cars = town_groups(:vehicle)

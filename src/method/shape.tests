@@ -7,3 +7,37 @@ test "a shape compares average days, and has only the shares that its days show"
   expect Shape.of(week[..5]) == Shape { weekend_share: none, morning_share: 0.75 }
   expect Shape.of(week[5..]) == Shape { weekend_share: none, morning_share: none }
 }
+
+fn distance_to(weekend_share: F64?, morning_share: F64?) -> F64? {
+  (ours, theirs) =
+    (Shape { weekend_share: 0.25, morning_share: 0.5 }, Shape { weekend_share, morning_share })
+  expect ours.distance(theirs) == theirs.distance(ours)
+  ours.distance(theirs)
+}
+
+test "a distance adds the squared gaps of the shares that both shapes have" {
+  expect distance_to(0.25, 0.5) == 0.0
+  expect distance_to(0.75, 0.5) == 0.25
+  expect distance_to(0.25, 0.25) == 0.0625
+  expect distance_to(0.75, 0.25) == 0.3125
+  expect distance_to(0.75, none) == 0.25
+  expect distance_to(none, 0.25) == 0.0625
+  expect distance_to(none, none) is none
+}
+
+test "a site is for leisure only if its weekend share is the larger" {
+  expect Shape { weekend_share: 0.3, morning_share: 0.2 }.pattern() == :leisure
+  expect Shape { weekend_share: 0.7, morning_share: 0.8 }.pattern() == :commuter
+  expect Shape { weekend_share: 0.4, morning_share: 0.4 }.pattern() == :commuter
+  expect Shape { weekend_share: 0.51, morning_share: none }.pattern() == :leisure
+  expect Shape { weekend_share: 0.5, morning_share: none }.pattern() == :commuter
+}
+
+test "a group's share is the mean of those that its members have" {
+  shapes = [
+    Shape { weekend_share: 0.25, morning_share: none },
+    Shape { weekend_share: 0.75, morning_share: 0.125 },
+  ]
+  expect Shape.mean(shapes) == Shape { weekend_share: 0.5, morning_share: 0.125 }
+  expect Shape.mean(shapes[..1]) == shapes[0]
+}
