@@ -30,6 +30,7 @@
   direction's hourly mean in the 72 counted hours on each side. It's stuck from 1 daytime hour if
   that mean is at least 100, from 4 if it's 10, from 9 if it's 1, and from 27 on any street. If
   nothing else was counted, 1 is enough.
+- Looking for stuck runs skips marked days, and goes no more than a week outside the year.
 - A day with no counts at all is listed as neither usable nor left out.
 - The weekend is Saturday and Sunday. A public holiday is an ordinary day unless it's marked.
 - A mark covers both modes. One that takes all of a month's Sundays, say, leaves that counter without

@@ -93,6 +93,24 @@ test "this year's count can borrow last year's factors" {
   })
 }
 
+test "the list borrows an earlier or a later year's factors too" {
+  with_server(() => {
+    planner = planner_with_count()
+    add_permanent(planner, "lake", :leisure, 10)
+    for year in [2025, 2027] {
+      february = Date.of(year, 2, 1) else panic("that's a date")
+      post_traffic(planner, "elm", :leisure, 6, february.through(february.with_day(7)))
+      path = "/years/{year}/bicycle/estimates"
+      expect planner.get(path).json_at("unestimated")
+        == `[{"site":"elm","reason":"no_permanent_counters"}]`
+      listed = planner.get("{path}?factor_year=2026")
+      expect listed.int_at("estimates.0.year") == year
+        and listed.int_at("estimates.0.group.year") == 2026
+      expect listed.json_at("estimates.0") == planner.get("{path}/elm?factor_year=2026").body
+    }
+  })
+}
+
 test "the list has each counted site's estimate, or why it has none" {
   with_server(() => {
     planner = planner_with_count()

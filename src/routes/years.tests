@@ -99,3 +99,19 @@ test "a festival's crowds change the factors until it's marked" {
     expect planner.get("/years/2026/bicycle/groups").json_at("groups.0.factors") == factors
   })
 }
+
+test "a closure that began in the autumn before shapes none of the year's factors" {
+  with_server(() => {
+    planner = admin()
+    add_permanent(planner, "lake", :leisure, 10)
+    factors = planner.get("/years/2026/bicycle/groups").json_at("groups.0.factors")
+
+    post_traffic(planner, "lake", :leisure, 1, on(1, 1).through(on(1, 10)))
+    expect planner.get("/years/2026/bicycle/groups").json_at("groups.0.factors") != factors
+    _ = planner.post(
+      "/marks",
+      `{"reason":"closure","from":"2025-10-01","through":"2026-01-10","site":"lake"}`,
+    )
+    expect planner.get("/years/2026/bicycle/groups").json_at("groups.0.factors") == factors
+  })
+}
