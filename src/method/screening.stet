@@ -3,6 +3,7 @@ import json { Json }
 import time { Date }
 import /src/model/counts { Count, CountedDay, DatedCounts }
 import /src/model/mark { Mark }
+import ./date_order { dates_rise }
 import ./stuck
 
 // Travelers in all of a site's directions, over a day or a part of one.
@@ -29,11 +30,35 @@ pub fn screen(days: [DatedCounts], marks: [Mark]) -> Screened {
     any day in days { is_whole_sum(used, day) }
   }
 
-  claim every used in result.usable { not stuck.stuck_dates(unmarked(days, marks)).has(used.date) }
+  spec found_stuck = stuck.stuck_dates(unmarked(days, marks))
+  claim every used in result.usable { not found_stuck.has(used.date) }
+
+  // Each day is in one list or the other, and it's used unless there's a reason not to.
+  claim every day in days {
+    if is_sound(day, marks, found_stuck) {
+      any used in result.usable { used.date == day.date }
+    } else {
+      any left in result.left_out { left.date == day.date }
+    }
+  }
+
+  claim if dates_rise(days, day => day.date) { dates_rise(result.usable, used => used.date) }
+  claim every left in result.left_out {
+    any day in days {
+      day.date == left.date and is_reason(left.reason, day, marks, found_stuck)
+    }
+  }
 
   // Marked days go first, or a closure's zeros could make the days around it look stuck.
   ordinary = unmarked(days, marks)
   stuck_dates = stuck.stuck_dates(ordinary)
+  proof date_order.filter_keeps_order(days, day => day.date, day => not is_marked(day.date, marks))
+  proof date_order.filter_map_keeps_order(
+    ordinary,
+    day => day.date,
+    day => usable_day(day, stuck_dates),
+    used => used.date,
+  )
   Screened {
     usable: ordinary.filter_map(day => usable_day(day, stuck_dates)),
     left_out: days.filter_map(day => LeftOutDay {
@@ -65,7 +90,31 @@ spec fn has_every_hour(day: DatedCounts) -> Bool {
 spec fn is_whole_sum(used: UsableDay, day: DatedCounts) -> Bool {
   used.date == day.date
     and has_every_hour(day)
-    and used.total == day.counts.directions.sum(hours => hours.sum(count => Int(count else 0)))
+    and used.total == day.counts.directions.sum(hours => added_up(hours))
+    and used.morning == day.counts.directions.sum(hours => added_up(hours[7..9]))
+    and used.midday == day.counts.directions.sum(hours => added_up(hours[11..13]))
+    and used.posted_by == day.counts.posted_by
+}
+
+spec fn added_up(hours: [Count?]) -> Int { hours.sum(count => Int(count else 0)) }
+
+spec fn is_sound(day: DatedCounts, marks: [Mark], stuck_dates: Set<Date>) -> Bool {
+  not is_marked(day.date, marks) and not stuck_dates.has(day.date) and has_every_hour(day)
+}
+
+// A mark comes before being stuck, and that comes before a missing hour.
+spec fn is_reason(reason: Flaw, day: DatedCounts, marks: [Mark], stuck_dates: Set<Date>) -> Bool {
+  match reason {
+    :closure => any mark in marks {
+      mark.reason == :closure and mark.from <= day.date <= mark.through
+    }
+    :festival => any mark in marks {
+      mark.reason == :festival and mark.from <= day.date <= mark.through
+    }
+    :stuck => not is_marked(day.date, marks) and stuck_dates.has(day.date)
+    :missing_hours =>
+      not is_marked(day.date, marks) and not stuck_dates.has(day.date) and not has_every_hour(day)
+  }
 }
 
 pub fn Screened.within(self, year: Int) -> Screened {
@@ -101,6 +150,9 @@ fn usable_day(day: DatedCounts, stuck_dates: Set<Date>) -> UsableDay? {
 }
 
 fn flaw(day: DatedCounts, marks: [Mark], stuck_dates: Set<Date>) -> Flaw? {
+  claim (result is none) == is_sound(day, marks, stuck_dates)
+  claim if result is some(reason) { is_reason(reason, day, marks, stuck_dates) }
+
   if mark_on(day.date, marks) is some(mark) {
     return match mark.reason {
       :closure => :closure
