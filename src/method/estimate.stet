@@ -27,6 +27,15 @@ fn Estimate.of(take days: List<ScaledDay>) -> Estimate {
   Estimate { daily_average: Int((total + divisor / 2) / divisor), days }
 }
 
+// Whether an estimate lists just these days, each with its total and with who posted it.
+pub spec fn lists(listed: [ScaledDay], days: [UsableDay]) -> Bool {
+  listed.size == days.size and every index, day in days {
+    listed[index].date == day.date
+      and listed[index].count == day.total
+      and listed[index].posted_by == day.posted_by
+  }
+}
+
 fn scale(day: UsableDay, factor: Factor) -> ScaledDay {
   ScaledDay { date: day.date, count: day.total, factor, posted_by: day.posted_by }
 }
@@ -34,6 +43,13 @@ fn scale(day: UsableDay, factor: Factor) -> ScaledDay {
 // A counter with a whole year borrows nothing. Its factors only make up for its own missing days,
 // and are all 1 if there are none.
 pub fn measure(profile: Profile) -> Estimate {
+  claim lists(result.days, profile.sample.days)
+  claim every listed in result.days {
+    listed.factor == groups.to_factor(
+      profile.weights[kind_of(listed.date)] * (F64(result.days.size) / F64(profile.days_in_year))
+    )
+  }
+
   counted_share = F64(profile.sample.days.size) / F64(profile.days_in_year)
   Estimate.of(
     profile.sample.days.map(
@@ -56,12 +72,26 @@ pub fn expand(sample: Sample, candidates: [Group]) -> Expansion {
 
   // The estimate lists each of the count's days, with the named group's factor for that day.
   claim if succeeds {
-    result.estimate.days.size == sample.days.size and every index, day in sample.days {
-      listed = result.estimate.days[index]
-      listed.date == day.date
-        and listed.count == day.total
-        and listed.factor == result.group.factors[kind_of(day.date)]
+    lists(result.estimate.days, sample.days) and every listed in result.estimate.days {
+      listed.factor == result.group.factors[kind_of(listed.date)]
     }
+  }
+
+  spec shape = Shape.of(sample.days)
+  claim if succeeds {
+    any index, chosen in candidates {
+      identical(chosen, result.group) and is_closest(index, candidates, sample.mode, shape)
+    }
+  }
+
+  // It's refused only for the reason that it gives.
+  claim (fails Obstacle.no_usable_days) == sample.days.is_empty()
+  claim if fails Obstacle.no_permanent_counters {
+    every group in candidates { group.mode != sample.mode }
+  }
+
+  claim if fails Obstacle.pattern_unknown {
+    every group in candidates { gap(group, sample.mode, shape) is none }
   }
 
   if sample.days.is_empty() { fail Obstacle.no_usable_days }
@@ -72,10 +102,40 @@ pub fn expand(sample: Sample, candidates: [Group]) -> Expansion {
   Expansion { estimate, group }
 }
 
+// How far a group is from a count, or none if they can't be compared.
+spec fn gap(group: Group, mode: Mode, shape: Shape) -> F64? {
+  distance = try shape.distance(group.shape)
+  if group.mode == mode and distance < F64.infinity() { distance } else { none }
+}
+
 // A tie goes to the earlier group.
+spec fn is_closest(chosen: Int, candidates: [Group], mode: Mode, shape: Shape) -> Bool {
+  0 <= chosen < candidates.size
+    and gap(candidates[chosen], mode, shape) is some(least)
+    and every index, group in candidates {
+      if gap(group, mode, shape) is some(distance) {
+        least < distance or (least == distance and chosen <= index)
+      }
+    }
+}
+
 fn closest(candidates: [Group], mode: Mode, shape: Shape) -> read Group? {
+  claim match result {
+    some(found) => any index, chosen in candidates {
+      identical(chosen, found) and is_closest(index, candidates, mode, shape)
+    }
+    none => every group in candidates { gap(group, mode, shape) is none }
+  }
+
   var best: Size? = none, least = F64.infinity()
   for index, group in candidates {
+    invariant match best {
+      some(chosen) => is_closest(chosen, candidates[..index], mode, shape)
+        and gap(candidates[chosen], mode, shape) == least
+      none => least == F64.infinity()
+        and every earlier in candidates[..index] { gap(earlier, mode, shape) is none }
+    }
+
     if group.mode != mode { continue }
     distance = shape.distance(group.shape) else continue
     if distance < least { (best, least) = (some(index), distance) }

@@ -24,6 +24,7 @@ pub type Group {
 }
   claim every member in @members { member.sample.mode == @mode }
   claim @factors == factors_of(@members)
+  claim identical(@shape, Shape.mean(@members.map(member => member.shape)))
 
 // Returns a group for each pattern that any of this mode's profiles has.
 pub fn group(profiles: [Frozen<Profile>], mode: Mode) -> List<Group> {
@@ -31,6 +32,25 @@ pub fn group(profiles: [Frozen<Profile>], mode: Mode) -> List<Group> {
     found.mode == mode and every member in found.members {
       any profile in profiles { identical(profile, member) }
     }
+  }
+
+  // A group has all the sites with its pattern, no site is left out, and commuters come first.
+  claim every found in result {
+    found.members.size > 0
+      and identical(
+        found.members,
+        profiles.filter(
+          profile => profile.sample.mode == mode and profile.shape.pattern() == found.pattern
+        ),
+      )
+  }
+
+  claim every profile in profiles {
+    profile.sample.mode != mode or any found in result { found.pattern == profile.shape.pattern() }
+  }
+
+  claim every index in 1..result.size {
+    result[index - 1].pattern == :commuter and result[index].pattern == :leisure
   }
 
   var groups = List<Group>()
@@ -48,6 +68,10 @@ pub fn group(profiles: [Frozen<Profile>], mode: Mode) -> List<Group> {
 // Each member counts the same, however busy it is. Averaging levels, and not their factors, keeps
 // one site's nearly empty winter Sunday from swamping the rest.
 fn factors_of(members: [Frozen<Profile>]) -> List<Factor> {
+  claim result.size == day_kinds and every kind, factor in result {
+    factor == to_factor(F64(members.size) / members.sum(member => member.levels[kind]))
+  }
+
   List.filled_by(
     day_kinds,
     kind => to_factor(F64(members.size) / members.sum(member => member.levels[kind])),
