@@ -1,52 +1,146 @@
 // Reads one mode's counts for one year out of the store, for the method. Nothing that's worked out
 // from them is saved, so a new mark or a corrected count shows in the next reply.
 import time { Date }
+import ./method/date_order { dates_rise }
 import ./method/profile { Profile, Sample }
 import ./method/screening { Screened }
 import ./model/counts { DatedCounts }
 import ./model/mark { Mark }
 import ./model/site { Mode }
+import ./on_record
 import ./state { day_key, State }
 
 pub type Year = Int where 1970 <= it <= 9998
 
 pub type Survey {
+  pub readonly state: read State,
   pub readonly mode: Mode,
   pub readonly year: Year,
   first: Date,
   last: Date,
   marks: List<Mark>,
 }
+  claim @first == Date { year: @year - 1, month: 12, day: 25 }
+  claim @last == Date { year: @year + 1, month: 1, day: 7 }
+  // It has just the stored marks that touch those days.
+  claim every mark in @marks {
+    any id: Text { @state.marks.row(id) == mark }
+  }
+  claim every id: Text {
+    if @state.marks.row(id) is some(mark) {
+      mark.through < @first or @last < mark.from or @marks.has(mark)
+    }
+  }
 
 pub fn Survey.new(state: State, mode: Mode, year: Year) -> Survey {
+  claim identical(result.state, state) and result.mode == mode and result.year == year
+
   // A counter may stick over New Year, so screening sees a week of the years on either side.
   first = Date { year: year - 1, month: 12, day: 25 }
   last = Date { year: year + 1, month: 1, day: 7 }
   marks = state.marks.all().values().filter(mark => mark.from <= last and first <= mark.through)
-  Survey { mode, year, first, last, marks }
+  Survey { state, mode, year, first, last, marks }
 }
 
-pub fn Survey.screen(self, state: State, site_id: Str) -> Screened {
-  days = state.days.all()
-    .from(day_key(site_id, @mode, @first))
-    .through(day_key(site_id, @mode, @last))
-    .map(row => DatedCounts { date: row.key().2, counts: row.value() })
-  marks = @marks.filter(mark => mark.site is none or mark.site == site_id)
-  screening.screen(days, marks).within(@year)
+fn Survey.days_at(self, site_id: Str) -> List<DatedCounts> {
+  claim identical(
+    result,
+    @first.through(@last).filter_map(date => on_record.counted(@state, site_id, @mode, date)),
+  )
+  claim dates_rise(result, day => day.date)
+
+  dates = @first.through(@last)
+  proof date_order.filter_map_keeps_order(
+    dates,
+    date => date,
+    date => on_record.counted(@state, site_id, @mode, date),
+    day => day.date,
+  )
+  dates.filter_map(date => DatedCounts {
+    date,
+    counts: try @state.days.get(day_key(site_id, @mode, date)),
+  })
 }
 
-pub fn Survey.sample(self, state: State, site_id: Str) -> Sample {
-  Sample { site_id, mode: @mode, days: @screen(state, site_id).usable }
+fn Survey.marks_at(self, site_id: Str) -> List<Mark> {
+  claim every mark in result {
+    (mark.site is none or mark.site == site_id) and any id: Text { @state.marks.row(id) == mark }
+  }
+
+  claim every date: Date {
+    if @first <= date <= @last {
+      screening.is_marked(date, result) == on_record.is_marked(@state, site_id, date)
+    }
+  }
+
+  @marks.filter(mark => mark.site is none or mark.site == site_id)
+}
+
+pub fn Survey.screen(self, site_id: Str) -> Screened {
+  claim on_record.are_usable(result.usable, @state, site_id, @mode, @year)
+  claim on_record.are_left_out(result.left_out, @state, site_id, @mode, @year)
+
+  (days, marks) = (@days_at(site_id), @marks_at(site_id))
+  prove every day in days {
+    @first <= day.date <= @last and on_record.counted(@state, site_id, @mode, day.date) == day
+  }
+
+  prove every date: Date {
+    if date.year == @year and on_record.counted(@state, site_id, @mode, date) is some(day) {
+      days.has(day)
+    }
+  }
+
+  proof filter_same(
+    days,
+    day => not screening.is_marked(day.date, marks),
+    day => not on_record.is_marked(@state, site_id, day.date),
+  )
+  screened = screening.screen(days, marks)
+  prove identical(
+    days.filter(day => not screening.is_marked(day.date, marks)),
+    on_record.ordinary_days(@state, site_id, @mode, @year),
+  )
+  spec found_stuck = on_record.stuck_dates(@state, site_id, @mode, @year)
+  prove every used in screened.usable {
+    on_record.counted(@state, site_id, @mode, used.date) is some(day)
+      and on_record.is_sound(day, @state, site_id, found_stuck)
+      and screening.is_whole_sum(used, day)
+  }
+
+  prove every left in screened.left_out {
+    on_record.counted(@state, site_id, @mode, left.date) is some(day)
+      and on_record.is_reason(left.reason, day, @state, site_id, found_stuck)
+  }
+
+  prove every day in days {
+    if on_record.is_sound(day, @state, site_id, found_stuck) {
+      any used in screened.usable { used.date == day.date }
+    } else {
+      any left in screened.left_out { left.date == day.date }
+    }
+  }
+
+  proof date_order.filter_keeps_order(
+    screened.usable,
+    used => used.date,
+    used => used.date.year == @year,
+  )
+  screened.within(@year)
+}
+
+pub fn Survey.sample(self, site_id: Str) -> Sample {
+  Sample { site_id, mode: @mode, days: @screen(site_id).usable }
 }
 
 // The permanent counters. Those in `patchy` have too many gaps this year to lend their patterns.
 pub data Network { profiles: List<Frozen<Profile>> = [], patchy: List<Sample> = [] }
 
-pub fn Survey.network(self, state: State) -> Network {
+pub fn Survey.network(self) -> Network {
   var network = Network {}
-  for row in state.sites.all() {
+  for row in @state.sites.all() {
     if row.value().counter(@mode)?.kind != :permanent { continue }
-    sample = @sample(state, row.key())
+    sample = @sample(row.key())
     match Profile.of(sample, @year) {
       some(profile) => network.profiles.push(Frozen.of(profile))
       none => network.patchy.push(sample)

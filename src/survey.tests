@@ -16,7 +16,7 @@ fn days_left_by_mark(from: Str, through: Str) -> Text {
   }
 
   state.marks.put("1", Mark { reason: :closure, from: date(from), through: date(through) })
-  Survey(state, :bicycle, 2026).sample(state, "elm").days.map(day => "{day.date}").join(" ")
+  Survey(state, :bicycle, 2026).sample("elm").days.map(day => "{day.date}").join(" ")
 }
 
 test days_left_by_mark {
@@ -32,10 +32,10 @@ test "a closure just outside the year doesn't make a night inside it look stuck"
   var state = State {}
   put_day(edit state, "elm", :bicycle, closed, _ => 0)
   put_day(edit state, "elm", :bicycle, open, hour => if hour is 1..=22 { 50 + hour } else { 0 })
-  expect Survey(state, :bicycle, 2026).sample(state, "elm").days.is_empty()
+  expect Survey(state, :bicycle, 2026).sample("elm").days.is_empty()
 
   state.marks.put("1", Mark { reason: :closure, from: closed, through: closed })
-  expect Survey(state, :bicycle, 2026).sample(state, "elm").days.size == 1
+  expect Survey(state, :bicycle, 2026).sample("elm").days.size == 1
 }
 
 test "a run is followed across a gap for a week outside the year, and no further" {
@@ -50,5 +50,5 @@ test "a run is followed across a gap for a week outside the year, and no further
     put_day(edit state, "elm", :bicycle, day, hour => if hour is 3..=20 { hour } else { 40 })
   }
 
-  expect Survey(state, :bicycle, 2026).sample(state, "elm").days.is_empty() == is_seen
+  expect Survey(state, :bicycle, 2026).sample("elm").days.is_empty() == is_seen
 }

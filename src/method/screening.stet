@@ -77,17 +77,17 @@ pub proof fn marked_days_are_ignored(a: [DatedCounts], b: [DatedCounts], marks: 
   }
 }
 
-spec fn is_marked(date: Date, marks: [Mark]) -> Bool {
+pub spec fn is_marked(date: Date, marks: [Mark]) -> Bool {
   any mark in marks { mark.from <= date and date <= mark.through }
 }
 
-spec fn has_every_hour(day: DatedCounts) -> Bool {
+pub spec fn has_every_hour(day: DatedCounts) -> Bool {
   every hours in day.counts.directions {
     every count in hours { count is not none }
   }
 }
 
-spec fn is_whole_sum(used: UsableDay, day: DatedCounts) -> Bool {
+pub spec fn is_whole_sum(used: UsableDay, day: DatedCounts) -> Bool {
   used.date == day.date
     and has_every_hour(day)
     and used.total == day.counts.directions.sum(hours => added_up(hours))

@@ -29,7 +29,7 @@ data Borrowing is http.Query { factor_year: Year? }
 data Lender { year: Year, groups: List<Group>, holdouts: List<Holdout> }
 
 fn Lender.new(state: State, mode: Mode, year: Year) -> Lender {
-  profiles = Survey(state, mode, year).network(state).profiles
+  profiles = Survey(state, mode, year).network().profiles
   holdouts = profiles.map(profile => Holdout(profile, profiles, mode))
   Lender { year, groups: groups.group(profiles, mode), holdouts }
 }
@@ -126,13 +126,7 @@ fn show(
     counter = years.find_counter(state, site_id, mode)
     survey = Survey(state, mode, year)
     lender = Lender(state, mode, borrowing.factor_year else year)
-    estimate_site(
-      survey,
-      lender,
-      site_id,
-      counter.kind,
-      survey.screen(state, site_id),
-    ) catch obstacle {
+    estimate_site(survey, lender, site_id, counter.kind, survey.screen(site_id)) catch obstacle {
       fail refusal(obstacle)
     }
   })
@@ -180,7 +174,7 @@ fn list(
       .page(paging.cursor, paging.limit, (id, site) => some((id, (try site.counter(mode)).kind)))
     var reply = EstimatesReply { next: page.next }
     for (site_id, kind) in page.items {
-      screened = survey.screen(state, site_id)
+      screened = survey.screen(site_id)
       if screened.usable.is_empty() and screened.left_out.is_empty() { continue }
       reply.estimates.push(estimate_site(survey, lender, site_id, kind, screened) catch reason {
         reply.unestimated.push(Unestimated { site: site_id, reason })

@@ -39,7 +39,7 @@ fn show_days(
 ) -> DaysReply {
   database.read(request, state => {
     _ = find_counter(state, site_id, mode)
-    screened = Survey(state, mode, year).screen(state, site_id)
+    screened = Survey(state, mode, year).screen(site_id)
     DaysReply {
       usable: screened.usable.map(day => DayTotal { date: day.date, count: day.total }),
       left_out: screened.left_out,
@@ -73,7 +73,7 @@ fn GroupReply.of(group: Group) -> GroupReply {
 
 fn show_groups(_: SignedIn<Text>, request: Request, year: Year, mode: Mode) -> GroupsReply {
   database.read(request, state => {
-    network = Survey(state, mode, year).network(state)
+    network = Survey(state, mode, year).network()
     GroupsReply {
       groups: groups.group(network.profiles, mode).map(group => GroupReply.of(group)),
       ungrouped: network.patchy.map(sample => PatchyReply {
@@ -93,7 +93,7 @@ AccuracyReply is Json { writes_null = true }
 
 fn show_accuracy(_: SignedIn<Text>, request: Request, year: Year, mode: Mode) -> AccuracyReply {
   database.read(request, state => {
-    profiles = Survey(state, mode, year).network(state).profiles
+    profiles = Survey(state, mode, year).network().profiles
     var by_site = List<SiteErrors>(), trials = List<Trial>()
     for profile in profiles {
       own = Holdout(profile, profiles, mode).weekly_trials()

@@ -1,0 +1,115 @@
+// What the store holds about a counter, in the terms that claims use. None of this runs, and it
+// reads the tables by itself, so that a slip in survey.stet can't hide here too.
+import time { Date }
+import ./method/date_order { dates_rise }
+import ./method/screening { Flaw, LeftOutDay, UsableDay, has_every_hour, is_whole_sum }
+import ./method/stuck
+import ./model/counts { DatedCounts }
+import ./model/mark { Mark, Reason }
+import ./model/site { Mode }
+import ./state { State }
+import ./survey { Year }
+
+pub spec fn covers(mark: Mark, site_id: Str, date: Date) -> Bool {
+  mark.from <= date <= mark.through and (mark.site is none or mark.site == site_id)
+}
+
+pub spec fn is_marked(state: State, site_id: Str, date: Date) -> Bool {
+  any id: Text {
+    state.marks.row(id) is some(mark) and covers(mark, site_id, date)
+  }
+}
+
+pub spec fn is_marked_as(reason: Reason, state: State, site_id: Str, date: Date) -> Bool {
+  any id: Text {
+    state.marks.row(id) is some(mark) and covers(mark, site_id, date) and mark.reason == reason
+  }
+}
+
+pub spec fn counted(state: State, site_id: Str, mode: Mode, date: Date) -> DatedCounts? {
+  DatedCounts { date, counts: try state.days.row((site_id, mode.name, date)) }
+}
+
+// The unmarked days of the year and of a week on either side, which are searched for stuck runs.
+pub spec fn ordinary_days(state: State, site_id: Str, mode: Mode, year: Year) -> List<DatedCounts> {
+  Date { year: year - 1, month: 12, day: 25 }.through(Date { year: year + 1, month: 1, day: 7 })
+    .filter_map(date => counted(state, site_id, mode, date))
+    .filter(day => not is_marked(state, site_id, day.date))
+}
+
+pub spec fn stuck_dates(state: State, site_id: Str, mode: Mode, year: Year) -> Set<Date> {
+  stuck.stuck_dates(ordinary_days(state, site_id, mode, year))
+}
+
+pub spec fn is_sound(day: DatedCounts, state: State, site_id: Str, stuck_dates: Set<Date>) -> Bool {
+  has_every_hour(day) and not is_marked(state, site_id, day.date) and not stuck_dates.has(day.date)
+}
+
+// Whether these are the counter's sound days in that year, each once, with the totals of its
+// counts.
+pub spec fn are_usable(
+  days: [UsableDay],
+  state: State,
+  site_id: Str,
+  mode: Mode,
+  year: Year,
+) -> Bool {
+  opaque
+
+  found_stuck = stuck_dates(state, site_id, mode, year)
+  dates_rise(days, used => used.date)
+    and (every used in days {
+      used.date.year == year
+        and counted(state, site_id, mode, used.date) is some(day)
+        and is_sound(day, state, site_id, found_stuck)
+        and is_whole_sum(used, day)
+    })
+    and every date: Date {
+      if date.year == year
+          and counted(state, site_id, mode, date) is some(day)
+          and is_sound(day, state, site_id, found_stuck) {
+        any used in days { used.date == date }
+      }
+    }
+}
+
+// Whether these are its other counted days in that year, each with its true reason.
+pub spec fn are_left_out(
+  days: [LeftOutDay],
+  state: State,
+  site_id: Str,
+  mode: Mode,
+  year: Year,
+) -> Bool {
+  opaque
+
+  found_stuck = stuck_dates(state, site_id, mode, year)
+  (every left in days {
+    left.date.year == year
+      and counted(state, site_id, mode, left.date) is some(day)
+      and is_reason(left.reason, day, state, site_id, found_stuck)
+  })
+    and every date: Date {
+      if date.year == year
+          and counted(state, site_id, mode, date) is some(day)
+          and not is_sound(day, state, site_id, found_stuck) {
+        any left in days { left.date == date }
+      }
+    }
+}
+
+pub spec fn is_reason(
+  reason: Flaw,
+  day: DatedCounts,
+  state: State,
+  site_id: Str,
+  stuck_dates: Set<Date>,
+) -> Bool {
+  is_ordinary = not is_marked(state, site_id, day.date)
+  match reason {
+    :closure => is_marked_as(:closure, state, site_id, day.date)
+    :festival => is_marked_as(:festival, state, site_id, day.date)
+    :stuck => is_ordinary and stuck_dates.has(day.date)
+    :missing_hours => is_ordinary and not stuck_dates.has(day.date) and not has_every_hour(day)
+  }
+}
