@@ -2,6 +2,7 @@
 // reads the tables by itself, so that a slip in survey.stet can't hide here too.
 import time { Date }
 import ./method/date_order { dates_rise }
+import ./method/profile { Profile, Sample }
 import ./method/screening { Flaw, LeftOutDay, UsableDay, has_every_hour, is_whole_sum }
 import ./method/stuck
 import ./model/counts { DatedCounts }
@@ -32,7 +33,18 @@ pub spec fn counted(state: State, site_id: Str, mode: Mode, date: Date) -> Dated
 
 // The unmarked days of the year and of a week on either side, which are searched for stuck runs.
 pub spec fn ordinary_days(state: State, site_id: Str, mode: Mode, year: Year) -> List<DatedCounts> {
-  Date { year: year - 1, month: 12, day: 25 }.through(Date { year: year + 1, month: 1, day: 7 })
+  (first, last) =
+    (Date { year: year - 1, month: 12, day: 25 }, Date { year: year + 1, month: 1, day: 7 })
+  ordinary_on(first.through(last), state, site_id, mode)
+}
+
+pub spec fn ordinary_on(
+  dates: [Date],
+  state: State,
+  site_id: Str,
+  mode: Mode,
+) -> List<DatedCounts> {
+  dates
     .filter_map(date => counted(state, site_id, mode, date))
     .filter(day => not is_marked(state, site_id, day.date))
 }
@@ -112,4 +124,23 @@ pub spec fn is_reason(
     :stuck => is_ordinary and stuck_dates.has(day.date)
     :missing_hours => is_ordinary and not stuck_dates.has(day.date) and not has_every_hour(day)
   }
+}
+
+pub spec fn is_permanent(state: State, site_id: Str, mode: Mode) -> Bool {
+  state.sites.row(site_id) is some(site) and match mode {
+    :bicycle => site.bicycle?.kind == :permanent
+    :vehicle => site.vehicle?.kind == :permanent
+  }
+}
+
+// Whether it has the usable days of one of this mode's permanent counters.
+pub spec fn is_permanent_sample(sample: Sample, state: State, mode: Mode, year: Year) -> Bool {
+  sample.mode == mode
+    and is_permanent(state, sample.site_id, mode)
+    and are_usable(sample.days, state, sample.site_id, mode, year)
+}
+
+// A Profile's own claim says that its numbers come from its sample.
+pub spec fn is_profile(profile: Profile, state: State, mode: Mode, year: Year) -> Bool {
+  profile.year == year and is_permanent_sample(profile.sample, state, mode, year)
 }

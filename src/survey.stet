@@ -2,7 +2,7 @@
 // from them is saved, so a new mark or a corrected count shows in the next reply.
 import time { Date }
 import ./method/date_order { dates_rise }
-import ./method/profile { Profile, Sample }
+import ./method/profile { Profile, Sample, has_every_kind }
 import ./method/screening { Screened }
 import ./model/counts { DatedCounts }
 import ./model/mark { Mark }
@@ -79,6 +79,9 @@ fn Survey.marks_at(self, site_id: Str) -> List<Mark> {
 pub fn Survey.screen(self, site_id: Str) -> Screened {
   claim on_record.are_usable(result.usable, @state, site_id, @mode, @year)
   claim on_record.are_left_out(result.left_out, @state, site_id, @mode, @year)
+  claim result.usable
+    == screening.usable_among(on_record.ordinary_days(@state, site_id, @mode, @year))
+      .filter(used => used.date.year == @year)
 
   (days, marks) = (@days_at(site_id), @marks_at(site_id))
   prove every day in days {
@@ -133,10 +136,67 @@ pub fn Survey.sample(self, site_id: Str) -> Sample {
   Sample { site_id, mode: @mode, days: @screen(site_id).usable }
 }
 
+// A counter's usable days don't depend on what was counted on a marked day, at another site or in
+// the other mode, or on whether anything was.
+pub proof fn only_unmarked_days_matter(a: Survey, b: Survey, site_id: Str) {
+  require a.mode == b.mode and a.year == b.year
+  require identical(a.state.marks, b.state.marks)
+  require every date: Date {
+    on_record.is_marked(a.state, site_id, date)
+      or on_record.counted(a.state, site_id, a.mode, date)
+        == on_record.counted(b.state, site_id, a.mode, date)
+  }
+
+  claim if a.sample(site_id) returns first {
+    if b.sample(site_id) returns second { first == second }
+  }
+
+  prove every date: Date {
+    on_record.is_marked(a.state, site_id, date) == on_record.is_marked(b.state, site_id, date)
+  }
+
+  same_ordinary_days(a.state, b.state, site_id, a.mode, a.first.through(a.last))
+  prove identical(
+    on_record.ordinary_days(a.state, site_id, a.mode, a.year),
+    on_record.ordinary_days(b.state, site_id, a.mode, a.year),
+  )
+}
+
+proof fn same_ordinary_days(a: State, b: State, site_id: Str, mode: Mode, dates: [Date]) {
+  require every date in dates {
+    on_record.is_marked(a, site_id, date) == on_record.is_marked(b, site_id, date)
+      and (on_record.is_marked(a, site_id, date)
+        or on_record.counted(a, site_id, mode, date) == on_record.counted(b, site_id, mode, date))
+  }
+
+  claim identical(
+    on_record.ordinary_on(dates, a, site_id, mode),
+    on_record.ordinary_on(dates, b, site_id, mode),
+  )
+
+  if dates.size > 0 {
+    same_ordinary_days(a, b, site_id, mode, dates[..dates.size - 1])
+  }
+}
+
 // The permanent counters. Those in `patchy` have too many gaps this year to lend their patterns.
 pub data Network { profiles: List<Frozen<Profile>> = [], patchy: List<Sample> = [] }
 
 pub fn Survey.network(self) -> Network {
+  claim every found in result.profiles { on_record.is_profile(found, @state, @mode, @year) }
+
+  // Every permanent counter lends its pattern, unless some kind of day has no usable traffic.
+  claim every site_id: Text {
+    if on_record.is_permanent(@state, site_id, @mode) {
+      (any found in result.profiles { found.sample.site_id == site_id })
+        or any sample in result.patchy { sample.site_id == site_id }
+    }
+  }
+
+  claim every sample in result.patchy {
+    on_record.is_permanent_sample(sample, @state, @mode, @year) and not has_every_kind(sample.days)
+  }
+
   var network = Network {}
   for row in @state.sites.all() {
     if row.value().counter(@mode)?.kind != :permanent { continue }

@@ -30,6 +30,7 @@ pub fn screen(days: [DatedCounts], marks: [Mark]) -> Screened {
     any day in days { is_whole_sum(used, day) }
   }
 
+  claim result.usable == usable_among(unmarked(days, marks))
   spec found_stuck = stuck.stuck_dates(unmarked(days, marks))
   claim every used in result.usable { not found_stuck.has(used.date) }
 
@@ -75,6 +76,11 @@ pub proof fn marked_days_are_ignored(a: [DatedCounts], b: [DatedCounts], marks: 
   claim if screen(a, marks) returns first {
     if screen(b, marks) returns second { first.usable == second.usable }
   }
+}
+
+pub spec fn usable_among(ordinary: [DatedCounts]) -> List<UsableDay> {
+  stuck_dates = stuck.stuck_dates(ordinary)
+  ordinary.filter_map(day => usable_day(day, stuck_dates))
 }
 
 pub spec fn is_marked(date: Date, marks: [Mark]) -> Bool {
