@@ -2,6 +2,7 @@
 // reads the tables by itself, so that a slip in survey.stet can't hide here too.
 import time { Date }
 import ./method/date_order { dates_rise }
+import ./method/groups { Group }
 import ./method/profile { Profile, Sample }
 import ./method/screening { Flaw, LeftOutDay, UsableDay, has_every_hour, is_whole_sum }
 import ./method/stuck
@@ -143,4 +144,11 @@ pub spec fn is_permanent_sample(sample: Sample, state: State, mode: Mode, year: 
 // A Profile's own claim says that its numbers come from its sample.
 pub spec fn is_profile(profile: Profile, state: State, mode: Mode, year: Year) -> Bool {
   profile.year == year and is_permanent_sample(profile.sample, state, mode, year)
+}
+
+// A Group's own claims say that its factors and its shape come from its members.
+pub spec fn is_group(group: Group, state: State, mode: Mode, year: Year) -> Bool {
+  group.mode == mode and group.members.size > 0 and every member in group.members {
+    is_profile(member, state, mode, year) and member.shape.pattern() == group.pattern
+  }
 }

@@ -11,9 +11,12 @@ pub data ScaledDay is Json { date: Date, count: Volume, factor: Factor, posted_b
 
 // `daily_average` is the mean of each day's count times its factor, to the nearest whole traveler.
 pub type Estimate { pub readonly days: List<ScaledDay>, pub readonly daily_average: Int }
-  claim @days.size > 0
-  claim 2 * (@daily_average * @days.size * 1_000_000 - millionths(@days)).abs()
-    <= @days.size * 1_000_000
+  claim is_mean(@daily_average, @days)
+
+pub spec fn is_mean(average: Int, days: [ScaledDay]) -> Bool {
+  days.size > 0
+    and 2 * (average * days.size * 1_000_000 - millionths(days)).abs() <= days.size * 1_000_000
+}
 
 spec fn millionths(days: [ScaledDay]) -> Int { days.sum(day => day.count * day.factor.units) }
 
@@ -40,15 +43,22 @@ fn scale(day: UsableDay, factor: Factor) -> ScaledDay {
   ScaledDay { date: day.date, count: day.total, factor, posted_by: day.posted_by }
 }
 
+pub spec fn has_own_factors(days: [ScaledDay], profile: Profile) -> Bool {
+  counted_share = F64(profile.sample.days.size) / F64(profile.days_in_year)
+  every day in days {
+    day.factor == groups.to_factor(profile.weights[kind_of(day.date)] * counted_share)
+  }
+}
+
+pub spec fn has_factors_of(days: [ScaledDay], group: Group) -> Bool {
+  every day in days { group.factors.get(kind_of(day.date)) == day.factor }
+}
+
 // A counter with a whole year borrows nothing. Its factors only make up for its own missing days,
 // and are all 1 if there are none.
 pub fn measure(profile: Profile) -> Estimate {
   claim lists(result.days, profile.sample.days)
-  claim every listed in result.days {
-    listed.factor == groups.to_factor(
-      profile.weights[kind_of(listed.date)] * (F64(result.days.size) / F64(profile.days_in_year))
-    )
-  }
+  claim has_own_factors(result.days, profile)
 
   counted_share = F64(profile.sample.days.size) / F64(profile.days_in_year)
   Estimate.of(
@@ -72,9 +82,7 @@ pub fn expand(sample: Sample, candidates: [Group]) -> Expansion {
 
   // The estimate lists each of the count's days, with the named group's factor for that day.
   claim if succeeds {
-    lists(result.estimate.days, sample.days) and every listed in result.estimate.days {
-      listed.factor == result.group.factors[kind_of(listed.date)]
-    }
+    lists(result.estimate.days, sample.days) and has_factors_of(result.estimate.days, result.group)
   }
 
   spec shape = Shape.of(sample.days)

@@ -6,10 +6,11 @@ import server/verbs { Verbs }
 import /src/method/accuracy { Errors, Holdout }
 import /src/method/estimate { Estimate, Obstacle, ScaledDay }
 import /src/method/groups { Group }
-import /src/method/profile { Profile, Sample }
-import /src/method/screening { LeftOutDay, Screened }
+import /src/method/profile { Profile, Sample, has_every_kind }
+import /src/method/screening { LeftOutDay, Screened, UsableDay }
 import /src/method/shape { Pattern, Shape }
 import /src/model/site { CounterKind, Mode, Slug }
+import /src/on_record
 import /src/state { database, State }
 import /src/survey { Survey, Year }
 import ./paging { Paging }
@@ -29,6 +30,9 @@ data Borrowing is http.Query { factor_year: Year? }
 data Lender { year: Year, groups: List<Group>, holdouts: List<Holdout> }
 
 fn Lender.new(state: State, mode: Mode, year: Year) -> Lender {
+  claim result.year == year
+    and every group in result.groups { on_record.is_group(group, state, mode, year) }
+
   profiles = Survey(state, mode, year).network().profiles
   holdouts = profiles.map(profile => Holdout(profile, profiles, mode))
   Lender { year, groups: groups.group(profiles, mode), holdouts }
@@ -63,6 +67,49 @@ data EstimateReply {
 
 EstimateReply is Json { writes_null = true }
 
+// Whether the reply is what the stored counts and marks give for the site that it names.
+spec fn EstimateReply.is_on_record(
+  self,
+  state: State,
+  mode: Mode,
+  year: Year,
+  factor_year: Year,
+) -> Bool {
+  opaque
+
+  @mode == mode
+    and @year == year
+    and estimate.is_mean(@daily_average, @days)
+    and on_record.are_left_out(@left_out, state, @site, mode, year)
+    and match @method {
+      :measured => any profile: Profile {
+        on_record.is_profile(profile, state, mode, year) and @is_measured_from(profile)
+      }
+      :expanded => (any usable: List<UsableDay> {
+        on_record.are_usable(usable, state, @site, mode, year) and estimate.lists(@days, usable)
+      })
+        and any group: Group {
+          on_record.is_group(group, state, mode, factor_year) and @is_scaled_by(group, factor_year)
+        }
+    }
+}
+
+spec fn EstimateReply.is_measured_from(self, profile: Profile) -> Bool {
+  profile.sample.site_id == @site
+    and @group is none
+    and estimate.lists(@days, profile.sample.days)
+    and estimate.has_own_factors(@days, profile)
+}
+
+spec fn EstimateReply.is_scaled_by(self, group: Group, factor_year: Year) -> Bool {
+  @group is some(named)
+    and named.year == factor_year
+    and named.mode == group.mode
+    and named.pattern == group.pattern
+    and named.sites == group.members.map(member => member.sample.site_id)
+    and estimate.has_factors_of(@days, group)
+}
+
 // A permanent counter that's too patchy to stand alone is scaled like a short count.
 fn estimate_site(
   survey: Survey,
@@ -71,6 +118,23 @@ fn estimate_site(
   kind: CounterKind,
   screened: Screened,
 ) -> EstimateReply {
+  spec state = survey.state
+  spec mode = survey.mode
+  spec year = survey.year
+  proved require (kind == :permanent) == on_record.is_permanent(state, site_id, mode)
+  proved require on_record.are_usable(screened.usable, state, site_id, mode, year)
+  proved require on_record.are_left_out(screened.left_out, state, site_id, mode, year)
+  proved require every group in lender.groups {
+    on_record.is_group(group, state, mode, lender.year)
+  }
+
+  claim if succeeds {
+    result.site == site_id and result.is_on_record(state, mode, year, lender.year)
+  }
+
+  claim (succeeds and result.method == :measured)
+    == (kind == :permanent and has_every_kind(screened.usable))
+
   sample = Sample { site_id, mode: survey.mode, days: screened.usable }
   if kind == :permanent and Profile.of(sample, survey.year) is some(profile) {
     return EstimateReply.of(
@@ -122,14 +186,27 @@ fn show(
   site_id: Slug,
   borrowing: Borrowing,
 ) -> EstimateReply {
-  database.read(request, state => {
-    counter = years.find_counter(state, site_id, mode)
-    survey = Survey(state, mode, year)
-    lender = Lender(state, mode, borrowing.factor_year else year)
-    estimate_site(survey, lender, site_id, counter.kind, survey.screen(site_id)) catch obstacle {
-      fail refusal(obstacle)
-    }
-  })
+  database.read(request, state => one_estimate(state, year, mode, site_id, borrowing))
+}
+
+fn one_estimate(
+  state: State,
+  year: Year,
+  mode: Mode,
+  site_id: Str,
+  borrowing: Borrowing,
+) -> EstimateReply {
+  claim if succeeds {
+    result.site == site_id
+      and result.is_on_record(state, mode, year, borrowing.factor_year else year)
+  }
+
+  counter = years.find_counter(state, site_id, mode)
+  survey = Survey(state, mode, year)
+  lender = Lender(state, mode, borrowing.factor_year else year)
+  estimate_site(survey, lender, site_id, counter.kind, survey.screen(site_id)) catch obstacle {
+    fail refusal(obstacle)
+  }
 }
 
 fn refusal(obstacle: Obstacle) -> error.Error {
@@ -167,21 +244,35 @@ fn list(
   borrowing: Borrowing,
   paging: Paging,
 ) -> EstimatesReply {
-  database.read(request, state => {
-    survey = Survey(state, mode, year)
-    lender = Lender(state, mode, borrowing.factor_year else year)
-    page = state.sites.all()
-      .page(paging.cursor, paging.limit, (id, site) => some((id, (try site.counter(mode)).kind)))
-    var reply = EstimatesReply { next: page.next }
-    for (site_id, kind) in page.items {
-      screened = survey.screen(site_id)
-      if screened.usable.is_empty() and screened.left_out.is_empty() { continue }
-      reply.estimates.push(estimate_site(survey, lender, site_id, kind, screened) catch reason {
-        reply.unestimated.push(Unestimated { site: site_id, reason })
-        continue
-      })
-    }
+  database.read(request, state => page_of_estimates(state, year, mode, borrowing, paging))
+}
 
-    reply
-  })
+fn page_of_estimates(
+  state: State,
+  year: Year,
+  mode: Mode,
+  borrowing: Borrowing,
+  paging: Paging,
+) -> EstimatesReply {
+  claim if succeeds {
+    every listed in result.estimates {
+      listed.is_on_record(state, mode, year, borrowing.factor_year else year)
+    }
+  }
+
+  survey = Survey(state, mode, year)
+  lender = Lender(state, mode, borrowing.factor_year else year)
+  page = state.sites.all()
+    .page(paging.cursor, paging.limit, (id, site) => some((id, (try site.counter(mode)).kind)))
+  var reply = EstimatesReply { next: page.next }
+  for (site_id, kind) in page.items {
+    screened = survey.screen(site_id)
+    if screened.usable.is_empty() and screened.left_out.is_empty() { continue }
+    reply.estimates.push(estimate_site(survey, lender, site_id, kind, screened) catch reason {
+      reply.unestimated.push(Unestimated { site: site_id, reason })
+      continue
+    })
+  }
+
+  reply
 }
