@@ -23,7 +23,7 @@ pub type Group {
   pub readonly factors: List<Factor>,  // by kind of day
 }
   claim every member in @members { member.sample.mode == @mode }
-  claim @factors == factors_of(@members)
+  claim @factors.size == day_kinds and @factors == factors_of(@members)
   claim identical(@shape, Shape.mean(@members.map(member => member.shape)))
 
 // Returns a group for each pattern that any of this mode's profiles has.

@@ -6,9 +6,10 @@ import server/http { Request, SignedIn }
 import server/verbs { Verbs }
 import /src/method/accuracy { Errors, Holdout, Trial }
 import /src/method/groups { Factor, Group }
-import /src/method/screening { LeftOutDay }
+import /src/method/screening { LeftOutDay, UsableDay }
 import /src/method/shape { Pattern, Shape }
 import /src/model/site { Counter, Mode, Slug }
+import /src/on_record
 import /src/state { database, State }
 import /src/survey { Survey, Year }
 
@@ -37,14 +38,27 @@ fn show_days(
   mode: Mode,
   site_id: Slug,
 ) -> DaysReply {
-  database.read(request, state => {
-    _ = find_counter(state, site_id, mode)
-    screened = Survey(state, mode, year).screen(site_id)
-    DaysReply {
-      usable: screened.usable.map(day => DayTotal { date: day.date, count: day.total }),
-      left_out: screened.left_out,
+  database.read(request, state => screened_days(state, year, mode, site_id))
+}
+
+fn screened_days(state: State, year: Year, mode: Mode, site_id: Str) -> DaysReply {
+  claim if succeeds {
+    on_record.are_left_out(result.left_out, state, site_id, mode, year)
+  }
+
+  claim if succeeds {
+    any usable: List<UsableDay> {
+      on_record.are_usable(usable, state, site_id, mode, year)
+        and result.usable == usable.map(day => DayTotal { date: day.date, count: day.total })
     }
-  })
+  }
+
+  _ = find_counter(state, site_id, mode)
+  screened = Survey(state, mode, year).screen(site_id)
+  DaysReply {
+    usable: screened.usable.map(day => DayTotal { date: day.date, count: day.total }),
+    left_out: screened.left_out,
+  }
 }
 
 data MemberReply is Json { site: Text, usable_days: Int, shape: Shape }
@@ -60,7 +74,17 @@ data GroupReply is Json {
 data PatchyReply is Json { site: Text, months_with_gaps: List<Int> }
 data GroupsReply is Json { groups: List<GroupReply>, ungrouped: List<PatchyReply> }
 
+spec fn GroupReply.shows(self, group: Group) -> Bool {
+  @pattern == group.pattern
+    and @members.map(member => member.site) == group.members.map(member => member.sample.site_id)
+    and @factors.size == 12
+    and group.factors.size == 12 * 7
+    and every month, row in @factors { row == group.factors[month * 7..month * 7 + 7] }
+}
+
 fn GroupReply.of(group: Group) -> GroupReply {
+  claim result.shows(group)
+
   members = group.members.map(member => MemberReply {
     site: member.sample.site_id,
     usable_days: member.sample.days.size,
@@ -72,16 +96,24 @@ fn GroupReply.of(group: Group) -> GroupReply {
 }
 
 fn show_groups(_: SignedIn<Text>, request: Request, year: Year, mode: Mode) -> GroupsReply {
-  database.read(request, state => {
-    network = Survey(state, mode, year).network()
-    GroupsReply {
-      groups: groups.group(network.profiles, mode).map(group => GroupReply.of(group)),
-      ungrouped: network.patchy.map(sample => PatchyReply {
-        site: sample.site_id,
-        months_with_gaps: sample.months_with_gaps(),
-      }),
+  database.read(request, state => published_groups(state, year, mode))
+}
+
+fn published_groups(state: State, year: Year, mode: Mode) -> GroupsReply {
+  claim every shown in result.groups {
+    any group: Group {
+      on_record.is_group(group, state, mode, year) and shown.shows(group)
     }
-  })
+  }
+
+  network = Survey(state, mode, year).network()
+  GroupsReply {
+    groups: groups.group(network.profiles, mode).map(group => GroupReply.of(group)),
+    ungrouped: network.patchy.map(sample => PatchyReply {
+      site: sample.site_id,
+      months_with_gaps: sample.months_with_gaps(),
+    }),
+  }
 }
 
 data SiteErrors { site: Text, pattern: Pattern, errors: Errors? }
