@@ -24,6 +24,15 @@ pub data Trial { site_id: Text, date: Date, percent: F64 }
 
 // Returns none if the method would have given no estimate for these days.
 fn Holdout.trial(self, take days: List<UsableDay>) -> Trial? {
+  claim if result is some(trial) { trial.site_id == @site.sample.site_id }
+  claim before estimate.expand(_, candidates) {
+    every group in candidates {
+      every member in group.members { member.sample.site_id != @site.sample.site_id }
+    }
+  }
+
+  claim if result is not none { estimate.expand returned _ }
+
   sample = Sample { site_id: @site.sample.site_id, mode: @site.sample.mode, days }
   expansion = estimate.expand(sample, @groups) catch _ { return none }
   percent = (F64(expansion.estimate.daily_average) / @site.daily_average - 1.0) * 100.0
