@@ -23,6 +23,10 @@ pub data DatedCounts { date: Date, counts: CountedDay }
 pub fn CountedDay.blank(directions: Size, length: DayLength) -> CountedDay {
   require 1 <= directions <= max_directions
 
+  claim every d: Size {
+    every h: Size { result.count_at(d, h) is none }
+  }
+
   hours: Hours = List<Count?>.filled(length, none)
   CountedDay { directions: List.filled(directions, hours) }
 }
@@ -33,6 +37,9 @@ pub data Slot { date: Date, hour: Size, day_length: DayLength }
 // Returns none unless `start` begins an hour on the zone's clock. That's so for all of a day on
 // which the clocks change by part of an hour.
 pub fn slot_at(zone: Zone, start: Moment) -> Slot? {
+  // So two hours never share a slot.
+  claim if result is some(slot) { start == zone.start_of_day(slot.date) + 1h * slot.hour }
+
   date = zone.to_local(start).date
   midnight = zone.start_of_day(date)
   next_midnight = zone.start_of_day(try date.plus_days(1))
@@ -46,6 +53,10 @@ fn whole_hours(span: Duration) -> Int? {
   if 1h * hours == span { hours } else { none }
 }
 
+pub spec fn CountedDay.count_at(self, direction: Int, hour: Int) -> Count? {
+  try (try @directions.get(direction)).get(hour)
+}
+
 pub type Outcome = added | replaced | unchanged
 
 // A count that's sent again takes the place of the first, so a retry is never counted twice.
@@ -57,6 +68,13 @@ pub fn CountedDay.record(
   poster: Str,
 ) -> Outcome {
   require direction < @directions.size and hour < @directions[direction].size
+
+  claim every d: Size {
+    every h: Size {
+      @count_at(d, h)
+        == if d == direction and h == hour { some(count) } else { (old self).count_at(d, h) }
+    }
+  }
 
   earlier = @directions[direction][hour]
   if earlier == count { return :unchanged }
