@@ -70,6 +70,14 @@ pub State is saved_state.Stored {
 
     tx.guard_rule("a counted day has each of its counter's directions", has_every_direction)
 
+    // A planner may still remove a whole day.
+    keeps_hours = days.all_changes(before.days, (_, old_day, new_day) => {
+      (earlier, later) = (old_day else return true, new_day else return true)
+      later.has_hours_of(earlier)
+    })
+
+    tx.guard_rule("an hour that was counted stays counted", keeps_hours)
+
     // Counts are stored by the direction's position and the local hour.
     keeps_meaning = sites.all_changes(before.sites, (site_id, old_site, new_site) => {
       Mode.all.all(mode => {

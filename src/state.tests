@@ -1,5 +1,6 @@
 // These break the rules in `State.rules` on purpose. The routes never do, so nothing else would
 // notice if one were weakened.
+import ./model/counts { Count }
 import ./model/site { Counter }
 
 const elm = Site {
@@ -10,12 +11,18 @@ const elm = Site {
 
 const may_day = Date { year: 2026, month: 5, day: 1 }
 
+fn counted_at(direction: Size, hour: Size, count: Count) -> CountedDay {
+  var day = CountedDay.blank(2, 24)
+  _ = day.record(direction, hour, count, "source:acme")
+  day
+}
+
 // Whether a source that's assigned to Elm Street, and not to Oak Street, may make this edit.
 fn source_may(make_edit: fn(edit State)) -> Bool {
   var before = State {}
   for id in ["elm", "oak"] { before.sites.put(id, elm) }
   before.sources.put("acme", Source { sites: ["elm"], key_id: "1" })
-  before.days.put(day_key("elm", :bicycle, may_day), CountedDay.blank(2, 24))
+  before.days.put(day_key("elm", :bicycle, may_day), counted_at(1, 23, 0))
   var after = copy before, tx = saved_state.fake_tx("key:1", Moment.epoch())
   make_edit(edit after)
   saved_state.run_rules(before, after, edit tx)
@@ -45,4 +52,12 @@ test "a source only posts counts, and only for its own sites" {
 test "a counted day has each of its counter's directions" {
   expect not source_may(state => add_day(edit state, "elm", :bicycle, 1))
   expect not source_may(state => add_day(edit state, "elm", :vehicle, 2))
+}
+
+test "an hour that was counted stays counted, even if it was 0" {
+  key = day_key("elm", :bicycle, may_day)
+  expect source_may(state => state.days.put(key, counted_at(1, 23, 5)))
+  for day in [counted_at(0, 23, 0), counted_at(1, 22, 0), CountedDay.blank(2, 23)] {
+    expect not source_may(state => state.days.put(key, day))
+  }
 }

@@ -57,6 +57,19 @@ pub spec fn CountedDay.count_at(self, direction: Int, hour: Int) -> Count? {
   try (try @directions.get(direction)).get(hour)
 }
 
+// Whether it has a count, though maybe another one, for each hour that `earlier` has one for.
+pub fn CountedDay.has_hours_of(self, earlier: CountedDay) -> Bool {
+  for direction, hours in earlier.directions {
+    for hour, count in hours {
+      if count is not none and @directions.get(direction)?.get(hour) is not some(some(_)) {
+        return false
+      }
+    }
+  }
+
+  true
+}
+
 pub type Outcome = added | replaced | unchanged
 
 // A count that's sent again takes the place of the first, so a retry is never counted twice.
