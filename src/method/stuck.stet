@@ -11,27 +11,121 @@ data CountedHour { date: Date, is_daytime: Bool, count: Count }
 // `days` are in order. A run goes on past midnight and across hours that weren't counted, so a dead
 // counter can't pass for a working one by dropping a report now and then.
 pub fn stuck_dates(days: [DatedCounts]) -> Set<Date> {
+  claim every direction in 0..max_directions { has_repeats(result, counted_hours(days, direction)) }
+
   var stuck = Set<Date>()
   for direction in 0..max_directions {
-    hours = counted_hours(days, direction)
-    var start = 0
-    for run in hours.chunks_by(hour => hour.count) {
-      if is_stuck(hours[..start], run, hours[start + run.size..]) {
-        for hour in run { stuck.add(hour.date) }
-      }
+    invariant every done in 0..direction { has_repeats(stuck, counted_hours(days, done)) }
 
-      start += run.size
-    }
+    add_stuck_dates(edit stuck, counted_hours(days, direction))
   }
 
   stuck
 }
 
+// Whether these hours all have one number, from 5 up for 6 hours or from 1 up for 12.
+spec fn is_long_repeat(hours: [CountedHour], from: Int, to: Int) -> Bool {
+  0 <= from
+    and from + 6 <= to <= hours.size
+    and (hours[from].count >= 5 or (hours[from].count >= 1 and from + 12 <= to))
+    and every at in from..to { hours[at].count == hours[from].count }
+}
+
+spec fn is_in_long_repeat(hours: [CountedHour], at: Int) -> Bool {
+  opaque
+
+  any from in 0..at + 1 {
+    any to in at + 1..hours.size + 1 { is_long_repeat(hours, from, to) }
+  }
+}
+
+spec fn has_repeats(stuck: Set<Date>, hours: [CountedHour]) -> Bool {
+  every at, hour in hours { not is_in_long_repeat(hours, at) or stuck.has(hour.date) }
+}
+
+spec fn is_between_runs(hours: [CountedHour], at: Int) -> Bool {
+  at == 0 or at == hours.size or (0 < at < hours.size and hours[at - 1].count != hours[at].count)
+}
+
+proof fn repeat_is_within_run(hours: [CountedHour], start: Int, end: Int, at: Int) {
+  require 0 <= start <= at < end <= hours.size
+    and is_between_runs(hours, start)
+    and is_between_runs(hours, end)
+  require every other in start..end { hours[other].count == hours[start].count }
+
+  claim if is_in_long_repeat(hours, at) { is_long_repeat(hours, start, end) }
+}
+
+fn add_stuck_dates(edit stuck: Set<Date>, hours: [CountedHour]) {
+  claim every date in old stuck { stuck.has(date) }
+  claim has_repeats(stuck, hours)
+
+  var start = 0
+  runs = hours.chunks_by(hour => hour.count)
+  for done, run in runs {
+    invariant is_between_runs(hours, start)
+      and identical(runs[done..], hours[start..].chunks_by(hour => hour.count))
+    invariant every date in old stuck { stuck.has(date) }
+    invariant every at in 0..start {
+      not is_in_long_repeat(hours, at) or stuck.has(hours[at].date)
+    }
+
+    end = start + run.size
+    prove end <= hours.size
+      and identical(run, hours[start..end])
+      and identical(runs[done + 1..], hours[end..].chunks_by(hour => hour.count))
+    prove every at in start..end { hours[at].count == hours[start].count }
+    prove is_between_runs(hours, end)
+    prove every at in start..end {
+      if is_in_long_repeat(hours, at) { is_long_repeat(hours, start, end) }
+    } by {
+      repeat_is_within_run(hours, start, end, at)
+    }
+
+    if is_stuck(hours[..start], run, hours[end..]) {
+      spec before = stuck
+      for hour in run {
+        invariant every date in before { stuck.has(date) }
+
+        stuck.add(hour.date)
+      }
+
+      prove every at in 0..start {
+        not is_in_long_repeat(hours, at) or stuck.has(hours[at].date)
+      }
+
+      prove every at in start..end { stuck.has(hours[at].date) }
+    }
+
+    start = end
+  }
+}
+
+spec fn counted_on(day: DatedCounts, direction: Size) -> List<CountedHour> {
+  hours = day.counts.directions.get(direction) else return []
+  counted_before(hours.size, hours, day.date)
+}
+
+spec fn counted_before(end: Int, hours: [Count?], date: Date) -> List<CountedHour> {
+  range_list(0, end).filter_map(hour => CountedHour {
+    date,
+    is_daytime: 9 <= hour < 18,
+    count: try (try hours.get(hour)),
+  })
+}
+
 fn counted_hours(days: [DatedCounts], direction: Size) -> List<CountedHour> {
+  claim result == days.flat_map(day => counted_on(day, direction))
+
   var counted = List<CountedHour>()
-  for day in days {
+  for done, day in days {
+    invariant counted == days[..done].flat_map(earlier => counted_on(earlier, direction))
+
     hours = day.counts.directions.get(direction) else continue
+    spec before = counted
     for hour, sent in hours {
+      invariant counted == before + counted_before(hour, hours, day.date)
+
       count = sent else continue
       counted.push(CountedHour { date: day.date, is_daytime: 9 <= hour < 18, count })
     }
