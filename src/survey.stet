@@ -151,15 +151,7 @@ pub proof fn only_unmarked_days_matter(a: Survey, b: Survey, site_id: Str) {
     if b.sample(site_id) returns second { first == second }
   }
 
-  prove every date: Date {
-    on_record.is_marked(a.state, site_id, date) == on_record.is_marked(b.state, site_id, date)
-  }
-
   same_ordinary_days(a.state, b.state, site_id, a.mode, a.first.through(a.last))
-  prove identical(
-    on_record.ordinary_days(a.state, site_id, a.mode, a.year),
-    on_record.ordinary_days(b.state, site_id, a.mode, a.year),
-  )
 }
 
 proof fn same_ordinary_days(a: State, b: State, site_id: Str, mode: Mode, dates: [Date]) {

@@ -127,8 +127,9 @@ fn file(
   }
 
   for done, of_day in runs {
+    // The earlier days are filed, and nothing else has changed.
     invariant every run in runs[..done] { lane.has_filed(run, readings, state) }
-    invariant lane.only_files(readings, old state, state)
+      and lane.only_files(readings, old state, state)
 
     Slot { date, day_length, .. } = of_day[0].slot
     key = day_key(lane.site_id, lane.mode, date)

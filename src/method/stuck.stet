@@ -14,11 +14,7 @@ pub fn stuck_dates(days: [DatedCounts]) -> Set<Date> {
   claim every direction in 0..max_directions { has_repeats(result, counted_hours(days, direction)) }
 
   var stuck = Set<Date>()
-  for direction in 0..max_directions {
-    invariant every done in 0..direction { has_repeats(stuck, counted_hours(days, done)) }
-
-    add_stuck_dates(edit stuck, counted_hours(days, direction))
-  }
+  for direction in 0..max_directions { add_stuck_dates(edit stuck, counted_hours(days, direction)) }
 
   stuck
 }
@@ -65,17 +61,14 @@ fn add_stuck_dates(edit stuck: Set<Date>, hours: [CountedHour]) {
   for done, run in runs {
     invariant is_between_runs(hours, start)
       and identical(runs[done..], hours[start..].chunks_by(hour => hour.count))
-    invariant every date in old stuck { stuck.has(date) }
+
+    // A repeat can't cross from one run into the next, so each is found when its run is reached.
     invariant every at in 0..start {
       not is_in_long_repeat(hours, at) or stuck.has(hours[at].date)
     }
 
     end = start + run.size
-    prove end <= hours.size
-      and identical(run, hours[start..end])
-      and identical(runs[done + 1..], hours[end..].chunks_by(hour => hour.count))
     prove every at in start..end { hours[at].count == hours[start].count }
-    prove is_between_runs(hours, end)
     prove every at in start..end {
       if is_in_long_repeat(hours, at) { is_long_repeat(hours, start, end) }
     } by {
@@ -93,8 +86,6 @@ fn add_stuck_dates(edit stuck: Set<Date>, hours: [CountedHour]) {
       prove every at in 0..start {
         not is_in_long_repeat(hours, at) or stuck.has(hours[at].date)
       }
-
-      prove every at in start..end { stuck.has(hours[at].date) }
     }
 
     start = end
@@ -118,9 +109,7 @@ fn counted_hours(days: [DatedCounts], direction: Size) -> List<CountedHour> {
   claim result == days.flat_map(day => counted_on(day, direction))
 
   var counted = List<CountedHour>()
-  for done, day in days {
-    invariant counted == days[..done].flat_map(earlier => counted_on(earlier, direction))
-
+  for day in days {
     hours = day.counts.directions.get(direction) else continue
     spec before = counted
     for hour, sent in hours {
