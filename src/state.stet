@@ -35,6 +35,16 @@ pub fn day_key(site_id: Str, mode: Mode, date: Date) -> (Text, Text, Date) {
 
 // The name that the caller's counts are filed under, or none if they may not post for this site.
 pub fn State.poster(self, tx: Tx, site_id: Str) -> Text? {
+  // The route and the rule below both rely on this.
+  claim if result is not none and tx.members.get(tx.user_id) is none {
+    any id: Text {
+      @sources.row(id) is some(source)
+        and source.key_id is some(key_id)
+        and tx.user_id == "key:{key_id}"
+        and any assigned in source.sites { assigned == site_id }
+    }
+  }
+
   if tx.members.get(tx.user_id) is some(planner) { return "planner:{planner.name}" }
   (id, source) = try @sources.find(it => it.caller, tx.user_id)
   if source.sites.any(assigned => assigned == site_id) { "source:{id}" } else { none }

@@ -40,6 +40,21 @@ test "a trial needs most of the count's days" {
   expect holdout.weekly_trials().size == 49
 }
 
+test "half of the count's days aren't enough for a trial" {
+  dates = whole_year().filter(date => date != on(7, 6))
+  holdout =
+    holdout_of([profile_of(sample("lake", :leisure, 40, dates)), permanent("park", :leisure, 7)])
+  expect holdout.trials_like(sample("elm", :leisure, 1, [on(7, 6), on(7, 7)])).size == 8
+}
+
+test "another year's count is imitated around the nearest day with the same name" {
+  holdout = holdout_of([permanent("lake", :leisure, 40), permanent("park", :leisure, 7)])
+  date = Date.of(each(2021..=2031), 7, 1) else panic("that's a date")
+  middle = holdout.trials_like(sample("elm", :leisure, 1, date.through(date.with_day(3))))[4].date
+  expect middle.weekday() == date.weekday()
+  expect (middle.day_of_year() - date.day_of_year()).abs() <= 3
+}
+
 test "errors that cancel out still have a size" {
   percents = [-30.0, 10.0, -10.0, 20.0, 1.0, -1.0, 2.0, -2.0, 5.0, -5.0]
   errors = Errors.of(percents.map(percent => Trial { site_id: "lake", date: on(1, 5), percent }))

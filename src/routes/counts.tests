@@ -83,6 +83,55 @@ test "a counter's directions and time zone are fixed while it has counts" {
   })
 }
 
+test "a counter of either mode is fixed by its own counts" {
+  with_server(() => {
+    planner = planner_with_site()
+    (counted, other) = each(("bicycle", "vehicle"), ("vehicle", "bicycle"))
+    _ = planner.post("/sites/elm/counts/{counted}", upload_json("north", late_evening, "[7]"))
+    for (kept, status) in [(other, 409), (counted, 200)] {
+      site = `{"name":"Elm","time_zone":"Europe/Oslo","MODE":{"kind":"short","directions":["north","south"]}}`
+      expect planner.put("/sites/elm", site.replace("MODE", kept)).status() == status
+    }
+  })
+}
+
+test "removing a day leaves the other days, the other mode and the other sites" {
+  with_server(() => {
+    planner = planner_with_site()
+    _ = planner.put("/sites/oak", site_json("short"))
+    paths = [bicycles, "/sites/elm/counts/vehicle", "/sites/oak/counts/bicycle"]
+    for path in paths {
+      _ = planner.post(path, upload_json("north", late_evening, "[7,8,9]"))
+    }
+
+    expect planner.delete("{bicycles}/2026-05-04").status() == 204
+    expect paths.map(path => planner.get(in_may.replace(bicycles, path)).int_at("days.size"))
+      == [1, 2, 2]
+    expect planner.get(in_may).text_at("days.0.date") == "2026-05-05"
+  })
+}
+
+test "a device's clock may be five minutes fast" {
+  with_server(() => {
+    planner = planner_with_site()
+    scenarios.wait(54m)  // from just after 09:00 UTC
+    expect send(planner, "2027-03-01T09:00:00Z", "[5]").text_at("error") == "future_hour"
+    scenarios.wait(1m)
+    expect send(planner, "2027-03-01T09:00:00Z", "[5]").int_at("added") == 1
+  })
+}
+
+test "counts are posted and shown for up to 366 days at a time" {
+  with_server(() => {
+    planner = planner_with_site()
+    start = "2024-01-01T00:00:00+01:00"
+    expect send(planner, start, "[{"null,".repeat(366 * 24)}1]").status() == 400
+    expect send(planner, start, "[{"null,".repeat(366 * 24 - 1)}1]").int_at("added") == 1
+    expect planner.get("{bicycles}?from=2024-01-01&through=2024-12-31").int_at("days.size") == 1
+    expect planner.get("{bicycles}?from=2024-01-01&through=2025-01-01").status() == 400
+  })
+}
+
 // This runs many times, with crashes, power losses and disk faults, and the uploads in any order.
 test "whatever fails, overlapping uploads are kept once they're accepted, and never added up" {
   with_server(() => {

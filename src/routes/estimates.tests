@@ -130,6 +130,15 @@ test "the list has each counted site's estimate, or why it has none" {
   })
 }
 
+test "the list names a site whose every day was left out" {
+  with_server(() => {
+    planner = planner_with_count()
+    _ = planner.post("/marks", `{"reason":"closure","from":"2026-05-01","through":"2026-05-31"}`)
+    expect planner.get("/years/2026/bicycle/estimates").json_at("unestimated")
+      == `[{"site":"elm","reason":"no_usable_days"}]`
+  })
+}
+
 test "an estimate's errors come from its group's sites, and are null until there's one to test on" {
   with_server(() => {
     planner = planner_with_count()

@@ -26,3 +26,14 @@ test "a mark that could cover nothing is refused" {
     expect planner.post("/marks", closure.replace("closure", "rain")).status() == 400
   })
 }
+
+test "removing one of two marks for the same days leaves the other" {
+  with_server(() => {
+    planner = admin()
+    _ = planner.put("/sites/elm", site_json("short"))
+    ids = List.filled_by(2, _ => planner.post("/marks", closure).text_at("id"))
+    expect planner.delete("/marks/{ids[0]}").status() == 204
+    left = planner.get("/marks")
+    expect left.int_at("marks.size") == 1 and left.text_at("marks.0.id") == ids[1]
+  })
+}

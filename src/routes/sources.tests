@@ -54,3 +54,14 @@ test "an old session needs the password to make a key" {
     expect planner.post("/sources/acme/key", `{"password":"admin password"}`).status() == 201
   })
 }
+
+test "a source can't post for a site with a similar name, or for another source's site" {
+  with_server(() => {
+    planner = planner_with_sites()
+    acme = add_source(planner, "acme", "elm")
+    for id in ["el", "elm-north", "old-elm"] {
+      _ = planner.put("/sites/{id}", site_json("short"))
+      expect post_count(add_source(planner, id, id), id) == 200 and post_count(acme, id) == 403
+    }
+  })
+}
