@@ -5,6 +5,9 @@
   Sites have no coordinates.
 - **Do closures and festivals belong in a street's yearly average?** SPEC.md only keeps them out of
   the factors. We leave them out of the averages too, so an average is that of an ordinary day.
+- **May a marked day's counts show that a counter was stuck?** We never look at them, so that rule 2
+  holds strictly. But a counter that sticks at 21:00 before a festival, and is mended during it, then
+  shows too short a run, and those three hours are used despite rule 5.
 - **Are buses, trucks and pedestrians modes of their own?** We have two: `bicycle` and `vehicle`.
 
 ## Rules that must always hold

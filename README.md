@@ -81,23 +81,51 @@ post counts for the sites that it's assigned to. Lists of sites, sources, marks 
    street that's much quieter than they are, expect the real error to be larger.
 
 ## What's proved and what's tested
-These are proved of the functions in src/method, for any input that they return an answer for:
-- A day is used only if every hour of each of its directions was counted, and its total is their sum.
-- A marked day is never used, and what was counted on it makes no difference to which other days are
-  used, or to their totals.
-- A day that was found to be stuck is never used. Finding them is only tested.
-- A short count is scaled only by a group whose members all count the same mode.
-- A scaled estimate lists each usable day of the count, with its total and the named group's factor
-  for that month and day of the week. Any estimate's average is the mean of its listed counts times
-  their factors, to the nearest whole number.
+**Proved,** for any stored data, of each call that gives an answer. src/on_record.stet has the terms
+that tie a reply to the store.
+- An upload that's saved puts each of its counts at its own hour, and changes no other hour of any
+  counter. So a null never becomes a 0, and a count that's sent twice isn't added up.
+- The check of who may post passes only a planner, or the key of a source that's assigned to the
+  site.
+- An estimate, and the report of a site's days, account for every day that's stored for that site,
+  mode and year. A day is used, once, exactly when every hour of each direction was counted, no
+  stored mark covers it, and it wasn't found to be stuck. Its count is the sum of its stored hours.
+  Every other day is listed as left out, with a true reason.
+- What was counted on a marked day, at another site or in the other mode makes no difference to
+  which of a counter's days are used, or to their totals.
+- On unmarked days, a run of one number is found to be stuck in any direction, if it lasts 6 counted
+  hours and the number is from 5 up, or 12 and it's from 1 up.
+- Any estimate, `measured` or `expanded`, lists just its usable days, with their counts and who
+  posted them. Its average is the mean of those counts times their factors, to the nearest whole
+  number. It's `measured` exactly when the counter is permanent and has usable traffic on every kind
+  of day.
+- A `measured` estimate's factors come from its own usable days and the calendar. An `expanded`
+  one's are those of the sites that it names, for that month and day of the week. Those sites are
+  permanent counters of the same mode, and the factors follow by the method's formulas from their
+  usable days in `factor_year`, or else in the estimate's year. The same goes for the report of
+  groups.
+- Of the groups that it's offered, a count takes the nearest of its mode, or the earlier in a tie,
+  and commuters come first. It's refused only if it has no usable day, or no such group to compare
+  with.
 - A site that's held out to measure an error is in none of the groups that it's tested with.
 
-These are checked on every change to the data: only planners change sites, sources and marks; a
-source only posts for its own sites; a stored day has all of its counter's directions; and a
-counter that has counts keeps its directions and time zone.
+The proofs take the store's and the time zones' own code on trust, and don't rule out a panic, which
+would fail that request. They end at the record that a report returns. Passing it a request's
+parameters, and writing it as JSON, are only tested.
 
-The rest is only tested, which includes reading the right counts and marks from the store, putting
-hours into local days, the arithmetic of factors and errors, choosing the closest group, giving an
-estimate whenever one is possible, and writing the replies. The tests use a made-up town whose true
-averages are known. They also upload at the same time through crashes and disk faults, call the
-routes as each kind of caller, and send the largest upload to the built server.
+**Checked on every change to the data,** as the server runs: only planners change sites, sources and
+marks; a source only posts for its own sites; a stored day has all of its counter's directions; an
+hour that was counted stays counted, unless a planner removes its day; and a counter that has counts
+keeps its directions and time zone.
+
+**Only tested:**
+- Which runs of zeros are stuck, and that a working counter isn't taken for a stuck one.
+- A site's two shares, its pattern, the distance between shapes, and how a factor is rounded.
+- That a count is offered every group, that each has all of its sites just once, and that the list
+  of estimates skips no site that has counts.
+- The choice of trials, and the arithmetic of errors.
+- Signing in, which uploads are accepted, and that an accepted one survives a crash.
+
+The tests use a made-up town whose true averages are known, and compare the stuck rules and a noisy
+city's replies with plain models. They also upload at the same time through crashes and disk faults,
+call the routes as each kind of caller, and send the largest upload to the built server.

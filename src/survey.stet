@@ -42,6 +42,7 @@ pub fn Survey.new(state: State, mode: Mode, year: Year) -> Survey {
   Survey { state, mode, year, first, last, marks }
 }
 
+// This looks up each date, since a proof can't tell which dates a walk between two keys covers.
 fn Survey.days_at(self, site_id: Str) -> List<DatedCounts> {
   claim identical(
     result,
