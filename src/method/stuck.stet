@@ -36,7 +36,15 @@ spec fn is_in_long_repeat(hours: [CountedHour], at: Int) -> Bool {
 }
 
 spec fn has_repeats(stuck: Set<Date>, hours: [CountedHour]) -> Bool {
-  every at, hour in hours { not is_in_long_repeat(hours, at) or stuck.has(hour.date) }
+  has_repeats_before(hours.size, stuck, hours)
+}
+
+spec fn has_repeats_before(end: Int, stuck: Set<Date>, hours: [CountedHour]) -> Bool {
+  opaque
+
+  every at, hour in hours {
+    at >= end or not is_in_long_repeat(hours, at) or stuck.has(hour.date)
+  }
 }
 
 spec fn is_between_runs(hours: [CountedHour], at: Int) -> Bool {
@@ -52,6 +60,32 @@ proof fn repeat_is_within_run(hours: [CountedHour], start: Int, end: Int, at: In
   claim if is_in_long_repeat(hours, at) { is_long_repeat(hours, start, end) }
 }
 
+proof fn one_more_run(
+  hours: [CountedHour],
+  start: Int,
+  end: Int,
+  before: Set<Date>,
+  after: Set<Date>,
+) {
+  require 0 <= start < end <= hours.size
+    and is_between_runs(hours, start)
+    and is_between_runs(hours, end)
+  require every at in start..end { hours[at].count == hours[start].count }
+  require has_repeats_before(start, before, hours) and every date in before { after.has(date) }
+  require if is_long_repeat(hours, start, end) {
+    every hour in hours[start..end] { after.has(hour.date) }
+  }
+
+  claim has_repeats_before(end, after, hours)
+
+  // A long repeat makes its whole run one.
+  prove every at in start..end {
+    if is_in_long_repeat(hours, at) { after.has(hours[at].date) }
+  } by {
+    repeat_is_within_run(hours, start, end, at)
+  }
+}
+
 fn add_stuck_dates(edit stuck: Set<Date>, hours: [CountedHour]) {
   claim every date in old stuck { stuck.has(date) }
   claim has_repeats(stuck, hours)
@@ -59,37 +93,31 @@ fn add_stuck_dates(edit stuck: Set<Date>, hours: [CountedHour]) {
   var start = 0
   runs = hours.chunks_by(hour => hour.count)
   for done, run in runs {
+    // A repeat can't cross from one run into the next, so each is found when its run is reached.
     invariant is_between_runs(hours, start)
       and identical(runs[done..], hours[start..].chunks_by(hour => hour.count))
-
-    // A repeat can't cross from one run into the next, so each is found when its run is reached.
-    invariant every at in 0..start {
-      not is_in_long_repeat(hours, at) or stuck.has(hours[at].date)
-    }
+      and has_repeats_before(start, stuck, hours)
 
     end = start + run.size
-    prove every at in start..end { hours[at].count == hours[start].count }
-    prove every at in start..end {
-      if is_in_long_repeat(hours, at) { is_long_repeat(hours, start, end) }
-    } by {
-      repeat_is_within_run(hours, start, end, at)
-    }
 
-    if is_stuck(hours[..start], run, hours[end..]) {
-      spec before = stuck
-      for hour in run {
-        invariant every date in before { stuck.has(date) }
+    // These are the only facts about `chunks_by` that the rest needs.
+    prove end <= hours.size
+      and identical(run, hours[start..end])
+      and is_between_runs(hours, end)
+      and every at in start..end { hours[at].count == hours[start].count }
 
-        stuck.add(hour.date)
-      }
-
-      prove every at in 0..start {
-        not is_in_long_repeat(hours, at) or stuck.has(hours[at].date)
-      }
-    }
-
+    spec before = stuck
+    if is_stuck(hours[..start], run, hours[end..]) { add_dates(edit stuck, run) }
+    proof one_more_run(hours, start, end, before, stuck)
     start = end
   }
+}
+
+fn add_dates(edit stuck: Set<Date>, run: [CountedHour]) {
+  claim every date in old stuck { stuck.has(date) }
+  claim every hour in run { stuck.has(hour.date) }
+
+  for hour in run { stuck.add(hour.date) }
 }
 
 spec fn counted_on(day: DatedCounts, direction: Size) -> List<CountedHour> {
