@@ -51,15 +51,6 @@ spec fn is_between_runs(hours: [CountedHour], at: Int) -> Bool {
   at == 0 or at == hours.size or (0 < at < hours.size and hours[at - 1].count != hours[at].count)
 }
 
-proof fn repeat_is_within_run(hours: [CountedHour], start: Int, end: Int, at: Int) {
-  require 0 <= start <= at < end <= hours.size
-    and is_between_runs(hours, start)
-    and is_between_runs(hours, end)
-  require every other in start..end { hours[other].count == hours[start].count }
-
-  claim if is_in_long_repeat(hours, at) { is_long_repeat(hours, start, end) }
-}
-
 proof fn one_more_run(
   hours: [CountedHour],
   start: Int,
@@ -81,8 +72,6 @@ proof fn one_more_run(
   // A long repeat makes its whole run one.
   prove every at in start..end {
     if is_in_long_repeat(hours, at) { after.has(hours[at].date) }
-  } by {
-    repeat_is_within_run(hours, start, end, at)
   }
 }
 
