@@ -64,6 +64,17 @@ test "a counter that only ever counted one empty daytime hour is stuck" {
   expect found_in([repeated(0, 9)]).is_empty()
 }
 
+test "a counter that sticks on a large number doesn't spoil a quiet street's other days" {
+  // The street has 0 or 2 travelers an hour.
+  expect found_in([around(1, 80) + repeated(9999, 6) + around(1, 82)]) == [on(1, 4)]
+}
+
+test "a dead counter's zeros don't vouch for a day between two stray counts" {
+  (dead, stray) = (repeated(0, 4 * 24 - 1), repeated(1, 1))
+  hours = around(500, 24) + dead + stray + repeated(0, 24) + stray + dead + around(500, 24)
+  expect found_in([hours]) == on(1, 2).through(on(1, 10))
+}
+
 // The rules in NOTES.md, asked of each hour by itself.
 fn is_plainly_stuck(hours: [Count?], hour: Size) -> Bool {
   count = hours[hour] else return false
