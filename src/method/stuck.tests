@@ -105,18 +105,42 @@ type Repeated = u32 where it <= 6
 type Spell = working(Level, Length) | frozen(Repeated, Length) | empty(Length) | silent(Length)
 type Spells = List<Spell> where 1 <= it.size <= 8
 
-test "stuck days are those that a plain reading of the rules finds" (spells: Spells) {
-  hours = spells.flat_map(spell => match spell {
+fn hours_of(spells: [Spell]) -> List<Count?> {
+  spells.flat_map(spell => match spell {
     :working(level, length) => around(level, length)
     :frozen(count, length) => repeated(count, length)
     :empty(length) => repeated(0, length)
     :silent(length) => repeated(none, length)
   })
+}
 
+test "stuck days are those that a plain reading of the rules finds" (spells: Spells) {
+  hours = hours_of(spells)
   var expected = List<Date>()
   for hour in 0..hours.size {
     if is_plainly_stuck(hours, hour) { _ = expected.push_unique(date_of(hour)) }
   }
 
   expect found_in([hours]) == expected
+}
+
+type Jammed = u32 where 3 <= it <= 100_000
+type Fault = jammed(Jammed, Length) | dead(Length)
+
+test "the other days fare just as if a stuck counter had reported nothing" (
+  earlier: Spells,
+  fault: Fault,
+  later: Spells,
+) {
+  // Each fault lasts long enough to be stuck on any street.
+  reported = match fault {
+    :jammed(count, extra) => repeated(count, 11 + extra)
+    :dead(extra) => repeated(0, 71 + extra)
+  }
+
+  // The 1 and the 2 keep the runs on either side from joining the fault, or each other.
+  (before, after) = (hours_of(earlier) + repeated(1, 1), repeated(2, 1) + hours_of(later))
+  var expected = Set.of(found_in([before + repeated(none, reported.size) + after]))
+  expected.extend(date_of(before.size).through(date_of(before.size + reported.size - 1)))
+  expect found_in([before + reported + after]) == expected.keys().sorted()
 }
