@@ -29,10 +29,11 @@
   part of an hour can't be posted.
 - A direction is stuck if it repeats a number from 5 up for 6 hours running, or one from 1 to 4 for
   12. Such a run goes on past midnight and across gaps, and spoils each day that it touches.
-- A run of zeros is stuck, or real, by how many daytime hours (09:00 to 18:00) it has, and by the
-  direction's hourly mean in the 72 counted hours on each side. It's stuck from 1 daytime hour if
-  that mean is at least 100, from 4 if it's 10, from 9 if it's 1, and from 27 on any street. If
-  nothing else was counted, 1 is enough.
+- A run of zeros is stuck on any street if it has 27 daytime hours (09:00 to 18:00). Those runs and
+  the ones above are then taken as not counted, and the zeros that are left are judged by the
+  direction's 72 counted hours on each side.
+- Such a run is stuck from 1 daytime hour if the mean of those hours is at least 100, from 4 if it's
+  10, from 9 if it's 1, and from 27 whatever it is. If nothing else was counted, 1 is enough.
 - Looking for stuck runs skips marked days, and goes no more than a week outside the year.
 - A day with no counts at all is listed as neither usable nor left out.
 - The weekend is Saturday and Sunday. A public holiday is an ordinary day unless it's marked.

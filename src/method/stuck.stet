@@ -14,7 +14,13 @@ pub fn stuck_dates(days: [DatedCounts]) -> Set<Date> {
   claim every direction in 0..max_directions { has_repeats(result, counted_hours(days, direction)) }
 
   var stuck = Set<Date>()
-  for direction in 0..max_directions { add_stuck_dates(edit stuck, counted_hours(days, direction)) }
+  for direction in 0..max_directions {
+    invariant every done in 0..direction { has_repeats(stuck, counted_hours(days, done)) }
+
+    // What a stuck counter reported says nothing about the street, so it can't judge the zeros.
+    credible = set_aside_long_runs(edit stuck, counted_hours(days, direction))
+    add_unlikely_zeros(edit stuck, credible)
+  }
 
   stuck
 }
@@ -75,11 +81,12 @@ proof fn one_more_run(
   }
 }
 
-fn add_stuck_dates(edit stuck: Set<Date>, hours: [CountedHour]) {
+// Adds the dates of the runs that are too long for any street, and returns the other hours.
+fn set_aside_long_runs(edit stuck: Set<Date>, hours: [CountedHour]) -> List<CountedHour> {
   claim every date in old stuck { stuck.has(date) }
   claim has_repeats(stuck, hours)
 
-  var start = 0
+  var start = 0, credible = List<CountedHour>()
   runs = hours.chunks_by(hour => hour.count)
   for done, run in runs {
     // A repeat can't cross from one run into the next, so each is found when its run is reached.
@@ -96,8 +103,24 @@ fn add_stuck_dates(edit stuck: Set<Date>, hours: [CountedHour]) {
       and every at in start..end { hours[at].count == hours[start].count }
 
     spec before = stuck
-    if is_stuck(hours[..start], run, hours[end..]) { add_dates(edit stuck, run) }
+    if is_too_long(run) { add_dates(edit stuck, run) } else { credible.extend(run) }
     proof one_more_run(hours, start, end, before, stuck)
+    start = end
+  }
+
+  credible
+}
+
+fn add_unlikely_zeros(edit stuck: Set<Date>, hours: [CountedHour]) {
+  claim every date in old stuck { stuck.has(date) }
+
+  var start = 0
+  for run in hours.chunks_by(hour => hour.count) {
+    end = start + run.size
+    if run[0].count == 0 and is_too_busy(hours[..start], run, hours[end..]) {
+      add_dates(edit stuck, run)
+    }
+
     start = end
   }
 }
@@ -140,11 +163,15 @@ fn counted_hours(days: [DatedCounts], direction: Size) -> List<CountedHour> {
   counted
 }
 
-fn is_stuck(before: [CountedHour], run: [CountedHour], after: [CountedHour]) -> Bool {
+fn is_too_long(run: [CountedHour]) -> Bool {
   if run[0].count > 0 { return run.size >= too_many_repeats(run[0].count) }
+  too_busy_for_zeros(run.count(hour => hour.is_daytime)) == 0
+}
 
+// Whether the hours around these zeros show a street that wouldn't be empty for so long.
+fn is_too_busy(before: [CountedHour], zeros: [CountedHour], after: [CountedHour]) -> Bool {
   // Any street may be empty at night.
-  daytime_hours = run.count(hour => hour.is_daytime)
+  daytime_hours = zeros.count(hour => hour.is_daytime)
   if daytime_hours == 0 { return false }
   nearby = before.last_items(nearby_hours) + after.first_items(nearby_hours)
   nearby.sum(hour => Int(hour.count)) >= too_busy_for_zeros(daytime_hours) * nearby.size

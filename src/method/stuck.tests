@@ -75,22 +75,35 @@ test "a dead counter's zeros don't vouch for a day between two stray counts" {
   expect found_in([hours]) == on(1, 2).through(on(1, 10))
 }
 
-// The rules in NOTES.md, asked of each hour by itself.
-fn is_plainly_stuck(hours: [Count?], hour: Size) -> Bool {
-  count = hours[hour] else return false
+// The positions of the counted hours in this hour's run, and of those before and after it.
+fn run_at(hours: [Count?], hour: Size) -> (List<Int>, List<Int>, List<Int>) {
   var counted = List<Int>()
   for at, sent in hours {
     if sent is not none { counted.push(at) }
   }
 
-  before = counted.filter(at => at < hour and hours[at] != count).last() else -1
-  after = counted.first_where(at => at > hour and hours[at] != count) else hours.size
-  run = counted.filter(at => before < at < after)
-  if count > 0 { return run.size >= 12 or (count >= 5 and run.size >= 6) }
+  before = counted.filter(at => at < hour and hours[at] != hours[hour]).last() else -1
+  after = counted.first_where(at => at > hour and hours[at] != hours[hour]) else hours.size
+  (
+    counted.filter(at => before < at < after),
+    counted.filter(at => at <= before),
+    counted.filter(at => at >= after),
+  )
+}
 
+// These two are the rules in NOTES.md, asked of each hour by itself.
+fn is_stuck_on_any_street(hours: [Count?], hour: Size) -> Bool {
+  count = hours[hour] else return false
+  (run, _, _) = run_at(hours, hour)
+  if count == 0 { return run.count(at => at % 24 is 9..=17) >= 27 }
+  run.size >= 12 or (count >= 5 and run.size >= 6)
+}
+
+fn is_unlikely_zero(hours: [Count?], hour: Size) -> Bool {
+  if hours[hour] != 0 { return false }
+  (run, before, after) = run_at(hours, hour)
   daytime = run.count(at => at % 24 is 9..=17)
-  nearby = counted.filter(at => at <= before).last_items(72)
-    + counted.filter(at => at >= after).first_items(72)
+  nearby = before.last_items(72) + after.first_items(72)
   if nearby.is_empty() { return daytime >= 1 }
   mean = F64(nearby.sum(at => Int(hours[at] else 0))) / F64(nearby.size)
   daytime >= 27
@@ -116,9 +129,17 @@ fn hours_of(spells: [Spell]) -> List<Count?> {
 
 test "stuck days are those that a plain reading of the rules finds" (spells: Spells) {
   hours = hours_of(spells)
+  credible = List<Count?>.filled_by(hours.size, hour => if is_stuck_on_any_street(hours, hour) {
+    none
+  } else {
+    hours[hour]
+  })
+
   var expected = List<Date>()
   for hour in 0..hours.size {
-    if is_plainly_stuck(hours, hour) { _ = expected.push_unique(date_of(hour)) }
+    if credible[hour] != hours[hour] or is_unlikely_zero(credible, hour) {
+      _ = expected.push_unique(date_of(hour))
+    }
   }
 
   expect found_in([hours]) == expected
