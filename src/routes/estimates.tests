@@ -69,6 +69,22 @@ test "missing, stuck and marked days leave the estimate where it was, and are na
   })
 }
 
+test "a counter that's dead from one evening until after the morning rush isn't an empty street" {
+  with_server(() => {
+    planner = planner_with_count()
+    add_permanent(planner, "lake", :leisure, 10)
+    _ = planner.post(
+      "/sites/elm/counts/bicycle",
+      upload_json("north", "2026-05-05T18:00:00Z", json.encode(List.filled(15, 0))),
+    )
+
+    shown = planner.get(elm)
+    expect is_true_average(shown, :leisure, 3)
+    expect shown.json_at("left_out")
+      == `[{"date":"2026-05-05","reason":"stuck"},{"date":"2026-05-06","reason":"stuck"}]`
+  })
+}
+
 test "a count gets no estimate from the other mode's counters" {
   with_server(() => {
     planner = planner_with_count()
