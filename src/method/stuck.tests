@@ -165,3 +165,47 @@ test "the other days fare just as if a stuck counter had reported nothing" (
   expected.extend(date_of(before.size).through(date_of(before.size + reported.size - 1)))
   expect found_in([before + reported + after]) == expected.keys().sorted()
 }
+
+// A street whose weekdays are all alike, and whose weekend days are too. None is an empty hour.
+data Street { weekday: [Level?; 24], weekend: [Level?; 24] }
+
+// No number but 0 comes twice running.
+fn Street.count_at(self, hour: Size) -> Int {
+  levels = if date_of(hour).weekday() <= 5 { @weekday } else { @weekend }
+  (levels[hour % 24] else return 0) * 2 + hour % 2
+}
+
+type HourOfWeek = Int where 0 <= it < 7 * 24
+type Outage = Int where 1 <= it <= 24
+
+test "an outage that hides 100 regular travelers is found, at any time of day" (
+  street: Street,
+  start: HourOfWeek,
+  length: Outage,
+) {
+  var hours = List<Count?>.filled_by(21 * 24, hour => Count.of(street.count_at(hour)))
+  (from, to) = (7 * 24 + start, 7 * 24 + start + length)
+  var hidden = 0
+  for hour in from..to {
+    hours[hour] = 0
+
+    // A crowd that only comes at weekends isn't regular. The first day is a Thursday.
+    hidden += min(street.count_at(hour), street.count_at(hour % 24))
+  }
+
+  found = found_in([hours])
+  if hidden >= 100 {
+    expect found.has(date_of(from)) and found.has(date_of(to - 1))
+  }
+}
+
+test "a street that's empty at the same hours each weekday or weekend night keeps all its days" (
+  drawn: Street,
+  start: HourOfWeek,
+  length: HourOfWeek,
+) {
+  var street = drawn
+  for hour in 9..18 { (street.weekday[hour], street.weekend[hour]) = (300, 300) }
+  hours = List<Count?>.filled_by(length + 1, hour => Count.of(street.count_at(start + hour)))
+  expect found_in([repeated(none, start) + hours]).is_empty()
+}
