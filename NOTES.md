@@ -34,6 +34,9 @@
   direction's 72 counted hours on each side.
 - Such a run is stuck from 1 daytime hour if the mean of those hours is at least 100, from 4 if it's
   10, from 9 if it's 1, and from 27 whatever it is. If nothing else was counted, 1 is enough.
+- It's also stuck, by day or by night, if its hours usually carry 100 travelers in all. An hour's
+  usual count is the highest that's reached at that time of day on over half of the nearby days, and
+  on over half of the nearby weekdays (or weekend days, if it's on one). With no such day, it's 0.
 - Looking for stuck runs skips marked days, and goes no more than a week outside the year.
 - A day with no counts at all is listed as neither usable nor left out.
 - The weekend is Saturday and Sunday. A public holiday is an ordinary day unless it's marked.

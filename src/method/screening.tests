@@ -46,9 +46,15 @@ test flaws_of_run {
   50, 45, 6, 7   => "2:stuck 3:stuck"
   50, 33, 11, 4  => ""
   50, 33, 12, 4  => "2:stuck"
-  500, 42, 15, 0 => ""
+  500, 42, 15, 0 => "2:stuck 3:stuck"
+  7, 42, 15, 0   => "2:stuck 3:stuck"
+  6, 42, 15, 0   => ""
+  100, 26, 1, 0  => "2:stuck"
+  99, 26, 1, 0   => ""
   100, 33, 1, 0  => "2:stuck"
-  99, 33, 3, 0   => ""
+  99, 33, 3, 0   => "2:stuck"
+  99, 34, 1, 0   => ""
+  32, 33, 3, 0   => ""
   10, 33, 4, 0   => "2:stuck"
   9, 33, 8, 0    => ""
   1, 33, 9, 0    => "2:stuck"
@@ -63,7 +69,7 @@ test "a dead counter that skips some reports isn't an empty street" {
 }
 
 test "a closure's zeros don't make the next night look stuck" {
-  hours = set(busy(50), 24, 24 + 5, 0)
+  hours = set(busy(10), 24, 24 + 5, 0)
   expect flaws(hours) == "2:stuck 3:stuck"
   expect flaws(hours, [Mark { reason: :closure, from: date_of(1), through: date_of(1) }])
     == "2:closure"

@@ -6,7 +6,15 @@ import /src/model/site { max_directions }
 // How many counted hours on each side of a run of zeros show what the street usually carries.
 const nearby_hours = 72
 
-data CountedHour { date: Date, is_daytime: Bool, count: Count }
+// Zeros in hours that usually carry this many travelers in all are stuck, by day or by night.
+const too_many_missed = 100
+
+// `time` is in hours since midnight.
+data CountedHour { date: Date, time: Int, count: Count }
+
+fn CountedHour.is_daytime(self) -> Bool { 9 <= @time < 18 }
+
+fn CountedHour.is_weekend(self) -> Bool { @date.weekday() > 5 }
 
 // `days` are in order. A run goes on past midnight and across hours that weren't counted, so a dead
 // counter can't pass for a working one by dropping a report now and then.
@@ -138,11 +146,8 @@ spec fn counted_on(day: DatedCounts, direction: Size) -> List<CountedHour> {
 }
 
 spec fn counted_before(end: Int, hours: [Count?], date: Date) -> List<CountedHour> {
-  range_list(0, end).filter_map(hour => CountedHour {
-    date,
-    is_daytime: 9 <= hour < 18,
-    count: try (try hours.get(hour)),
-  })
+  range_list(0, end)
+    .filter_map(hour => CountedHour { date, time: hour, count: try (try hours.get(hour)) })
 }
 
 fn counted_hours(days: [DatedCounts], direction: Size) -> List<CountedHour> {
@@ -156,7 +161,7 @@ fn counted_hours(days: [DatedCounts], direction: Size) -> List<CountedHour> {
       invariant counted == before + counted_before(hour, hours, day.date)
 
       count = sent else continue
-      counted.push(CountedHour { date: day.date, is_daytime: 9 <= hour < 18, count })
+      counted.push(CountedHour { date: day.date, time: hour, count })
     }
   }
 
@@ -165,16 +170,32 @@ fn counted_hours(days: [DatedCounts], direction: Size) -> List<CountedHour> {
 
 fn is_too_long(run: [CountedHour]) -> Bool {
   if run[0].count > 0 { return run.size >= too_many_repeats(run[0].count) }
-  too_busy_for_zeros(run.count(hour => hour.is_daytime)) == 0
+  too_busy_for_zeros(run.count(hour => hour.is_daytime())) == 0
 }
 
 // Whether the hours around these zeros show a street that wouldn't be empty for so long.
 fn is_too_busy(before: [CountedHour], zeros: [CountedHour], after: [CountedHour]) -> Bool {
-  // Any street may be empty at night.
-  daytime_hours = zeros.count(hour => hour.is_daytime)
-  if daytime_hours == 0 { return false }
   nearby = before.last_items(nearby_hours) + after.first_items(nearby_hours)
-  nearby.sum(hour => Int(hour.count)) >= too_busy_for_zeros(daytime_hours) * nearby.size
+  if zeros.sum(hour => usual_count(hour, nearby)) >= too_many_missed { return true }
+
+  // A street's mean says nothing about its nights.
+  daytime_hours = zeros.count(hour => hour.is_daytime())
+  daytime_hours > 0
+    and nearby.sum(hour => Int(hour.count)) >= too_busy_for_zeros(daytime_hours) * nearby.size
+}
+
+// What the street carries at this time of day. It takes the lower of two figures, so that a quiet
+// Sunday morning is judged neither by the weekdays' rush nor by one Saturday's crowd.
+fn usual_count(hour: CountedHour, nearby: [CountedHour]) -> Int {
+  same_time = nearby.filter(other => other.time == hour.time)
+  alike = same_time.filter(other => other.is_weekend() == hour.is_weekend())
+  min(most_reach(same_time), most_reach(alike))
+}
+
+// The highest count that over half of these hours reach, or 0 if there are none.
+fn most_reach(hours: [CountedHour]) -> Int {
+  if hours.is_empty() { return 0 }
+  hours.map(hour => Int(hour.count)).sorted()[(hours.size - 1) / 2]
 }
 
 // Small numbers repeat by chance more often.

@@ -75,6 +75,24 @@ test "a dead counter's zeros don't vouch for a day between two stray counts" {
   expect found_in([hours]) == on(1, 2).through(on(1, 10))
 }
 
+// These are the first 14 days of January, from a Thursday. At 08:00 the street has 500 travelers,
+// or nobody on the days that are listed.
+fn stuck_if_empty_at_eight(days: [Int]) -> List<Int> {
+  var hours = around(500, 14 * 24)
+  for day in days { hours[(day - 1) * 24 + 8] = 0 }
+  found_in([hours]).map(date => Int(date.day))
+}
+
+test "an empty hour is stuck only if most nearby days, and most of its own sort, are busy then" {
+  expect stuck_if_empty_at_eight([6, 7]) == [6, 7]
+  expect stuck_if_empty_at_eight([6, 7, 8]).is_empty()
+
+  // The 4th and the 11th are Sundays.
+  expect stuck_if_empty_at_eight([4]) == [4]
+  expect stuck_if_empty_at_eight([3, 4]).is_empty()
+  expect stuck_if_empty_at_eight([1, 2, 4, 5, 6, 7, 8, 9, 11, 12, 13, 14]).is_empty()
+}
+
 // The positions of the counted hours in this hour's run, and of those before and after it.
 fn run_at(hours: [Count?], hour: Size) -> (List<Int>, List<Int>, List<Int>) {
   var counted = List<Int>()
@@ -91,12 +109,24 @@ fn run_at(hours: [Count?], hour: Size) -> (List<Int>, List<Int>, List<Int>) {
   )
 }
 
-// These two are the rules in NOTES.md, asked of each hour by itself.
+// These three are the rules in NOTES.md, asked of each hour by itself.
 fn is_stuck_on_any_street(hours: [Count?], hour: Size) -> Bool {
   count = hours[hour] else return false
   (run, _, _) = run_at(hours, hour)
   if count == 0 { return run.count(at => at % 24 is 9..=17) >= 27 }
   run.size >= 12 or (count >= 5 and run.size >= 6)
+}
+
+fn usual_at(hours: [Count?], hour: Int, nearby: [Int]) -> Int {
+  same_time = nearby.filter(at => at % 24 == hour % 24).map(at => (at, Int(hours[at] else 0)))
+  alike =
+    same_time.filter(((at, _)) => (date_of(at).weekday() > 5) == (date_of(hour).weekday() > 5))
+  reached = same_time.map(((_, count)) => count).filter(level => {
+    same_time.count(((_, count)) => count >= level) * 2 > same_time.size
+      and alike.count(((_, count)) => count >= level) * 2 > alike.size
+  })
+
+  reached.max() else 0
 }
 
 fn is_unlikely_zero(hours: [Count?], hour: Size) -> Bool {
@@ -106,7 +136,8 @@ fn is_unlikely_zero(hours: [Count?], hour: Size) -> Bool {
   nearby = before.last_items(72) + after.first_items(72)
   if nearby.is_empty() { return daytime >= 1 }
   mean = F64(nearby.sum(at => Int(hours[at] else 0))) / F64(nearby.size)
-  daytime >= 27
+  run.sum(at => usual_at(hours, at, nearby)) >= 100
+    or daytime >= 27
     or (daytime >= 9 and mean >= 1.0)
     or (daytime >= 4 and mean >= 10.0)
     or (daytime >= 1 and mean >= 100.0)
