@@ -96,6 +96,24 @@ test "a count gets no estimate from the other mode's counters" {
   })
 }
 
+test "a count that can't show its pattern is told which hours it lacks" {
+  with_server(() => {
+    planner = admin()
+    add_permanent(planner, "lake", :leisure, 10)
+    add_street(planner, "elm", "short")
+    afternoons = List.filled_by(24, hour => if hour is 14..=17 { 3 } else { 0 })
+    monday = upload_json("north", "2026-05-04T00:00:00Z", json.encode(afternoons))
+    _ = planner.post("/sites/elm/counts/bicycle", monday)
+    refused = planner.get(elm)
+    expect refused.text_at("error") == "pattern_unknown"
+    expect refused.contains("07:00-09:00 or 11:00-13:00") and refused.contains("a weekend day")
+
+    // Either of those is enough.
+    post_traffic(planner, "elm", :leisure, 1, [on(5, each(5, 9))])
+    expect planner.get(elm).int_at("days.size") == 2
+  })
+}
+
 test "this year's count can borrow last year's factors" {
   with_server(() => {
     planner = planner_with_count()
