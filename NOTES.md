@@ -43,7 +43,8 @@
 - A mark covers both modes. One that takes all of a month's Sundays, say, leaves that counter without
   a whole year, and if it covers the city, that year has no factors.
 - A site has one estimate for each mode and calendar year, from all of its usable days in that year.
-  One usable weekday is enough. A weekend alone gets 422 `pattern_unknown`.
+  It needs traffic on a weekday at 07:00–09:00 or 11:00–13:00, or else a weekday and a weekend day
+  with traffic on either. Other counts, such as a weekend alone, get 422 `pattern_unknown`.
 - If two groups are equally close, the commuter one is used.
 - Estimates aren't stored. They follow the counts and marks as they are now, so keep a copy of a
   reply that you publish.

@@ -32,6 +32,35 @@ test "weekdays alone show the pattern, and a weekend alone doesn't" {
   expect expand(sample("elm", :leisure, 5, []), candidates) fails :no_usable_days
 }
 
+data QuietDay { is_weekend: Bool, has_morning: Bool, has_midday: Bool, has_evening: Bool }
+type QuietDays = List<QuietDay> where 1 <= it.size <= 4
+
+test "a count is refused only if it shows neither a time of day nor a part of the week" (
+  quiet: QuietDays,
+) {
+  days = List.filled_by(quiet.size, week => {
+    QuietDay { is_weekend, has_morning, has_midday, has_evening } = quiet[week]
+    UsableDay {
+      date: on(5, week * 7 + if is_weekend { 2 } else { 1 }),  // May 1 is a Friday.
+      total: [has_morning, has_midday, has_evening].count(has_traveler => has_traveler),
+      morning: if has_morning { 1 } else { 0 },
+      midday: if has_midday { 1 } else { 0 },
+      posted_by: [],
+    }
+  })
+
+  shows_time = quiet.any(day => not day.is_weekend and (day.has_morning or day.has_midday))
+  shows_week = quiet.any(day => day.is_weekend)
+    and quiet.any(day => not day.is_weekend)
+    and days.any(day => day.total > 0)
+  (counted, candidates) = (Sample { site_id: "elm", mode: :bicycle, days }, town_groups(:bicycle))
+  if shows_time or shows_week {
+    expect expand(counted, candidates).estimate.days.size == quiet.size
+  } else {
+    expect expand(counted, candidates) fails :pattern_unknown
+  }
+}
+
 // The town's commuters have a weekend share of 1/3 and a morning share of 3/4, and its people at
 // leisure have 3/4 and 1/4. This street has 1,000 travelers on a weekday, and 100 of them come in
 // the morning or at midday.

@@ -220,7 +220,7 @@ fn refusal(obstacle: Obstacle) -> error.Error {
     )
     :pattern_unknown => error.new(
       422,
-      "the count needs a weekday with traffic to show its pattern",
+      "the count needs weekday traffic at 07:00-09:00 or 11:00-13:00, or a weekday and a weekend day with some traffic",
       code: "pattern_unknown",
     )
   }

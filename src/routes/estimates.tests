@@ -108,8 +108,13 @@ test "a count that can't show its pattern is told which hours it lacks" {
     expect refused.text_at("error") == "pattern_unknown"
     expect refused.contains("07:00-09:00 or 11:00-13:00") and refused.contains("a weekend day")
 
-    // Either of those is enough.
-    post_traffic(planner, "elm", :leisure, 1, [on(5, each(5, 9))])
+    // Either a weekday's midday or a Saturday's afternoon is enough.
+    (date, from) = each(("05-05", 12), ("05-09", 14))
+    more = json.encode(List.filled_by(24, hour => if from <= hour < from + 4 { 3 } else { 0 }))
+    _ = planner.post(
+      "/sites/elm/counts/bicycle",
+      upload_json("north", "2026-{date}T00:00:00Z", more),
+    )
     expect planner.get(elm).int_at("days.size") == 2
   })
 }
