@@ -94,7 +94,7 @@ fn post_noisy(
   id: Str,
   pattern: Pattern,
   dates: [Date],
-  mode: Mode = :bicycle,
+  mode: Mode,
 ) -> List<Day> {
   (size, rush) = (rng.between(2, 30), rng.between(0, 20))
   var counts = List<Int?>(), usable = List<Day>()
@@ -128,8 +128,8 @@ fn post_noisy(
   usable
 }
 
-// The permanent bicycle counters, in the order of their ids.
-fn add_city(planner: TestClient, edit rng: random.Rng) -> List<Street> {
+// The mode's permanent counters, in the order of their ids.
+fn add_city(planner: TestClient, edit rng: random.Rng, mode: Mode) -> List<Street> {
   mark = json.object()
     .put("reason", "festival")
     .put("from", "{festival.0}")
@@ -145,11 +145,12 @@ fn add_city(planner: TestClient, edit rng: random.Rng) -> List<Street> {
     ("station", Pattern.commuter),
   ] {
     add_street(planner, id, "permanent")
-    streets.push(Street.of(id, post_noisy(planner, edit rng, id, pattern, whole_year())))
+    streets.push(Street.of(id, post_noisy(planner, edit rng, id, pattern, whole_year(), mode)))
   }
 
-  // The model never sees these cars.
-  _ = post_noisy(planner, edit rng, "lake", :leisure, whole_year(), :vehicle)
+  // The model never sees the other mode.
+  other: Mode = if mode == :bicycle { :vehicle } else { :bicycle }
+  _ = post_noisy(planner, edit rng, "lake", :leisure, whole_year(), other)
   streets
 }
 
@@ -179,13 +180,15 @@ fn expect_errors(reply: Reply, path: Str, percents: [F64]) {
 
 test "a noisy city's groups, estimates and errors are those of the plain method" {
   set_time_limit(120s)
+  mode = each(Mode.all)
+  reports = "/years/2026/{mode.name}"
   with_server(() => {
     planner = admin()
     var rng = random.new(2026)
-    streets = add_city(planner, edit rng)
+    streets = add_city(planner, edit rng, mode)
     groups = groups_of(streets)
 
-    published = planner.get("/years/2026/bicycle/groups")
+    published = planner.get("{reports}/groups")
     for index, group in groups {
       expect published.int_at("groups.{index}.members.size") == group.size
       expect_shares(published, "groups.{index}.shape", group.map(street => street.shares))
@@ -196,7 +199,7 @@ test "a noisy city's groups, estimates and errors are those of the plain method"
     }
 
     for street in streets {
-      measured = planner.get("/years/2026/bicycle/estimates/{street.id}")
+      measured = planner.get("{reports}/estimates/{street.id}")
       expect measured.int_at("days.size") == street.days.size
       expect number_at(measured, "daily_average") == street.average.round()
     }
@@ -204,11 +207,12 @@ test "a noisy city's groups, estimates and errors are those of the plain method"
     for (pattern, first) in [(Pattern.commuter, on(1, 8)), (Pattern.leisure, on(6, 12))] {
       id = "{pattern.name}-street"
       add_street(planner, id, "short")
-      days = post_noisy(planner, edit rng, id, pattern, first.through(later(first, 10)))
+      days = post_noisy(planner, edit rng, id, pattern, first.through(later(first, 10)), mode)
       group = closest(groups, days)
-      shown = planner.get("/years/2026/bicycle/estimates/{id}")
+      shown = planner.get("{reports}/estimates/{id}")
       expect shown.json_at("group.sites") == json.encode(group.map(street => street.id))
       expect number_at(shown, "daily_average") == estimate(groups, days)
+      expect planner.get("{reports}/estimates").body.contains(shown.body)
       expect_shares(shown, "shape", [shares_of(days)])
       expect_shares(shown, "group.shape", group.map(street => street.shares))
 
@@ -220,7 +224,7 @@ test "a noisy city's groups, estimates and errors are those of the plain method"
       )
     }
 
-    accuracy = planner.get("/years/2026/bicycle/accuracy")
+    accuracy = planner.get("{reports}/accuracy")
     weeks = whole_year()
       .filter(date => date.weekday() == 1)
       .map(monday => monday.through(later(monday, 6)))

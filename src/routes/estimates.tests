@@ -200,6 +200,37 @@ test "an estimate's errors come from its group's sites, and are null until there
   })
 }
 
+test "errors are those of the group that scaled the count, in the year that it borrowed from" {
+  with_server(() => {
+    planner = admin()
+    for id in ["bridge", "station"] { add_permanent(planner, id, :commuter, 10) }
+    for id in ["lake", "park"] { add_permanent(planner, id, :leisure, 10) }
+
+    // Its weekends are a little busier. That would put a permanent site with the leisure ones, but
+    // it's nearer to the commuters.
+    add_street(planner, "elm", "short")
+    week = List.filled_by(7 * 24, hour => hour % 2 + if hour < 5 * 24 { 20 } else { 22 })
+    upload = upload_json("north", "2025-05-05T00:00:00Z", json.encode(week))
+    _ = planner.post("/sites/elm/counts/bicycle", upload)
+
+    shown = planner.get("/years/2025/bicycle/estimates/elm?factor_year=2026")
+    expect shown.json_at("group.sites") == `["bridge","station"]`
+    expect shown.json_at("errors.tested_on") == `["bridge","station"]`
+  })
+}
+
+test "a site that counts just one mode is in that mode's list alone" {
+  with_server(() => {
+    planner = admin()
+    (counted, other) = each((Mode.bicycle, Mode.vehicle), (Mode.vehicle, Mode.bicycle))
+    site = `{"name":"Lake","time_zone":"UTC","MODE":{"kind":"permanent","directions":["north"]}}`
+    _ = planner.put("/sites/lake", site.replace("MODE", counted.name))
+    post_traffic(planner, "lake", :leisure, 10, town.whole_year(), counted)
+    expect planner.get("/years/2026/{counted.name}/estimates").text_at("estimates.0.site") == "lake"
+    expect planner.get("/years/2026/{other.name}/estimates").int_at("estimates.size") == 0
+  })
+}
+
 test "only planners see an estimate" {
   with_server(() => {
     planner = planner_with_count()
