@@ -119,13 +119,18 @@ hour that was counted stays counted, unless a planner removes its day; and a cou
 keeps its directions and time zone.
 
 **Only tested:**
-- Which runs of zeros are stuck, and that a working counter isn't taken for a stuck one.
-- A site's two shares, its pattern, the distance between shapes, and how a factor is rounded.
+- Which runs of zeros are stuck, that a plainly stuck spell doesn't sway that, and that a working
+  counter isn't taken for a stuck one.
+- How many hours a day has in its time zone, and whose name a count is filed under. The proofs take
+  both from the stored day.
+- A site's two shares, its pattern, the distance between shapes, which counts show too little to be
+  compared, the calendar of a year's days, and how a factor is rounded.
 - That a count is offered every group, that each has all of its sites just once, and that the list
   of estimates skips no site that has counts.
-- The choice of trials, and the arithmetic of errors.
+- The choice of trials, with their group, mode and year, and the arithmetic of errors.
 - Signing in, which uploads are accepted, and that an accepted one survives a crash.
 
 The tests use a made-up town whose true averages are known, and compare the stuck rules and a noisy
-city's replies with plain models. They also upload at the same time through crashes and disk faults,
-call the routes as each kind of caller, and send the largest upload to the built server.
+city's replies in each mode with plain models. They also upload at the same time through crashes and
+disk faults, call the routes as each kind of caller, and send the largest upload to the built
+server.
