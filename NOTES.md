@@ -1,25 +1,5 @@
 # Notes
 
-## Open questions
-- **What is the "closest group"?** We take it to be the closest in pattern, and not on the map.
-  Sites have no coordinates.
-- **Do closures and festivals belong in a street's yearly average?** SPEC.md only keeps them out of
-  the factors. We leave them out of the averages too, so an average is that of an ordinary day.
-- **May a marked day's counts show that a counter was stuck?** We never look at them, so that rule 2
-  holds strictly. But up to five hours of a run that goes on into a marked day are then used, despite
-  rule 5 (or eleven, for a number under 5). With a counter stuck at 9,999 from 19:00 on the eve of a
-  festival, marking the festival takes a week's estimate from 1,895 to 7,677. Looking at marked days
-  would mend that, but would let their counts decide whether the day next to them is used.
-- **Should we screen out counters that are wrong without being plainly stuck?** We don't, since each
-  of these could be real traffic, and a planner has to mark or remove such days: a spike of up to
-  five hours, a counter that's dead on most nights, and a dead one that makes a stray count every
-  day. In trials, the last two made estimates 35% and 54% too low. We could compare each day with the
-  other sites, at the risk of dropping real days.
-- **Should a source's key end when the planner who issued it is removed?** It doesn't, so devices
-  keep reporting. But a former planner who kept a key can still replace that source's sites' counts,
-  for any year, and the list of sources doesn't show who issued each key.
-- **Are buses, trucks and pedestrians modes of their own?** We have two: `bicycle` and `vehicle`.
-
 ## Rules that must always hold
 1. A missing hour is never treated as an empty street.
 2. A day that a planner marked as a closure or a festival never shapes a factor.
@@ -62,4 +42,5 @@
   between the two years.
 - A counter's `kind` applies to all of its years, so making a permanent one `short` takes it out of
   the earlier years' factors too.
-- Sites and sources can't be removed. A source's key works until it's revoked or replaced.
+- Sites and sources can't be removed. A source's key works until it's revoked or replaced, even if
+  the planner who issued it is removed.

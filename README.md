@@ -39,10 +39,10 @@ api /years/2026/bicycle/estimates/elm
 ```
 
 ## Routes
-`:mode` is `bicycle` or `vehicle`. Planners may call everything, apart from adding and removing
-planners, which is for the administrator. A source is a device or a contractor, and its key can only
-post counts for the sites that it's assigned to. Lists of sites, sources, marks and estimates take
-`limit` (up to 200) and `cursor`, which is the `next` of the page before.
+There are two modes, so `:mode` is `bicycle` or `vehicle`. Planners may call everything, apart from
+adding and removing planners, which is for the administrator. A source is a device or a contractor,
+and its key can only post counts for the sites that it's assigned to. Lists of sites, sources, marks
+and estimates take `limit` (up to 200) and `cursor`, which is the `next` of the page before.
 
 | Route | What it does |
 |-|-|
@@ -64,7 +64,8 @@ post counts for the sites that it's assigned to. Lists of sites, sources, marks 
 
 ## The method
 1. **Screening.** A day is usable if it isn't marked, every hour of every direction was counted, and
-   no direction was stuck. NOTES.md says what counts as stuck.
+   no direction was stuck. NOTES.md says what counts as stuck. Marked days stay out of the averages
+   as well as the factors, so an average is that of an ordinary day.
 2. **Permanent counters.** There are 84 kinds of day, one for each day of the week in each month. A
    counter with usable traffic on all of them has a `measured` average, in which each kind weighs as
    much as it does in the calendar. Any other is scaled like a short count.
@@ -72,8 +73,9 @@ post counts for the sites that it's assigned to. Lists of sites, sources, marks 
    `morning_share` compares 07:00–09:00 with 11:00–13:00 on weekdays. It's a `leisure` site if the
    first is larger, and otherwise a `commuter` one. A group's factor for a kind of day is 1 over its
    members' mean level on those days, where a member's yearly average is 1.
-4. **Estimates.** A short count takes the group of its mode whose two shares are nearest its own.
-   Its `daily_average`, for all directions together, is the mean of each day's `count` × `factor`.
+4. **Estimates.** A short count takes the group of its mode that's closest in pattern, and not on
+   the map: the one whose two shares are nearest its own. Its `daily_average`, for all directions
+   together, is the mean of each day's `count` × `factor`.
 5. **Errors.** Each permanent site of that group is left out in turn, and estimated from the same
    days of the week as the count, in the nine weeks around it. `errors` has the mean error
    (`bias_percent`), its mean size (`mean_percent`) and the size that nine in ten stayed within
