@@ -1,0 +1,83 @@
+// What a planner is told about a week's count in which the counter went wrong.
+import json
+import server/scenarios { TestClient }
+import ./method/town { on }
+import ./scenes { add_street, admin, upload_json, with_server }
+
+with scenarios
+
+// These come to 252 a day.
+fn steady(days: Size) -> List<Int> { List.filled_by(days * 24, hour => 10 + hour % 2) }
+
+// The week begins on Monday, May 4, and `day` is a day of May.
+fn changed(take week: List<Int>, day: Int, hour: Int, counts: [Int]) -> List<Int> {
+  for index, count in counts { week[(day - 4) * 24 + hour + index] = count }
+  week
+}
+
+fn post(planner: TestClient, site_id: Str, date: Str, counts: [Int]) {
+  upload = upload_json("north", "{date}T00:00:00Z", json.encode(counts))
+  expect planner.post("/sites/{site_id}/counts/bicycle", upload).status() == 200
+}
+
+// Elm Street has this week, in a city where every factor is 1.
+fn planner_with(week: [Int]) -> TestClient {
+  planner = admin()
+  add_street(planner, "bridge", "permanent")
+  post(planner, "bridge", "2026-01-01", steady(365))
+  add_street(planner, "elm", "short")
+  post(planner, "elm", "2026-05-04", week)
+  planner
+}
+
+// Returns the mark's id.
+fn mark(planner: TestClient, reason: Str, day: Int) -> Text {
+  date = "{on(5, day)}"
+  body =
+    json.object().put("reason", reason).put("from", date).put("through", date).put("site", "elm")
+  planner.post("/marks", body.finish()).text_at("id")
+}
+
+// The estimate, then each usable day that isn't at 252, and then each day that's left out.
+fn outcome(planner: TestClient) -> Text {
+  reply = planner.get("/years/2026/bicycle/estimates/elm")
+  expect reply.int_at("days.size") + reply.int_at("left_out.size") == 7
+  var parts: List<Text> = [reply.json_at("daily_average")]
+  for (list, field) in [("days", "count"), ("left_out", "reason")] {
+    for index in 0..reply.int_at("{list}.size") {
+      day = reply.text_at("{list}.{index}.date").trim_prefix("2026-05-").trim_prefix("0")
+      value = reply.text_at("{list}.{index}.{field}")
+      if value != "252" { parts.push("{day}:{value}") }
+    }
+  }
+
+  parts.join(" ")
+}
+
+test "marking the day on which a counter came unstuck doesn't let the evening before in" {
+  with_server(() => {
+    planner = planner_with(changed(steady(7), 6, 19, [150; 20]))
+    id = mark(planner, "festival", 7)
+    expect outcome(planner) == "252 6:stuck 7:festival"
+    expect planner.delete("/marks/{id}").status() == 204
+    expect outcome(planner) == "252 6:stuck 7:stuck"
+  })
+}
+
+test "a run that begins on a marked day spoils the next one, if it's long enough" {
+  (from, length, expected) =
+    each((19, 6, "252 7:festival 8:stuck"), (20, 5, "275 8:392 7:festival"))
+  with_server(() => {
+    planner = planner_with(changed(steady(7), 7, from, List.filled(length, 150)))
+    _ = mark(planner, "festival", 7)
+    expect outcome(planner) == expected
+  })
+}
+
+test "the empty hours on either side of a closure are real" {
+  with_server(() => {
+    planner = planner_with(changed(steady(7), 6, 22, [0; 28]))
+    _ = mark(planner, "closure", 7)
+    expect outcome(planner) == "245 6:231 8:231 7:closure"
+  })
+}
