@@ -1,3 +1,5 @@
+import /src/model/mark { Reason }
+
 const monday = Date { year: 2026, month: 5, day: 4 }
 
 fn date_of(day: Int) -> Date { monday.plus_days(day) else panic("that's a date") }
@@ -78,4 +80,40 @@ test "a closure's zeros don't make the next night look stuck" {
 test "a mark covers its first and last days" {
   festival = Mark { reason: :festival, from: date_of(4), through: date_of(5) }
   expect flaws(busy(10), [festival]) == "5:festival 6:festival"
+}
+
+type HourOfWeek = Int where 0 <= it < 7 * 24
+type Length = Int where 1 <= it <= 30
+type Jammed = u32 where 1 <= it <= 8
+
+// A counter repeats a number for a while, or is silent.
+data Spell { from: HourOfWeek, length: Length, count: Jammed? }
+
+fn marks_of(reasons: [Reason?]) -> List<Mark> {
+  var marks = List<Mark>()
+  for day, reason in reasons {
+    marks.push(Mark { reason: reason else continue, from: date_of(day), through: date_of(day) })
+  }
+
+  marks
+}
+
+test "marks never change whether another day is stuck at a number from 1 up" (
+  spells: List<Spell>,
+  reasons: [Reason?; 7],
+) {
+  var hours = busy(10)
+  for spell in spells {
+    hours = set(hours, spell.from, min(spell.length, 7 * 24 - spell.from), spell.count)
+  }
+
+  with_marks = screen(week_with(hours), marks_of(reasons)).left_out
+  without = screen(week_with(hours), []).left_out
+  expect with_marks.filter(day => reasons[day.date.weekday() - 1] is none)
+    == without.filter(day => reasons[day.date.weekday() - 1] is none)
+}
+
+test "a marked day doesn't join two short runs into a long one" {
+  hours = set(set(busy(10), 21, 3, 7), 48, 3, 7)
+  expect flaws(hours, marks_of([none, :festival])) == "2:festival"
 }
