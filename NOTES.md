@@ -2,13 +2,16 @@
 
 ## Rules that must always hold
 1. A missing hour is never treated as an empty street.
-2. A day that a planner marked as a closure or a festival never shapes a factor.
+2. The traffic of a day that a planner marked as a closure or a festival never gets into a factor or
+   an average. Its counts matter in just one way: they may show that a counter was stuck at a number
+   from 1 up.
 3. A bicycle count is never scaled by car patterns, nor a vehicle count by bicycle patterns.
 4. Every estimate names its source counts and factors, and I can work it out again from them.
 5. What a stuck counter reported never gets into an estimate or a factor.
 6. An error is measured on sites that had no part in the factors that they were tested with.
 7. A count that was accepted is never lost or counted twice, and only a planner or a source that's
    assigned to the site can post one.
+8. Adding or removing a mark never changes whether an unmarked day is stuck at a number from 1 up.
 
 ## Other rules
 - A count that's posted again replaces the earlier one, whoever sent that. A null erases nothing.
@@ -27,7 +30,9 @@
 - It's also stuck, by day or by night, if its hours usually carry 100 travelers in all. An hour's
   usual count is the highest that's reached at that time of day on over half of the nearby days, and
   on over half of the nearby weekdays (or weekend days, if it's on one). With no such day, it's 0.
-- Looking for stuck runs skips marked days, and goes no more than a week outside the year.
+- Runs of a number from 1 up are found as if there were no marks. Everything else skips marked days,
+  so a closure's zeros never make its neighbors look stuck.
+- Screening looks no more than a week outside the year.
 - A day with no counts at all is listed as neither usable nor left out.
 - The weekend is Saturday and Sunday. A public holiday is an ordinary day unless it's marked.
 - A mark covers both modes. One that takes all of a month's Sundays, say, leaves that counter without

@@ -5,7 +5,7 @@ import ./method/date_order { dates_rise }
 import ./method/groups { Group }
 import ./method/profile { Profile, Sample }
 import ./method/screening { Flaw, LeftOutDay, UsableDay, has_every_hour, is_whole_sum }
-import ./method/stuck
+import ./method/stuck { CountedHour }
 import ./model/counts { DatedCounts }
 import ./model/mark { Mark, Reason }
 import ./model/site { Mode }
@@ -32,11 +32,15 @@ pub spec fn counted(state: State, site_id: Str, mode: Mode, date: Date) -> Dated
   DatedCounts { date, counts: try state.days.row((site_id, mode.name, date)) }
 }
 
-// The unmarked days of the year and of a week on either side, which are searched for stuck runs.
-pub spec fn ordinary_days(state: State, site_id: Str, mode: Mode, year: Year) -> List<DatedCounts> {
+// The year and a week on either side, which are searched for stuck runs.
+spec fn searched_dates(year: Year) -> List<Date> {
   (first, last) =
     (Date { year: year - 1, month: 12, day: 25 }, Date { year: year + 1, month: 1, day: 7 })
-  ordinary_on(first.through(last), state, site_id, mode)
+  first.through(last)
+}
+
+pub spec fn ordinary_days(state: State, site_id: Str, mode: Mode, year: Year) -> List<DatedCounts> {
+  ordinary_on(searched_dates(year), state, site_id, mode)
 }
 
 pub spec fn ordinary_on(
@@ -50,8 +54,22 @@ pub spec fn ordinary_on(
     .filter(day => not is_marked(state, site_id, day.date))
 }
 
+// The unmarked hours that are in a long run of a number from 1 up, whose other hours may be marked.
+pub spec fn ordinary_repeats(
+  state: State,
+  site_id: Str,
+  mode: Mode,
+  year: Year,
+) -> List<CountedHour> {
+  days = searched_dates(year).filter_map(date => counted(state, site_id, mode, date))
+  stuck.long_repeats(days).filter(hour => not is_marked(state, site_id, hour.date))
+}
+
 pub spec fn stuck_dates(state: State, site_id: Str, mode: Mode, year: Year) -> Set<Date> {
-  stuck.stuck_dates(ordinary_days(state, site_id, mode, year))
+  stuck.stuck_dates(
+    ordinary_days(state, site_id, mode, year),
+    ordinary_repeats(state, site_id, mode, year),
+  )
 }
 
 pub spec fn is_sound(day: DatedCounts, state: State, site_id: Str, stuck_dates: Set<Date>) -> Bool {

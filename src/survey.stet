@@ -81,8 +81,10 @@ pub fn Survey.screen(self, site_id: Str) -> Screened {
   claim on_record.are_usable(result.usable, @state, site_id, @mode, @year)
   claim on_record.are_left_out(result.left_out, @state, site_id, @mode, @year)
   claim result.usable
-    == screening.usable_among(on_record.ordinary_days(@state, site_id, @mode, @year))
-      .filter(used => used.date.year == @year)
+    == screening.usable_among(
+      on_record.ordinary_days(@state, site_id, @mode, @year),
+      on_record.ordinary_repeats(@state, site_id, @mode, @year),
+    ).filter(used => used.date.year == @year)
 
   (days, marks) = (@days_at(site_id), @marks_at(site_id))
   prove every day in days {
@@ -137,9 +139,9 @@ pub fn Survey.sample(self, site_id: Str) -> Sample {
   Sample { site_id, mode: @mode, days: @screen(site_id).usable }
 }
 
-// A counter's usable days don't depend on what was counted on a marked day, at another site or in
-// the other mode, or on whether anything was.
-pub proof fn only_unmarked_days_matter(a: Survey, b: Survey, site_id: Str) {
+// A counter's usable days depend only on its own unmarked days, and on which of their hours are in
+// a long run of a number from 1 up. So that's the only way in which a marked day's counts matter.
+pub proof fn marked_days_only_show_repeats(a: Survey, b: Survey, site_id: Str) {
   require a.mode == b.mode and a.year == b.year
   require identical(a.state.marks, b.state.marks)
   require every date: Date {
@@ -148,11 +150,32 @@ pub proof fn only_unmarked_days_matter(a: Survey, b: Survey, site_id: Str) {
         == on_record.counted(b.state, site_id, a.mode, date)
   }
 
+  require identical(
+    on_record.ordinary_repeats(a.state, site_id, a.mode, a.year),
+    on_record.ordinary_repeats(b.state, site_id, a.mode, a.year),
+  )
+
   claim if a.sample(site_id) returns first {
     if b.sample(site_id) returns second { first == second }
   }
 
   same_ordinary_days(a.state, b.state, site_id, a.mode, a.first.through(a.last))
+}
+
+// They don't depend on what was counted at another site or in the other mode at all.
+pub proof fn only_its_own_counts_matter(a: Survey, b: Survey, site_id: Str) {
+  require a.mode == b.mode and a.year == b.year
+  require identical(a.state.marks, b.state.marks)
+  require every date: Date {
+    on_record.counted(a.state, site_id, a.mode, date)
+      == on_record.counted(b.state, site_id, a.mode, date)
+  }
+
+  claim if a.sample(site_id) returns first {
+    if b.sample(site_id) returns second { first == second }
+  }
+
+  marked_days_only_show_repeats(a, b, site_id)
 }
 
 proof fn same_ordinary_days(a: State, b: State, site_id: Str, mode: Mode, dates: [Date]) {

@@ -4,7 +4,7 @@ import time { Date }
 import /src/model/counts { Count, CountedDay, DatedCounts }
 import /src/model/mark { Mark }
 import ./date_order { dates_rise }
-import ./stuck
+import ./stuck { CountedHour }
 
 // Travelers in all of a site's directions, over a day or a part of one.
 pub type Volume = Int where 0 <= it <= 10_400_000
@@ -30,8 +30,8 @@ pub fn screen(days: [DatedCounts], marks: [Mark]) -> Screened {
     any day in days { is_whole_sum(used, day) }
   }
 
-  claim result.usable == usable_among(unmarked(days, marks))
-  spec found_stuck = stuck.stuck_dates(unmarked(days, marks))
+  claim result.usable == usable_among(unmarked(days, marks), unmarked_repeats(days, marks))
+  spec found_stuck = stuck.stuck_dates(unmarked(days, marks), unmarked_repeats(days, marks))
   claim every used in result.usable { not found_stuck.has(used.date) }
 
   // Each day is in one list or the other, and it's used unless there's a reason not to.
@@ -52,7 +52,7 @@ pub fn screen(days: [DatedCounts], marks: [Mark]) -> Screened {
 
   // Marked days go first, or a closure's zeros could make the days around it look stuck.
   ordinary = unmarked(days, marks)
-  stuck_dates = stuck.stuck_dates(ordinary)
+  stuck_dates = stuck.stuck_dates(ordinary, unmarked_repeats(days, marks))
   proof date_order.filter_keeps_order(days, day => day.date, day => not is_marked(day.date, marks))
   proof date_order.filter_map_keeps_order(
     ordinary,
@@ -69,17 +69,19 @@ pub fn screen(days: [DatedCounts], marks: [Mark]) -> Screened {
   }
 }
 
-// What was counted on marked days, if anything, makes no difference to the days that are used.
-pub proof fn marked_days_are_ignored(a: [DatedCounts], b: [DatedCounts], marks: [Mark]) {
+// What was counted on marked days, if anything, matters to the days that are used in just one way:
+// it may decide which unmarked hours are in a long run of a number from 1 up.
+pub proof fn marked_days_only_show_repeats(a: [DatedCounts], b: [DatedCounts], marks: [Mark]) {
   require identical(unmarked(a, marks), unmarked(b, marks))
+  require identical(unmarked_repeats(a, marks), unmarked_repeats(b, marks))
 
   claim if screen(a, marks) returns first {
     if screen(b, marks) returns second { first.usable == second.usable }
   }
 }
 
-pub spec fn usable_among(ordinary: [DatedCounts]) -> List<UsableDay> {
-  stuck_dates = stuck.stuck_dates(ordinary)
+pub spec fn usable_among(ordinary: [DatedCounts], repeats: [CountedHour]) -> List<UsableDay> {
+  stuck_dates = stuck.stuck_dates(ordinary, repeats)
   ordinary.filter_map(day => usable_day(day, stuck_dates))
 }
 
@@ -134,6 +136,14 @@ fn unmarked(days: [DatedCounts], marks: [Mark]) -> List<DatedCounts> {
   claim result == days.filter(day => not is_marked(day.date, marks))
 
   days.filter(day => mark_on(day.date, marks) is none)
+}
+
+// This is the only use of a marked day's counts. No closure or festival makes a counter repeat a
+// number from 1 up, so those runs are found as if there were no marks.
+fn unmarked_repeats(days: [DatedCounts], marks: [Mark]) -> List<CountedHour> {
+  claim result == stuck.long_repeats(days).filter(hour => not is_marked(hour.date, marks))
+
+  stuck.long_repeats(days).filter(hour => mark_on(hour.date, marks) is none)
 }
 
 fn mark_on(date: Date, marks: [Mark]) -> read Mark? {

@@ -117,3 +117,8 @@ test "a marked day doesn't join two short runs into a long one" {
   hours = set(set(busy(10), 21, 3, 7), 48, 3, 7)
   expect flaws(hours, marks_of([none, :festival])) == "2:festival"
 }
+
+test "the unmarked end of a stuck run doesn't make a quiet street's zeros look stuck" {
+  hours = set(busy(0), 24 + 23, 6, 99_999)
+  expect flaws(hours, marks_of([none, none, :festival])) == "2:stuck 3:festival"
+}

@@ -10,23 +10,37 @@ const nearby_hours = 72
 const too_many_missed = 100
 
 // `time` is in hours since midnight.
-data CountedHour { date: Date, time: Int, count: Count }
+pub data CountedHour { direction: Size, date: Date, time: Int, count: Count }
 
 fn CountedHour.is_daytime(self) -> Bool { 9 <= @time < 18 }
 
 fn CountedHour.is_weekend(self) -> Bool { @date.weekday() > 5 }
 
-// `days` are in order. A run goes on past midnight and across hours that weren't counted, so a dead
-// counter can't pass for a working one by dropping a report now and then.
-pub fn stuck_dates(days: [DatedCounts]) -> Set<Date> {
-  claim every direction in 0..max_directions { has_repeats(result, counted_hours(days, direction)) }
+// The hours in which a counter was stuck at a number from 1 up. `days` are in order. A run goes on
+// past midnight and across hours that weren't counted, so a stuck counter can't pass for a working
+// one by dropping a report now and then.
+pub fn long_repeats(days: [DatedCounts]) -> List<CountedHour> {
+  claim result
+    == range_list(0, max_directions).flat_map(direction => repeats_in_direction(days, direction))
+
+  var repeats = List<CountedHour>()
+  for direction in 0..max_directions {
+    repeats.append(repeats_among(counted_hours(days, direction)))
+  }
+
+  repeats
+}
+
+// `days` are in order, and `repeats` are those of their hours that `long_repeats` found.
+pub fn stuck_dates(days: [DatedCounts], repeats: [CountedHour]) -> Set<Date> {
+  claim every hour in repeats { result.has(hour.date) }
 
   var stuck = Set<Date>()
+  add_dates(edit stuck, repeats)
+  repeated = Set.of(repeats)
   for direction in 0..max_directions {
-    invariant every done in 0..direction { has_repeats(stuck, counted_hours(days, done)) }
-
     // What a stuck counter reported says nothing about the street, so it can't judge the zeros.
-    credible = set_aside_long_runs(edit stuck, counted_hours(days, direction))
+    credible = set_aside_long_runs(edit stuck, counted_hours(days, direction), repeated)
     add_unlikely_zeros(edit stuck, credible)
   }
 
@@ -49,58 +63,51 @@ spec fn is_in_long_repeat(hours: [CountedHour], at: Int) -> Bool {
   }
 }
 
-spec fn has_repeats(stuck: Set<Date>, hours: [CountedHour]) -> Bool {
-  has_repeats_before(hours.size, stuck, hours)
+spec fn repeats_in_direction(days: [DatedCounts], direction: Int) -> List<CountedHour> {
+  size = Size.of(direction) else return []
+  hours = days.flat_map(day => counted_on(day, size))
+  repeats_before(hours.size, hours)
 }
 
-spec fn has_repeats_before(end: Int, stuck: Set<Date>, hours: [CountedHour]) -> Bool {
-  opaque
-
-  every at, hour in hours {
-    at >= end or not is_in_long_repeat(hours, at) or stuck.has(hour.date)
-  }
+spec fn repeats_before(end: Int, hours: [CountedHour]) -> List<CountedHour> {
+  if end <= 0 or end > hours.size { return [] }
+  earlier = repeats_before(end - 1, hours)
+  if is_in_long_repeat(hours, end - 1) { earlier + [hours[end - 1]] } else { earlier }
 }
 
 spec fn is_between_runs(hours: [CountedHour], at: Int) -> Bool {
   at == 0 or at == hours.size or (0 < at < hours.size and hours[at - 1].count != hours[at].count)
 }
 
-proof fn one_more_run(
-  hours: [CountedHour],
-  start: Int,
-  end: Int,
-  before: Set<Date>,
-  after: Set<Date>,
-) {
+proof fn one_more_run(hours: [CountedHour], start: Int, end: Int) {
   require 0 <= start < end <= hours.size
     and is_between_runs(hours, start)
     and is_between_runs(hours, end)
   require every at in start..end { hours[at].count == hours[start].count }
-  require has_repeats_before(start, before, hours) and every date in before { after.has(date) }
-  require if is_long_repeat(hours, start, end) {
-    every hour in hours[start..end] { after.has(hour.date) }
-  }
 
-  claim has_repeats_before(end, after, hours)
+  claim repeats_before(end, hours)
+    == if is_long_repeat(hours, start, end) {
+      repeats_before(start, hours) + hours[start..end]
+    } else {
+      repeats_before(start, hours)
+    }
 
   // A long repeat makes its whole run one.
   prove every at in start..end {
-    if is_in_long_repeat(hours, at) { after.has(hours[at].date) }
+    is_in_long_repeat(hours, at) == is_long_repeat(hours, start, end)
   }
 }
 
-// Adds the dates of the runs that are too long for any street, and returns the other hours.
-fn set_aside_long_runs(edit stuck: Set<Date>, hours: [CountedHour]) -> List<CountedHour> {
-  claim every date in old stuck { stuck.has(date) }
-  claim has_repeats(stuck, hours)
+fn repeats_among(hours: [CountedHour]) -> List<CountedHour> {
+  claim result == repeats_before(hours.size, hours)
 
-  var start = 0, credible = List<CountedHour>()
+  var start = 0, repeats = List<CountedHour>()
   runs = hours.chunks_by(hour => hour.count)
   for done, run in runs {
     // A repeat can't cross from one run into the next, so each is found when its run is reached.
     invariant is_between_runs(hours, start)
       and identical(runs[done..], hours[start..].chunks_by(hour => hour.count))
-      and has_repeats_before(start, stuck, hours)
+      and repeats == repeats_before(start, hours)
 
     end = start + run.size
 
@@ -110,12 +117,33 @@ fn set_aside_long_runs(edit stuck: Set<Date>, hours: [CountedHour]) -> List<Coun
       and is_between_runs(hours, end)
       and every at in start..end { hours[at].count == hours[start].count }
 
-    spec before = stuck
-    if is_too_long(run) { add_dates(edit stuck, run) } else { credible.extend(run) }
-    proof one_more_run(hours, start, end, before, stuck)
+    if run[0].count > 0 and run.size >= too_many_repeats(run[0].count) { repeats.extend(run) }
+    proof one_more_run(hours, start, end)
     start = end
   }
 
+  repeats
+}
+
+// Adds the dates of the zeros that last too long for any street, and returns the hours that are
+// neither those nor `repeated`.
+fn set_aside_long_runs(
+  edit stuck: Set<Date>,
+  hours: [CountedHour],
+  repeated: Set<CountedHour>,
+) -> List<CountedHour> {
+  claim every date in old stuck { stuck.has(date) }
+
+  var credible = List<CountedHour>()
+  for run in hours.chunks_by(hour => hour.count == 0) {
+    if run[0].count == 0 and is_too_long(run) {
+      add_dates(edit stuck, run)
+    } else {
+      credible.extend(run)
+    }
+  }
+
+  credible.retain(hour => not repeated.has(hour))
   credible
 }
 
@@ -123,7 +151,7 @@ fn add_unlikely_zeros(edit stuck: Set<Date>, hours: [CountedHour]) {
   claim every date in old stuck { stuck.has(date) }
 
   var start = 0
-  for run in hours.chunks_by(hour => hour.count) {
+  for run in hours.chunks_by(hour => hour.count == 0) {
     end = start + run.size
     if run[0].count == 0 and is_too_busy(hours[..start], run, hours[end..]) {
       add_dates(edit stuck, run)
@@ -142,12 +170,21 @@ fn add_dates(edit stuck: Set<Date>, run: [CountedHour]) {
 
 spec fn counted_on(day: DatedCounts, direction: Size) -> List<CountedHour> {
   hours = day.counts.directions.get(direction) else return []
-  counted_before(hours.size, hours, day.date)
+  counted_before(hours.size, hours, direction, day.date)
 }
 
-spec fn counted_before(end: Int, hours: [Count?], date: Date) -> List<CountedHour> {
-  range_list(0, end)
-    .filter_map(hour => CountedHour { date, time: hour, count: try (try hours.get(hour)) })
+spec fn counted_before(
+  end: Int,
+  hours: [Count?],
+  direction: Size,
+  date: Date,
+) -> List<CountedHour> {
+  range_list(0, end).filter_map(hour => CountedHour {
+    direction,
+    date,
+    time: hour,
+    count: try (try hours.get(hour)),
+  })
 }
 
 fn counted_hours(days: [DatedCounts], direction: Size) -> List<CountedHour> {
@@ -158,19 +195,18 @@ fn counted_hours(days: [DatedCounts], direction: Size) -> List<CountedHour> {
     hours = day.counts.directions.get(direction) else continue
     spec before = counted
     for hour, sent in hours {
-      invariant counted == before + counted_before(hour, hours, day.date)
+      invariant counted == before + counted_before(hour, hours, direction, day.date)
 
       count = sent else continue
-      counted.push(CountedHour { date: day.date, time: hour, count })
+      counted.push(CountedHour { direction, date: day.date, time: hour, count })
     }
   }
 
   counted
 }
 
-fn is_too_long(run: [CountedHour]) -> Bool {
-  if run[0].count > 0 { return run.size >= too_many_repeats(run[0].count) }
-  too_busy_for_zeros(run.count(hour => hour.is_daytime())) == 0
+fn is_too_long(zeros: [CountedHour]) -> Bool {
+  too_busy_for_zeros(zeros.count(hour => hour.is_daytime())) == 0
 }
 
 // Whether the hours around these zeros show a street that wouldn't be empty for so long.

@@ -24,7 +24,8 @@ fn around(level: Int, hours: Size) -> List<Count?> {
 fn repeated(count: Count?, hours: Size) -> List<Count?> { List<Count?>.filled(hours, count) }
 
 fn found_in(directions: [List<Count?>]) -> List<Date> {
-  stuck_dates(days_of(directions)).keys().sorted()
+  days = days_of(directions)
+  stuck_dates(days, long_repeats(days)).keys().sorted()
 }
 
 test "any of a counter's directions can spoil a day" {
