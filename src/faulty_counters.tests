@@ -81,3 +81,36 @@ test "the empty hours on either side of a closure are real" {
     expect outcome(planner) == "245 6:231 8:231 7:closure"
   })
 }
+
+test "one wild hour of 200 or more costs only its own day" {
+  (count, expected) = each((9999, "252 6:spike"), (200, "252 6:spike"), (199, "279 6:441"))
+  with_server(() => {
+    expect outcome(planner_with(changed(steady(7), 6, 2, [count]))) == expected
+  })
+}
+
+test "five wild hours are spikes, and six vouch for each other" {
+  (length, expected) = each((5, "252 6:spike 7:spike"), (6, "1017 6:2032 7:3824"))
+  burst = List.filled_by(length, hour => 900 + hour)
+  with_server(() => {
+    expect outcome(planner_with(changed(steady(7), 6, 22, burst))) == expected
+  })
+}
+
+test "five nearby hours of exactly a tenth vouch for a busy one" {
+  (friday, expected) =
+    each((20, "286 4:262 5:262 6:452 7:262 8:262"), (19, "259 4:262 5:262 7:262 8:261 6:spike"))
+  var week = changed(steady(7), 6, 2, [200])
+  for day in 4..=7 { week = changed(week, day, 8, [20]) }
+  with_server(() => {
+    expect outcome(planner_with(changed(week, 8, 8, [friday]))) == expected
+  })
+}
+
+test "one wild hour doesn't make a quiet street's zeros look stuck" {
+  quiet = List.filled_by(7 * 24, hour => if hour % 24 is 7 | 8 | 12 | 17 | 18 { 5 } else { 0 })
+  with_server(() => {
+    expect outcome(planner_with(changed(quiet, 6, 2, [9999])))
+      == "25 4:25 5:25 7:25 8:25 9:25 10:25 6:spike"
+  })
+}

@@ -1,5 +1,6 @@
 import server/scenarios { TestClient }
 import /src/method/town { on }
+import /src/model/site { Mode }
 import /src/scenes {
   add_permanent, add_street, post_traffic, admin, site_json, upload_json, with_server,
 }
@@ -113,5 +114,23 @@ test "a closure that began in the autumn before shapes none of the year's factor
       `{"reason":"closure","from":"2025-10-01","through":"2026-01-10","site":"lake"}`,
     )
     expect planner.get("/years/2026/bicycle/groups").json_at("groups.0.factors") == factors
+  })
+}
+
+test "a wild hour at a permanent counter changes neither the factors nor its own average" {
+  mode = each(Mode.all)
+  reports = "/years/2026/{mode.name}"
+  with_server(() => {
+    planner = admin()
+    add_permanent(planner, "lake", :leisure, 10, mode)
+    factors = planner.get("{reports}/groups").json_at("groups.0.factors")
+    average = planner.get("{reports}/estimates/lake").int_at("daily_average")
+
+    upload = upload_json("north", "2026-06-20T02:00:00Z", "[9999]")
+    expect planner.post("/sites/lake/counts/{mode.name}", upload).status() == 200
+    expect planner.get("{reports}/groups").json_at("groups.0.factors") == factors
+    measured = planner.get("{reports}/estimates/lake")
+    expect measured.int_at("daily_average") == average
+    expect measured.json_at("left_out") == `[{"date":"2026-06-20","reason":"spike"}]`
   })
 }
