@@ -122,3 +122,32 @@ test "the unmarked end of a stuck run doesn't make a quiet street's zeros look s
   hours = set(busy(0), 24 + 23, 6, 99_999)
   expect flaws(hours, marks_of([none, none, :festival])) == "2:stuck 3:festival"
 }
+
+type Quiet = Int where 0 <= it <= 17
+type Outage = Int where 1 <= it <= 90
+type Wild = u32 where 200 <= it <= 100_000
+type WildHours = List<(HourOfWeek, Wild)> where 1 <= it.size <= 5
+
+test "wild hours tell us no more than if they hadn't been counted" (
+  level: Quiet,
+  outages: [(HourOfWeek, Outage)?; 3],
+  wild_hours: WildHours,
+  reasons: [Reason?; 7],
+  has_marks: Bool,
+) {
+  var silent = List<Count?>.filled_by(7 * 24, hour => Count.of(level + hour % 3))
+  for outage in outages {
+    (from, length) = outage else continue
+    silent = set(silent, from, min(length, 7 * 24 - from), 0)
+  }
+
+  var wild = copy silent
+  for (hour, count) in wild_hours {
+    silent[hour] = none
+    wild[hour] = count
+  }
+
+  marks = if has_marks { marks_of(reasons) } else { List<Mark>() }
+  expect flaws(wild, marks) == flaws(silent, marks).replace("missing_hours", "spike")
+  expect screen(week_with(wild), marks).usable == screen(week_with(silent), marks).usable
+}
