@@ -12,6 +12,7 @@
 7. A count that was accepted is never lost or counted twice, and only a planner or a source that's
    assigned to the site can post one.
 8. Adding or removing a mark never changes whether an unmarked day is stuck at a number from 1 up.
+9. A spike never gets into a factor or an average, and never decides whether zeros are real.
 
 ## Other rules
 - A count that's posted again replaces the earlier one, whoever sent that. A null erases nothing.
@@ -23,10 +24,14 @@
 - A direction is stuck if it repeats a number from 5 up for 6 hours running, or one from 1 to 4 for
   12. Such a run goes on past midnight and across gaps, and spoils each day that it touches.
 - A run of zeros is stuck on any street if it has 27 daytime hours (09:00 to 18:00). Those runs and
-  the ones above are then taken as not counted, and the zeros that are left are judged by the
-  direction's 72 counted hours on each side.
-- Such a run is stuck from 1 daytime hour if the mean of those hours is at least 100, from 4 if it's
-  10, from 9 if it's 1, and from 27 whatever it is. If nothing else was counted, 1 is enough.
+  the ones above are plainly stuck, and the rules below take them as not counted.
+- An hour is a spike if it counts at least 200, and fewer than five of its direction's 72 counted
+  hours on each side (up to 144 in all) reach a tenth of its count. Exactly a tenth reaches it.
+- All spikes are found first. They're then taken as not counted by every rule about zeros, including
+  the one of 27 hours, so the zeros on either side of a spike are one run.
+- Zeros that aren't plainly stuck are judged by the direction's 72 counted hours on each side. Such a
+  run is stuck from 1 daytime hour if the mean of those hours is at least 100, from 4 if it's 10,
+  from 9 if it's 1, and from 27 whatever it is. If nothing else was counted, 1 is enough.
 - It's also stuck, by day or by night, if its hours usually carry 100 travelers in all. An hour's
   usual count is the highest that's reached at that time of day on over half of the nearby days, and
   on over half of the nearby weekdays (or weekend days, if it's on one). With no such day, it's 0.

@@ -64,7 +64,9 @@ and estimates take `limit` (up to 200) and `cursor`, which is the `next` of the 
 
 ## The method
 1. **Screening.** A day is usable if it isn't marked, every hour of every direction was counted, and
-   no direction was stuck. NOTES.md says what counts as stuck. Marked days stay out of the averages
+   no direction was stuck or had a spike. NOTES.md says what counts as either. Any other day is left
+   out with the first reason that applies: `closure` or `festival`, `stuck`, `spike`, or
+   `missing_hours`. Its hours stay stored as they were posted. Marked days stay out of the averages
    as well as the factors, so an average is that of an ordinary day.
 2. **Permanent counters.** There are 84 kinds of day, one for each day of the week in each month. A
    counter with usable traffic on all of them has a `measured` average, in which each kind weighs as

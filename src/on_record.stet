@@ -4,8 +4,8 @@ import time { Date }
 import ./method/date_order { dates_rise }
 import ./method/groups { Group }
 import ./method/profile { Profile, Sample }
-import ./method/screening { Flaw, LeftOutDay, UsableDay, has_every_hour, is_whole_sum }
-import ./method/stuck { CountedHour }
+import ./method/screening { Flaw, LeftOutDay, UsableDay, has_every_hour, is_faulty, is_whole_sum }
+import ./method/stuck { CountedHour, Faults }
 import ./model/counts { DatedCounts }
 import ./model/mark { Mark, Reason }
 import ./model/site { Mode }
@@ -32,7 +32,7 @@ pub spec fn counted(state: State, site_id: Str, mode: Mode, date: Date) -> Dated
   DatedCounts { date, counts: try state.days.row((site_id, mode.name, date)) }
 }
 
-// The year and a week on either side, which are searched for stuck runs.
+// The year and a week on either side, which are searched for faults.
 spec fn searched_dates(year: Year) -> List<Date> {
   (first, last) =
     (Date { year: year - 1, month: 12, day: 25 }, Date { year: year + 1, month: 1, day: 7 })
@@ -65,15 +65,12 @@ pub spec fn ordinary_repeats(
   stuck.long_repeats(days).filter(hour => not is_marked(state, site_id, hour.date))
 }
 
-pub spec fn stuck_dates(state: State, site_id: Str, mode: Mode, year: Year) -> Set<Date> {
-  stuck.stuck_dates(
-    ordinary_days(state, site_id, mode, year),
-    ordinary_repeats(state, site_id, mode, year),
-  )
+pub spec fn faults_at(state: State, site_id: Str, mode: Mode, year: Year) -> Faults {
+  Faults.of(ordinary_days(state, site_id, mode, year), ordinary_repeats(state, site_id, mode, year))
 }
 
-pub spec fn is_sound(day: DatedCounts, state: State, site_id: Str, stuck_dates: Set<Date>) -> Bool {
-  has_every_hour(day) and not is_marked(state, site_id, day.date) and not stuck_dates.has(day.date)
+pub spec fn is_sound(day: DatedCounts, state: State, site_id: Str, found: Faults) -> Bool {
+  has_every_hour(day) and not is_marked(state, site_id, day.date) and not is_faulty(day.date, found)
 }
 
 // Whether these are the counter's sound days in that year, each once, with the totals of its
@@ -87,18 +84,18 @@ pub spec fn are_usable(
 ) -> Bool {
   opaque
 
-  found_stuck = stuck_dates(state, site_id, mode, year)
+  found = faults_at(state, site_id, mode, year)
   dates_rise(days, used => used.date)
     and (every used in days {
       used.date.year == year
         and counted(state, site_id, mode, used.date) is some(day)
-        and is_sound(day, state, site_id, found_stuck)
+        and is_sound(day, state, site_id, found)
         and is_whole_sum(used, day)
     })
     and every date: Date {
       if date.year == year
           and counted(state, site_id, mode, date) is some(day)
-          and is_sound(day, state, site_id, found_stuck) {
+          and is_sound(day, state, site_id, found) {
         any used in days { used.date == date }
       }
     }
@@ -114,16 +111,16 @@ pub spec fn are_left_out(
 ) -> Bool {
   opaque
 
-  found_stuck = stuck_dates(state, site_id, mode, year)
+  found = faults_at(state, site_id, mode, year)
   (every left in days {
     left.date.year == year
       and counted(state, site_id, mode, left.date) is some(day)
-      and is_reason(left.reason, day, state, site_id, found_stuck)
+      and is_reason(left.reason, day, state, site_id, found)
   })
     and every date: Date {
       if date.year == year
           and counted(state, site_id, mode, date) is some(day)
-          and not is_sound(day, state, site_id, found_stuck) {
+          and not is_sound(day, state, site_id, found) {
         any left in days { left.date == date }
       }
     }
@@ -134,14 +131,15 @@ pub spec fn is_reason(
   day: DatedCounts,
   state: State,
   site_id: Str,
-  stuck_dates: Set<Date>,
+  found: Faults,
 ) -> Bool {
   is_ordinary = not is_marked(state, site_id, day.date)
   match reason {
     :closure => is_marked_as(:closure, state, site_id, day.date)
     :festival => is_marked_as(:festival, state, site_id, day.date)
-    :stuck => is_ordinary and stuck_dates.has(day.date)
-    :missing_hours => is_ordinary and not stuck_dates.has(day.date) and not has_every_hour(day)
+    :stuck => is_ordinary and found.stuck.has(day.date)
+    :spike => is_ordinary and not found.stuck.has(day.date) and found.spiked.has(day.date)
+    :missing_hours => is_ordinary and not is_faulty(day.date, found) and not has_every_hour(day)
   }
 }
 

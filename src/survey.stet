@@ -107,20 +107,20 @@ pub fn Survey.screen(self, site_id: Str) -> Screened {
     days.filter(day => not screening.is_marked(day.date, marks)),
     on_record.ordinary_days(@state, site_id, @mode, @year),
   )
-  spec found_stuck = on_record.stuck_dates(@state, site_id, @mode, @year)
+  spec found = on_record.faults_at(@state, site_id, @mode, @year)
   prove every used in screened.usable {
     on_record.counted(@state, site_id, @mode, used.date) is some(day)
-      and on_record.is_sound(day, @state, site_id, found_stuck)
+      and on_record.is_sound(day, @state, site_id, found)
       and screening.is_whole_sum(used, day)
   }
 
   prove every left in screened.left_out {
     on_record.counted(@state, site_id, @mode, left.date) is some(day)
-      and on_record.is_reason(left.reason, day, @state, site_id, found_stuck)
+      and on_record.is_reason(left.reason, day, @state, site_id, found)
   }
 
   prove every day in days {
-    if on_record.is_sound(day, @state, site_id, found_stuck) {
+    if on_record.is_sound(day, @state, site_id, found) {
       any used in screened.usable { used.date == day.date }
     } else {
       any left in screened.left_out { left.date == day.date }

@@ -4,7 +4,7 @@ import time { Date }
 import /src/model/counts { Count, CountedDay, DatedCounts }
 import /src/model/mark { Mark }
 import ./date_order { dates_rise }
-import ./stuck { CountedHour }
+import ./stuck { CountedHour, Faults }
 
 // Travelers in all of a site's directions, over a day or a part of one.
 pub type Volume = Int where 0 <= it <= 10_400_000
@@ -18,7 +18,7 @@ pub data UsableDay {
   posted_by: List<Text>,
 }
 
-pub type Flaw = closure | festival | stuck | missing_hours
+pub type Flaw = closure | festival | stuck | spike | missing_hours
 pub data LeftOutDay is Json { date: Date, reason: Flaw }
 
 pub data Screened { usable: List<UsableDay>, left_out: List<LeftOutDay> }
@@ -31,12 +31,12 @@ pub fn screen(days: [DatedCounts], marks: [Mark]) -> Screened {
   }
 
   claim result.usable == usable_among(unmarked(days, marks), unmarked_repeats(days, marks))
-  spec found_stuck = stuck.stuck_dates(unmarked(days, marks), unmarked_repeats(days, marks))
-  claim every used in result.usable { not found_stuck.has(used.date) }
+  spec found_faults = Faults.of(unmarked(days, marks), unmarked_repeats(days, marks))
+  claim every used in result.usable { not is_faulty(used.date, found_faults) }
 
   // Each day is in one list or the other, and it's used unless there's a reason not to.
   claim every day in days {
-    if is_sound(day, marks, found_stuck) {
+    if is_sound(day, marks, found_faults) {
       any used in result.usable { used.date == day.date }
     } else {
       any left in result.left_out { left.date == day.date }
@@ -46,25 +46,25 @@ pub fn screen(days: [DatedCounts], marks: [Mark]) -> Screened {
   claim if dates_rise(days, day => day.date) { dates_rise(result.usable, used => used.date) }
   claim every left in result.left_out {
     any day in days {
-      day.date == left.date and is_reason(left.reason, day, marks, found_stuck)
+      day.date == left.date and is_reason(left.reason, day, marks, found_faults)
     }
   }
 
   // Marked days go first, or a closure's zeros could make the days around it look stuck.
   ordinary = unmarked(days, marks)
-  stuck_dates = stuck.stuck_dates(ordinary, unmarked_repeats(days, marks))
+  found = Faults.of(ordinary, unmarked_repeats(days, marks))
   proof date_order.filter_keeps_order(days, day => day.date, day => not is_marked(day.date, marks))
   proof date_order.filter_map_keeps_order(
     ordinary,
     day => day.date,
-    day => usable_day(day, stuck_dates),
+    day => usable_day(day, found),
     used => used.date,
   )
   Screened {
-    usable: ordinary.filter_map(day => usable_day(day, stuck_dates)),
+    usable: ordinary.filter_map(day => usable_day(day, found)),
     left_out: days.filter_map(day => LeftOutDay {
       date: day.date,
-      reason: try flaw(day, marks, stuck_dates),
+      reason: try flaw(day, marks, found),
     }),
   }
 }
@@ -81,8 +81,8 @@ pub proof fn marked_days_only_show_repeats(a: [DatedCounts], b: [DatedCounts], m
 }
 
 pub spec fn usable_among(ordinary: [DatedCounts], repeats: [CountedHour]) -> List<UsableDay> {
-  stuck_dates = stuck.stuck_dates(ordinary, repeats)
-  ordinary.filter_map(day => usable_day(day, stuck_dates))
+  found = Faults.of(ordinary, repeats)
+  ordinary.filter_map(day => usable_day(day, found))
 }
 
 pub spec fn is_marked(date: Date, marks: [Mark]) -> Bool {
@@ -106,12 +106,16 @@ pub spec fn is_whole_sum(used: UsableDay, day: DatedCounts) -> Bool {
 
 spec fn added_up(hours: [Count?]) -> Int { hours.sum(count => Int(count else 0)) }
 
-spec fn is_sound(day: DatedCounts, marks: [Mark], stuck_dates: Set<Date>) -> Bool {
-  not is_marked(day.date, marks) and not stuck_dates.has(day.date) and has_every_hour(day)
+pub spec fn is_faulty(date: Date, found: Faults) -> Bool {
+  found.stuck.has(date) or found.spiked.has(date)
 }
 
-// A mark comes before being stuck, and that comes before a missing hour.
-spec fn is_reason(reason: Flaw, day: DatedCounts, marks: [Mark], stuck_dates: Set<Date>) -> Bool {
+spec fn is_sound(day: DatedCounts, marks: [Mark], found: Faults) -> Bool {
+  not is_marked(day.date, marks) and not is_faulty(day.date, found) and has_every_hour(day)
+}
+
+// A mark comes first, then being stuck, then a spike, and then a missing hour.
+spec fn is_reason(reason: Flaw, day: DatedCounts, marks: [Mark], found: Faults) -> Bool {
   match reason {
     :closure => any mark in marks {
       mark.reason == :closure and mark.from <= day.date <= mark.through
@@ -119,9 +123,12 @@ spec fn is_reason(reason: Flaw, day: DatedCounts, marks: [Mark], stuck_dates: Se
     :festival => any mark in marks {
       mark.reason == :festival and mark.from <= day.date <= mark.through
     }
-    :stuck => not is_marked(day.date, marks) and stuck_dates.has(day.date)
+    :stuck => not is_marked(day.date, marks) and found.stuck.has(day.date)
+    :spike => not is_marked(day.date, marks)
+      and not found.stuck.has(day.date)
+      and found.spiked.has(day.date)
     :missing_hours =>
-      not is_marked(day.date, marks) and not stuck_dates.has(day.date) and not has_every_hour(day)
+      not is_marked(day.date, marks) and not is_faulty(day.date, found) and not has_every_hour(day)
   }
 }
 
@@ -150,11 +157,14 @@ fn mark_on(date: Date, marks: [Mark]) -> read Mark? {
   marks.first_where(mark => mark.from <= date <= mark.through)
 }
 
-fn usable_day(day: DatedCounts, stuck_dates: Set<Date>) -> UsableDay? {
+fn usable_day(day: DatedCounts, found: Faults) -> UsableDay? {
   claim if result is some(used) { is_whole_sum(used, day) }
-  claim (result is not none) == (has_every_hour(day) and not stuck_dates.has(day.date))
+  claim (result is not none) == (has_every_hour(day) and not is_faulty(day.date, found))
 
-  if stuck_dates.has(day.date) or not is_complete(day.counts) { return none }
+  if found.stuck.has(day.date) or found.spiked.has(day.date) or not is_complete(day.counts) {
+    return none
+  }
+
   directions = day.counts.directions
   UsableDay {
     date: day.date,
@@ -165,9 +175,9 @@ fn usable_day(day: DatedCounts, stuck_dates: Set<Date>) -> UsableDay? {
   }
 }
 
-fn flaw(day: DatedCounts, marks: [Mark], stuck_dates: Set<Date>) -> Flaw? {
-  claim (result is none) == is_sound(day, marks, stuck_dates)
-  claim if result is some(reason) { is_reason(reason, day, marks, stuck_dates) }
+fn flaw(day: DatedCounts, marks: [Mark], found: Faults) -> Flaw? {
+  claim (result is none) == is_sound(day, marks, found)
+  claim if result is some(reason) { is_reason(reason, day, marks, found) }
 
   if mark_on(day.date, marks) is some(mark) {
     return match mark.reason {
@@ -176,7 +186,8 @@ fn flaw(day: DatedCounts, marks: [Mark], stuck_dates: Set<Date>) -> Flaw? {
     }
   }
 
-  if stuck_dates.has(day.date) { return :stuck }
+  if found.stuck.has(day.date) { return :stuck }
+  if found.spiked.has(day.date) { return :spike }
   if is_complete(day.counts) { none } else { :missing_hours }
 }
 

@@ -27,9 +27,9 @@ fn flaws(south: [Count?], marks: [Mark] = []) -> Text {
 }
 
 test "a usable day adds up its directions" {
-  day = screen(week_with(set(set(busy(10), 7, 1, 300), 12, 1, 100)), []).usable[0]
-  expect day.total == 1212 + 252 + 289 + 90
-  expect day.morning == 101 + 310 and day.midday == 101 + 111
+  day = screen(week_with(set(set(busy(30), 7, 1, 300), 12, 1, 100)), []).usable[0]
+  expect day.total == 1212 + 732 + 269 + 70
+  expect day.morning == 101 + 330 and day.midday == 101 + 131
 }
 
 test "one missing hour in one direction leaves the day out, even at night" {
@@ -150,4 +150,17 @@ test "wild hours tell us no more than if they hadn't been counted" (
   marks = if has_marks { marks_of(reasons) } else { List<Mark>() }
   expect flaws(wild, marks) == flaws(silent, marks).replace("missing_hours", "spike")
   expect screen(week_with(wild), marks).usable == screen(week_with(silent), marks).usable
+}
+
+test "a mark comes first, then stuck, then spike, and then missing_hours" {
+  spiked = set(set(busy(10), 1, 1, none), 2, 1, 9999)
+  expect flaws(spiked) == "1:spike"
+  expect flaws(set(spiked, 9, 6, 7)) == "1:stuck"
+  expect flaws(set(spiked, 9, 6, 7), marks_of([:closure])) == "1:closure"
+}
+
+test "a festival's crowds don't vouch for a spike on another day" {
+  hours = busy(2000)[..24] + set(busy(10), 30, 1, 9999)[24..]
+  expect flaws(hours) == ""
+  expect flaws(hours, marks_of([:festival])) == "1:festival 2:spike"
 }

@@ -1,13 +1,21 @@
-// Finds the days on which a counter was stuck, which shows as one number hour after hour.
+// Finds the days on which a counter was stuck, which shows as one number hour after hour, or had a
+// spike, which is an hour far above those around it.
 import time { Date }
 import /src/model/counts { Count, DatedCounts }
 import /src/model/site { max_directions }
 
-// How many counted hours on each side of a run of zeros show what the street usually carries.
+// How many counted hours on each side of a spike or a run of zeros show what the street carries.
 const nearby_hours = 72
 
 // Zeros in hours that usually carry this many travelers in all are stuck, by day or by night.
 const too_many_missed = 100
+
+// An hour from this count up is a spike, unless `enough_peers` nearby hours reach a tenth of it.
+const least_spike = 200
+const enough_peers = 5
+
+// A date may be in both.
+pub data Faults { stuck: Set<Date>, spiked: Set<Date> }
 
 // `time` is in hours since midnight.
 pub data CountedHour { direction: Size, date: Date, time: Int, count: Count }
@@ -32,19 +40,29 @@ pub fn long_repeats(days: [DatedCounts]) -> List<CountedHour> {
 }
 
 // `days` are in order, and `repeats` are those of their hours that `long_repeats` found.
-pub fn stuck_dates(days: [DatedCounts], repeats: [CountedHour]) -> Set<Date> {
-  claim every hour in repeats { result.has(hour.date) }
+pub fn Faults.of(days: [DatedCounts], repeats: [CountedHour]) -> Faults {
+  claim every hour in repeats { result.stuck.has(hour.date) }
 
-  var stuck = Set<Date>()
+  var stuck = Set<Date>(), spiked = Set<Date>()
   add_dates(edit stuck, repeats)
   repeated = Set.of(repeats)
   for direction in 0..max_directions {
-    // What a stuck counter reported says nothing about the street, so it can't judge the zeros.
-    credible = set_aside_long_runs(edit stuck, counted_hours(days, direction), repeated)
+    // What a stuck counter reported says nothing about the street, so it can't judge other hours.
+    hours = counted_hours(days, direction)
+    var credible = set_aside_long_runs(edit stuck, hours, repeated)
+    spikes = spikes_among(credible)
+    if not spikes.is_empty() {
+      add_dates(edit spiked, spikes.keys())
+
+      // This starts again, since a spike may have split a long run of zeros.
+      credible =
+        set_aside_long_runs(edit stuck, hours.filter(hour => not spikes.has(hour)), repeated)
+    }
+
     add_unlikely_zeros(edit stuck, credible)
   }
 
-  stuck
+  Faults { stuck, spiked }
 }
 
 // Whether these hours all have one number, from 5 up for 6 hours or from 1 up for 12.
@@ -145,6 +163,29 @@ fn set_aside_long_runs(
 
   credible.retain(hour => not repeated.has(hour))
   credible
+}
+
+fn spikes_among(hours: [CountedHour]) -> Set<CountedHour> {
+  var spikes = Set<CountedHour>()
+  for at, hour in hours {
+    if is_spike(hours, at) { spikes.add(hour) }
+  }
+
+  spikes
+}
+
+fn is_spike(hours: [CountedHour], at: Size) -> Bool {
+  count = hours[at].count
+  if count < least_spike { return false }
+
+  // Most of a busy road's hours get this far, so stop as soon as there are enough.
+  var peers = 0
+  for other in max(at - nearby_hours, 0)..min(at + nearby_hours + 1, hours.size) {
+    if other != at and hours[other].count * 10 >= count { peers += 1 }
+    if peers == enough_peers { return false }
+  }
+
+  true
 }
 
 fn add_unlikely_zeros(edit stuck: Set<Date>, hours: [CountedHour]) {

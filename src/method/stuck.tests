@@ -23,9 +23,17 @@ fn around(level: Int, hours: Size) -> List<Count?> {
 
 fn repeated(count: Count?, hours: Size) -> List<Count?> { List<Count?>.filled(hours, count) }
 
-fn found_in(directions: [List<Count?>]) -> List<Date> {
+fn faults_in(directions: [List<Count?>]) -> Faults {
   days = days_of(directions)
-  stuck_dates(days, long_repeats(days)).keys().sorted()
+  Faults.of(days, long_repeats(days))
+}
+
+fn found_in(directions: [List<Count?>]) -> List<Date> {
+  faults_in(directions).stuck.keys().sorted()
+}
+
+fn spiked_in(directions: [List<Count?>]) -> List<Date> {
+  faults_in(directions).spiked.keys().sorted()
 }
 
 test "any of a counter's directions can spoil a day" {
@@ -94,6 +102,40 @@ test "an empty hour is stuck only if most nearby days, and most of its own sort,
   expect stuck_if_empty_at_eight([1, 2, 4, 5, 6, 7, 8, 9, 11, 12, 13, 14]).is_empty()
 }
 
+test "each direction's spikes are judged by its own hours" {
+  var directions = List.filled(max_directions, around(5000, 72))
+  directions[each(0..max_directions)] = around(10, 30) + repeated(5000, 1) + around(10, 41)
+  expect spiked_in(directions) == [on(1, 2)]
+}
+
+// An hour of 200 has four peers beside it, and a fifth that's `distance` hours beyond `skipped`.
+fn fifth_peer_is_seen(distance: Int, skipped: List<Count?>, is_before: Bool) -> Bool {
+  hours = around(30, 4) + repeated(200, 1) + skipped + around(10, distance - 1) + repeated(20, 1)
+  spiked_in([if is_before { hours.reversed() } else { hours }]).is_empty()
+}
+
+test "a spike is judged by the 72 counted hours on each side that aren't plainly stuck" {
+  skipped = each(repeated(none, 0), repeated(none, 30), repeated(500, 6), repeated(0, 72))
+  is_before = each(false, true)
+  expect fifth_peer_is_seen(72, skipped, is_before)
+  expect not fifth_peer_is_seen(73, skipped, is_before)
+}
+
+test "spikes are all found at once, so one may be another hour's peer" {
+  hours = around(10, 20) + around(30, 4) + repeated(200, 1) + around(10, 24) + repeated(9999, 1)
+  expect spiked_in([hours]) == [on(1, 3)]
+}
+
+test "a spike doesn't cut the end off a dead counter's zeros" {
+  hours = around(5, 23) + repeated(0, 72) + repeated(9999, 1) + repeated(0, 3) + around(5, 45)
+  expect found_in([hours]) == on(1, 1).through(on(1, 5))
+}
+
+test "a spike still ends a run of a number from 1 up" {
+  hours = around(10, 20) + repeated(7, 3) + repeated(9999, 1) + repeated(7, 3) + around(10, 20)
+  expect found_in([hours]).is_empty() and spiked_in([hours]) == [on(1, 1)]
+}
+
 // The positions of the counted hours in this hour's run, and of those before and after it.
 fn run_at(hours: [Count?], hour: Size) -> (List<Int>, List<Int>, List<Int>) {
   var counted = List<Int>()
@@ -110,12 +152,19 @@ fn run_at(hours: [Count?], hour: Size) -> (List<Int>, List<Int>, List<Int>) {
   )
 }
 
-// These three are the rules in NOTES.md, asked of each hour by itself.
+// These four are the rules in NOTES.md, asked of each hour by itself.
 fn is_stuck_on_any_street(hours: [Count?], hour: Size) -> Bool {
   count = hours[hour] else return false
   (run, _, _) = run_at(hours, hour)
   if count == 0 { return run.count(at => at % 24 is 9..=17) >= 27 }
   run.size >= 12 or (count >= 5 and run.size >= 6)
+}
+
+fn is_wild(hours: [Count?], hour: Size) -> Bool {
+  count = hours[hour] else return false
+  nearby = hours[..hour].filter_map(sent => sent).last_items(72)
+    + hours[hour + 1..].filter_map(sent => sent).first_items(72)
+  count >= 200 and nearby.count(other => F64(other) >= F64(count) / 10.0) < 5
 }
 
 fn usual_at(hours: [Count?], hour: Int, nearby: [Int]) -> Int {
@@ -147,7 +196,16 @@ fn is_unlikely_zero(hours: [Count?], hour: Size) -> Bool {
 type Length = Int where 1 <= it <= 80
 type Level = Int where 1 <= it <= 300
 type Repeated = u32 where it <= 6
-type Spell = working(Level, Length) | frozen(Repeated, Length) | empty(Length) | silent(Length)
+type Peak = Int where 190 <= it <= 4000
+type Brief = Int where 1 <= it <= 6
+
+type Spell =
+  | working(Level, Length)
+  | frozen(Repeated, Length)
+  | empty(Length)
+  | silent(Length)
+  | burst(Peak, Brief)
+
 type Spells = List<Spell> where 1 <= it.size <= 8
 
 fn hours_of(spells: [Spell]) -> List<Count?> {
@@ -156,25 +214,35 @@ fn hours_of(spells: [Spell]) -> List<Count?> {
     :frozen(count, length) => repeated(count, length)
     :empty(length) => repeated(0, length)
     :silent(length) => repeated(none, length)
+    :burst(peak, length) => around(peak, length)
   })
 }
 
-test "stuck days are those that a plain reading of the rules finds" (spells: Spells) {
-  hours = hours_of(spells)
-  credible = List<Count?>.filled_by(hours.size, hour => if is_stuck_on_any_street(hours, hour) {
-    none
-  } else {
-    hours[hour]
-  })
+// Takes the hours that `is_faulty` picks as not counted.
+fn without(hours: [Count?], is_faulty: fn(Size) -> Bool) -> List<Count?> {
+  List<Count?>.filled_by(hours.size, hour => if is_faulty(hour) { none } else { hours[hour] })
+}
 
-  var expected = List<Date>()
+test "stuck days are those that a plain reading of the rules finds" (spells: Spells) {
+  posted = hours_of(spells)
+  unstuck = without(posted, hour => is_stuck_on_any_street(posted, hour))
+  hours = without(posted, hour => is_wild(unstuck, hour))
+
+  // Only zeros are judged without the spikes.
+  credible = without(
+    hours,
+    hour => is_stuck_on_any_street(if hours[hour] == 0 { hours } else { posted }, hour),
+  )
+  var stuck = List<Date>(), spiked = List<Date>()
   for hour in 0..hours.size {
+    if hours[hour] != posted[hour] { _ = spiked.push_unique(date_of(hour)) }
     if credible[hour] != hours[hour] or is_unlikely_zero(credible, hour) {
-      _ = expected.push_unique(date_of(hour))
+      _ = stuck.push_unique(date_of(hour))
     }
   }
 
-  expect found_in([hours]) == expected
+  expect found_in([posted]) == stuck
+  expect spiked_in([posted]) == spiked
 }
 
 type Jammed = u32 where 3 <= it <= 100_000
@@ -217,9 +285,13 @@ test "an outage that hides 100 regular travelers is found, at any time of day" (
 ) {
   var hours = List<Count?>.filled_by(21 * 24, hour => Count.of(street.count_at(hour)))
   (from, to) = (7 * 24 + start, 7 * 24 + start + length)
+  for hour in from..to { hours[hour] = 0 }
+
+  unstuck = without(hours, hour => is_stuck_on_any_street(hours, hour))
   var hidden = 0
   for hour in from..to {
-    hours[hour] = 0
+    // A rush may be so sharp that it's a spike on other days, and then it can't judge zeros.
+    if List.filled_by(21, day => day * 24 + hour % 24).any(at => is_wild(unstuck, at)) { continue }
 
     // A crowd that only comes at weekends isn't regular. The first day is a Thursday.
     hidden += min(street.count_at(hour), street.count_at(hour % 24))

@@ -132,5 +132,7 @@ test "a wild hour at a permanent counter changes neither the factors nor its own
     measured = planner.get("{reports}/estimates/lake")
     expect measured.int_at("daily_average") == average
     expect measured.json_at("left_out") == `[{"date":"2026-06-20","reason":"spike"}]`
+    stored = planner.get("/sites/lake/counts/{mode.name}?from=2026-06-20&through=2026-06-20")
+    expect stored.int_at("days.0.hours.north.2") == 9999
   })
 }
