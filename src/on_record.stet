@@ -5,7 +5,7 @@ import ./method/date_order { dates_rise }
 import ./method/groups { Group }
 import ./method/profile { Profile, Sample }
 import ./method/screening { Flaw, LeftOutDay, UsableDay, has_every_hour, is_faulty, is_whole_sum }
-import ./method/stuck { CountedHour, Faults }
+import ./method/faults { CountedHour, Faults }
 import ./model/counts { DatedCounts }
 import ./model/mark { Mark, Reason }
 import ./model/site { Mode }
@@ -62,7 +62,7 @@ pub spec fn ordinary_repeats(
   year: Year,
 ) -> List<CountedHour> {
   days = searched_dates(year).filter_map(date => counted(state, site_id, mode, date))
-  stuck.long_repeats(days).filter(hour => not is_marked(state, site_id, hour.date))
+  faults.long_repeats(days).filter(hour => not is_marked(state, site_id, hour.date))
 }
 
 pub spec fn faults_at(state: State, site_id: Str, mode: Mode, year: Year) -> Faults {

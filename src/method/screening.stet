@@ -4,7 +4,7 @@ import time { Date }
 import /src/model/counts { Count, CountedDay, DatedCounts }
 import /src/model/mark { Mark }
 import ./date_order { dates_rise }
-import ./stuck { CountedHour, Faults }
+import ./faults { CountedHour, Faults }
 
 // Travelers in all of a site's directions, over a day or a part of one.
 pub type Volume = Int where 0 <= it <= 10_400_000
@@ -148,9 +148,9 @@ fn unmarked(days: [DatedCounts], marks: [Mark]) -> List<DatedCounts> {
 // This is the only use of a marked day's counts. No closure or festival makes a counter repeat a
 // number from 1 up, so those runs are found as if there were no marks.
 fn unmarked_repeats(days: [DatedCounts], marks: [Mark]) -> List<CountedHour> {
-  claim result == stuck.long_repeats(days).filter(hour => not is_marked(hour.date, marks))
+  claim result == faults.long_repeats(days).filter(hour => not is_marked(hour.date, marks))
 
-  stuck.long_repeats(days).filter(hour => mark_on(hour.date, marks) is none)
+  faults.long_repeats(days).filter(hour => mark_on(hour.date, marks) is none)
 }
 
 fn mark_on(date: Date, marks: [Mark]) -> read Mark? {
