@@ -13,6 +13,8 @@
    assigned to the site can post one.
 8. Adding or removing a mark never changes whether an unmarked day is stuck at a number from 1 up.
 9. A spike never gets into a factor or an average, and never decides whether zeros are real.
+10. A source's `key_issued_by` is the planner who issued its present key. It's null if there's no key,
+    or if the key is from before issuers were stored.
 
 ## Other rules
 - A count that's posted again replaces the earlier one, whoever sent that. A null erases nothing.

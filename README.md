@@ -62,6 +62,12 @@ and estimates take `limit` (up to 200) and `cursor`, which is the `next` of the 
 | `GET /years/:year/:mode/accuracy` | The errors of one-week counts, overall, by site and by month |
 | `GET /healthz` | Whether the server is up |
 
+A source's key outlasts the planner who issued it, so devices keep reporting. Each reply that shows
+a source has that planner's name as `key_issued_by`, even after they're removed. When a planner
+leaves, look for their name in `GET /sources`, and replace those keys. The field is null if there's
+no key (`has_key` is false), or if the key was issued before the server stored this, and so could
+be from anyone.
+
 ## The method
 1. **Screening.** A day is usable if it isn't marked, every hour of every direction was counted, and
    no direction was stuck or had a spike. NOTES.md says what counts as either. Any other day is left

@@ -6,8 +6,16 @@ import ./model/counts { CountedDay }
 import ./model/mark { Mark }
 import ./model/site { Mode, Site, Slug }
 
-// A device or a contractor, and the sites that it may post counts for.
-pub data Source { sites: List<Slug>, key_id: Text? = none }
+// A device or a contractor, and the sites that it may post counts for. `key_issued_by` is a name
+// and not an id, so that it outlasts the planner. Keys from before we stored it have none.
+pub data Source { sites: List<Slug>, key_id: Text? = none, key_issued_by: Text? = none }
+
+// `planner` has just saved this source in place of `earlier`.
+fn Source.has_right_issuer(self, earlier: read Source?, planner: Text?) -> Bool {
+  if @key_id is none { return @key_issued_by is none }
+  if @key_id == earlier?.key_id { return @key_issued_by == earlier?.key_issued_by }
+  @key_issued_by == planner
+}
 
 pub data SourceIndexes { caller: store.Index<Text> }
 
@@ -70,6 +78,12 @@ pub State is saved_state.Stored {
     })
 
     tx.guard_rule("a source only posts counts, and only for its own sites", only_assigned)
+
+    names_issuer = sources.all_changes(before.sources, (_, earlier, saved) => {
+      (saved else return true).has_right_issuer(earlier, tx.members.get(tx.user_id)?.name)
+    })
+
+    tx.guard_rule("a source names the planner who issued its key", names_issuer)
 
     // A direction that was left out would look like an empty lane.
     has_every_direction = days.all_changes(before.days, ((site_id, mode_name, _), _, saved) => {

@@ -61,3 +61,13 @@ test "an hour that was counted stays counted, even if it was 0" {
     expect not source_may(state => state.days.put(key, day))
   }
 }
+
+test "a source names the planner who issued its key, or nobody if that was never stored" {
+  issuer = each<Text?>("bo", none)
+  earlier = Source { sites: [], key_id: "1", key_issued_by: issuer }
+  named = each<Text?>("ann", "bo", none)
+  saved = Source { ..earlier, key_issued_by: named }
+  expect saved.has_right_issuer(earlier, "ann") == (named == issuer)
+  expect (Source { ..saved, key_id: "2" }).has_right_issuer(earlier, "ann") == (named == "ann")
+  expect (Source { ..saved, key_id: none }).has_right_issuer(earlier, "ann") == (named is none)
+}

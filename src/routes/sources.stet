@@ -19,11 +19,18 @@ pub fn add_routes(edit router: http.Router<Text>) {
   router.with(members.slow, group => group.write("POST /sources/:id/key", issue_key))
 }
 
-data SourceReply is Json { id: Text, sites: List<Slug>, has_key: Bool }
+data SourceReply { id: Text, sites: List<Slug>, has_key: Bool, key_issued_by: Text? }
+SourceReply is Json { writes_null = true }
+
 data SourcesReply is Json { sources: List<SourceReply>, next: Text? }
 
 fn SourceReply.of(id: Str, source: Source) -> SourceReply {
-  SourceReply { id, sites: source.sites, has_key: source.key_id is not none }
+  SourceReply {
+    id,
+    sites: source.sites,
+    has_key: source.key_id is not none,
+    key_issued_by: source.key_issued_by,
+  }
 }
 
 fn list(_: SignedIn<Text>, request: Request, paging: Paging) -> SourcesReply {
@@ -43,7 +50,12 @@ fn put(caller: SignedIn<Text>, request: Request, id: Slug, assignment: Assignmen
     }
 
     earlier = state.sources.get(id)
-    source = Source { sites: assignment.sites, key_id: earlier?.key_id }
+    source = Source {
+      sites: assignment.sites,
+      key_id: earlier?.key_id,
+      key_issued_by: earlier?.key_issued_by,
+    }
+
     state.sources.put(id, source)
     http.json_of(if earlier is none { 201 } else { 200 }, SourceReply.of(id, source))
   })
@@ -63,7 +75,9 @@ fn issue_key(caller: SignedIn<Text>, request: Request, id: Slug) -> Response {
     (state, tx, key) => {
       var source = error.found(state.sources.get(id))
       if source.key_id is some(old_key) { api_keys.revoke(edit tx, :team(id), old_key) }
+      planner = tx.members.get(tx.user_id) else panic("only a planner gets here")
       source.key_id = key.id
+      source.key_issued_by = planner.name
       state.sources.put(id, source)
       http.json_of(201, SourceReply.of(id, source))
     },
@@ -73,7 +87,8 @@ fn issue_key(caller: SignedIn<Text>, request: Request, id: Slug) -> Response {
 
 fn revoke_key(caller: SignedIn<Text>, request: Request, id: Slug) -> Response {
   database.write(request, caller, (state, tx) => {
-    if not state.sources.update(id, source => { source.key_id = none }) { fail error.not_found() }
+    source = error.found(state.sources.get(id))
+    state.sources.put(id, Source { ..source, key_id: none, key_issued_by: none })
     api_keys.revoke_team_keys(edit tx, id)
     http.empty(204)
   })

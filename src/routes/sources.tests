@@ -1,5 +1,6 @@
-import server/scenarios { TestClient, day, wait }
-import /src/scenes { add_source, admin, site_json, upload_json, with_server }
+import tasks
+import server/scenarios { TestClient, as_user, day, kill, start, wait }
+import /src/scenes { add_source, admin, log_in, site_json, upload_json, with_server }
 
 with scenarios
 
@@ -63,5 +64,51 @@ test "a source can't post for a site with a similar name, or for another source'
       _ = planner.put("/sites/{id}", site_json("short"))
       expect post_count(add_source(planner, id, id), id) == 200 and post_count(acme, id) == 403
     }
+  })
+}
+
+fn listed_issuer(planner: TestClient) -> Text {
+  planner.get("/sources").json_at("sources.0.key_issued_by")
+}
+
+test "a source names who issued its present key, even after they've left" {
+  with_server(() => {
+    boss = planner_with_sites()
+    bo_id = boss.post("/planners", `{"name":"bo","password":"bo password"}`).text_at("id")
+    expect boss.put("/sources/acme", `{"sites":["elm"]}`).json_at("key_issued_by") == "null"
+
+    issued = log_in("bo").post("/sources/acme/key", `{}`)
+    expect issued.text_at("key_issued_by") == "bo"
+    expect boss.put("/sources/acme", `{"sites":["oak"]}`).text_at("key_issued_by") == "bo"
+    expect boss.delete("/planners/{bo_id}").status() == 204
+    kill()
+    start([])
+    expect listed_issuer(boss) == `"bo"`
+    acme = as_user("acme").with_header("authorization", "Bearer {issued.text_at("key")}")
+    expect post_count(acme, "oak") == 200
+
+    expect boss.post("/sources/acme/key", `{}`).text_at("key_issued_by") == "admin"
+    expect listed_issuer(boss) == `"admin"`
+    expect boss.delete("/sources/acme/key").status() == 204
+    expect boss.get("/sources").body
+      == `{"sources":[{"id":"acme","sites":["oak"],"has_key":false,"key_issued_by":null}]}`
+  })
+}
+
+test "when two planners issue keys at once, the one whose key works is named" {
+  with_server(() => {
+    boss = planner_with_sites()
+    _ = boss.post("/planners", `{"name":"bo","password":"bo password"}`)
+    _ = boss.put("/sources/acme", `{"sites":["elm"]}`)
+    planners = [boss, log_in("bo")]
+    simulate(only: [], () => {
+      keys = tasks.map_index(2, at => planners[at].post("/sources/acme/key", `{}`).text_at("key"))
+      working = keys.map(
+        key => post_count(as_user("acme").with_header("authorization", "Bearer {key}"), "elm")
+          == 200
+      )
+      expect working[0] != working[1]
+      expect listed_issuer(boss) == if working[0] { `"admin"` } else { `"bo"` }
+    })
   })
 }
