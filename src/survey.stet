@@ -2,6 +2,7 @@
 // from them is saved, so a new mark or a corrected count shows in the next reply.
 import time { Date }
 import ./method/date_order { dates_rise }
+import ./method/faults
 import ./method/profile { Profile, Sample, has_every_kind }
 import ./method/screening { Screened }
 import ./model/counts { DatedCounts }
@@ -106,6 +107,17 @@ pub fn Survey.screen(self, site_id: Str) -> Screened {
   prove identical(
     days.filter(day => not screening.is_marked(day.date, marks)),
     on_record.ordinary_days(@state, site_id, @mode, @year),
+  )
+  spec repeats = faults.long_repeats(days)
+  prove every hour in repeats { @first <= hour.date <= @last }
+  proof filter_same(
+    repeats,
+    hour => not screening.is_marked(hour.date, marks),
+    hour => not on_record.is_marked(@state, site_id, hour.date),
+  )
+  prove identical(
+    repeats.filter(hour => not screening.is_marked(hour.date, marks)),
+    on_record.ordinary_repeats(@state, site_id, @mode, @year),
   )
   spec found = on_record.faults_at(@state, site_id, @mode, @year)
   prove every used in screened.usable {

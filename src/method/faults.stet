@@ -30,6 +30,9 @@ fn CountedHour.is_weekend(self) -> Bool { @date.weekday() > 5 }
 pub fn long_repeats(days: [DatedCounts]) -> List<CountedHour> {
   claim result
     == range_list(0, max_directions).flat_map(direction => repeats_in_direction(days, direction))
+  claim every hour in result {
+    any day in days { day.date == hour.date }
+  }
 
   var repeats = List<CountedHour>()
   for direction in 0..max_directions {
@@ -88,6 +91,8 @@ spec fn repeats_in_direction(days: [DatedCounts], direction: Int) -> List<Counte
 }
 
 spec fn repeats_before(end: Int, hours: [CountedHour]) -> List<CountedHour> {
+  claim every hour in result { hours.has(hour) }
+
   if end <= 0 or end > hours.size { return [] }
   earlier = repeats_before(end - 1, hours)
   if is_in_long_repeat(hours, end - 1) { earlier + [hours[end - 1]] } else { earlier }
@@ -97,23 +102,27 @@ spec fn is_between_runs(hours: [CountedHour], at: Int) -> Bool {
   at == 0 or at == hours.size or (0 < at < hours.size and hours[at - 1].count != hours[at].count)
 }
 
-proof fn one_more_run(hours: [CountedHour], start: Int, end: Int) {
+// A long repeat makes its whole run one.
+proof fn a_run_is_judged_whole(hours: [CountedHour], start: Int, end: Int) {
   require 0 <= start < end <= hours.size
     and is_between_runs(hours, start)
     and is_between_runs(hours, end)
   require every at in start..end { hours[at].count == hours[start].count }
 
-  claim repeats_before(end, hours)
-    == if is_long_repeat(hours, start, end) {
-      repeats_before(start, hours) + hours[start..end]
-    } else {
-      repeats_before(start, hours)
-    }
-
-  // A long repeat makes its whole run one.
-  prove every at in start..end {
+  claim every at in start..end {
     is_in_long_repeat(hours, at) == is_long_repeat(hours, start, end)
   }
+}
+
+proof fn all_or_none(hours: [CountedHour], start: Int, end: Int, are_repeats: Bool) {
+  require 0 <= start <= end <= hours.size
+  require every at in start..end { is_in_long_repeat(hours, at) == are_repeats }
+
+  spec earlier = repeats_before(start, hours)
+  claim repeats_before(end, hours)
+    == if are_repeats { earlier + hours[start..end] } else { earlier }
+
+  if start < end { all_or_none(hours, start, end - 1, are_repeats) }
 }
 
 fn repeats_among(hours: [CountedHour]) -> List<CountedHour> {
@@ -136,7 +145,8 @@ fn repeats_among(hours: [CountedHour]) -> List<CountedHour> {
       and every at in start..end { hours[at].count == hours[start].count }
 
     if run[0].count > 0 and run.size >= too_many_repeats(run[0].count) { repeats.extend(run) }
-    proof one_more_run(hours, start, end)
+    proof a_run_is_judged_whole(hours, start, end)
+    proof all_or_none(hours, start, end, is_long_repeat(hours, start, end))
     start = end
   }
 
@@ -230,6 +240,9 @@ spec fn counted_before(
 
 fn counted_hours(days: [DatedCounts], direction: Size) -> List<CountedHour> {
   claim result == days.flat_map(day => counted_on(day, direction))
+  claim every hour in result {
+    any day in days { day.date == hour.date }
+  }
 
   var counted = List<CountedHour>()
   for day in days {

@@ -50,6 +50,12 @@ pub fn screen(days: [DatedCounts], marks: [Mark]) -> Screened {
     }
   }
 
+  // No mark on another day hides that a counter was stuck at a number from 1 up.
+  claim every hour in faults.long_repeats(days) {
+    is_marked(hour.date, marks)
+      or any left in result.left_out { left.date == hour.date and left.reason == :stuck }
+  }
+
   // Marked days go first, or a closure's zeros could make the days around it look stuck.
   ordinary = unmarked(days, marks)
   found = Faults.of(ordinary, unmarked_repeats(days, marks))
