@@ -50,6 +50,9 @@ pub fn Faults.of(days: [DatedCounts], repeats: [CountedHour]) -> Faults {
   add_dates(edit stuck, repeats)
   repeated = Set.of(repeats)
   for direction in 0..max_directions {
+    // Without this, the proof takes a long search.
+    invariant every hour in repeats { stuck.has(hour.date) }
+
     // What a stuck counter reported says nothing about the street, so it can't judge other hours.
     hours = counted_hours(days, direction)
     var credible = set_aside_long_runs(edit stuck, hours, repeated)
