@@ -90,6 +90,18 @@ be from anyone.
    (`p90_percent`). It's null if there was nothing to test on. With few sites in `tested_on`, or a
    street that's much quieter than they are, expect the real error to be larger.
 
+## Limits of the screening
+Some faults can't be told from real traffic, so they get into the estimates unless a planner marks
+or removes those days:
+- A counter that's dead on most nights.
+- A dead counter that makes a stray count each day.
+- A burst that the rule for spikes misses. An hour is a spike only if it counts at least 200, and
+  fewer than five of the 72 counted hours on each side reach a tenth of it. So six wild hours of a
+  similar size get through.
+
+The same rule leaves out a real crowd that's as brief and as rare, such as a weekday rush of one
+hour on a street that's otherwise nearly empty.
+
 ## What's proved and what's tested
 **Proved,** for any stored data, of each call that gives an answer. src/on_record.stet has the terms
 that tie a reply to the store.
@@ -99,12 +111,15 @@ that tie a reply to the store.
   site.
 - An estimate, and the report of a site's days, account for every day that's stored for that site,
   mode and year. A day is used, once, exactly when every hour of each direction was counted, no
-  stored mark covers it, and it wasn't found to be stuck. Its count is the sum of its stored hours.
-  Every other day is listed as left out, with a true reason.
-- What was counted on a marked day, at another site or in the other mode makes no difference to
-  which of a counter's days are used, or to their totals.
-- On unmarked days, a run of one number is found to be stuck in any direction, if it lasts 6 counted
-  hours and the number is from 5 up, or 12 and it's from 1 up.
+  stored mark covers it, and it wasn't found to be stuck or to have a spike. Its count is the sum of
+  its stored hours. Every other day is listed as left out, with a true reason.
+- What was counted at another site or in the other mode makes no difference to which of a counter's
+  days are used, or to their totals.
+- A counter is found to be stuck at a number from 1 up in just those hours that are in a run of it,
+  in any direction, for 6 counted hours if the number is from 5 up, or else for 12. Marks have no part
+  in that, and each unmarked day with such an hour is left out as `stuck`.
+- A marked day's counts may decide which unmarked hours are in such a run. They make no other
+  difference to which of a counter's days are used, or to their totals.
 - Any estimate, `measured` or `expanded`, lists just its usable days, with their counts and who
   posted them. Its average is the mean of those counts times their factors, to the nearest whole
   number. It's `measured` exactly when the counter is permanent and has usable traffic on every kind
@@ -124,13 +139,15 @@ would fail that request. They end at the record that a report returns. Passing i
 parameters, and writing it as JSON, are only tested.
 
 **Checked on every change to the data,** as the server runs: only planners change sites, sources and
-marks; a source only posts for its own sites; a stored day has all of its counter's directions; an
-hour that was counted stays counted, unless a planner removes its day; and a counter that has counts
-keeps its directions and time zone.
+marks; a source only posts for its own sites; a source's `key_issued_by` changes only with its key,
+to the planner who issued that, or to null with no key; a stored day has all of its counter's
+directions; an hour that was counted stays counted, unless a planner removes its day; and a counter
+that has counts keeps its directions and time zone.
 
 **Only tested:**
-- Which runs of zeros are stuck, that a plainly stuck spell doesn't sway that, and that a working
-  counter isn't taken for a stuck one.
+- Which hours are spikes, and which runs of zeros are stuck. That includes that a plainly stuck spell
+  sways neither, that a spike doesn't sway the zeros, and that a working counter isn't taken for a
+  stuck one.
 - How many hours a day has in its time zone, and whose name a count is filed under. The proofs take
   both from the stored day.
 - A site's two shares, its pattern, the distance between shapes, which counts show too little to be
