@@ -8,13 +8,17 @@
 3. A bicycle count is never scaled by car patterns, nor a vehicle count by bicycle patterns.
 4. Every estimate names its source counts and factors, and I can work it out again from them.
 5. What a stuck counter reported never gets into an estimate or a factor.
-6. An error is measured on sites that had no part in the factors that they were tested with.
+6. An error is measured on sites that had no part in their trials' factors, daily or monthly.
 7. A count that was accepted is never lost or counted twice, and only a planner or a source that's
    assigned to the site can post one.
 8. Adding or removing a mark never changes whether an unmarked day is stuck at a number from 1 up.
 9. A spike never gets into a factor or an average, and never decides whether zeros are real.
 10. A source's `key_issued_by` is the planner who issued its present key. It's null if there's no key,
     or if the key is from before issuers were stored.
+11. A daily factor comes only from other sites' usable days, on that very date and in that mode. A
+    lender's marked, stuck, spiked or incomplete day never gets into it, as a zero or otherwise.
+12. Every day of an estimate says truly how it was scaled, and I can work a daily factor out again
+    from its lenders.
 
 ## Other rules
 - A count that's posted again replaces the earlier one, whoever sent that. A null erases nothing.
@@ -51,7 +55,15 @@
 - Estimates aren't stored. They follow the counts and marks as they are now, so keep a copy of a
   reply that you publish.
 - With `factor_year`, the errors are that year's too, so they don't include any change in patterns
-  between the two years.
+  between the two years. Their trials' lenders are those of that year's dates.
+- With `factor_year`, a permanent counter may be scaled by its own group. It's then `absent` on every
+  day, but a day that falls back takes the whole group's monthly factor, which it helped to shape. In
+  its errors, it lends to the other sites' trials as usual.
+- The route for a date's factors leaves no site out, so for such a counter, take it out of the
+  `lenders` to work its factor out again.
+- A lender's date is the one in its own time zone.
+- A route under `/years` refuses a query name that it doesn't take, even one with no value. An empty
+  `factors=` gets 400 too.
 - A counter's `kind` applies to all of its years, so making a permanent one `short` takes it out of
   the earlier years' factors too.
 - Sites and sources can't be removed. A source's key works until it's revoked or replaced, even if
