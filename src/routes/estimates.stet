@@ -186,6 +186,7 @@ fn show(
   site_id: Slug,
   borrowing: Borrowing,
 ) -> EstimateReply {
+  years.check_query(request, takes: ["factor_year"])
   database.read(request, state => one_estimate(state, year, mode, site_id, borrowing))
 }
 
@@ -244,6 +245,7 @@ fn list(
   borrowing: Borrowing,
   paging: Paging,
 ) -> EstimatesReply {
+  years.check_query(request, takes: ["factor_year", "limit", "cursor"])
   database.read(request, state => page_of_estimates(state, year, mode, borrowing, paging))
 }
 

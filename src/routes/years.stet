@@ -2,6 +2,7 @@
 import error
 import json { Json }
 import time { Date }
+import url
 import server/http { Request, SignedIn }
 import server/verbs { Verbs }
 import /src/method/accuracy { Errors, Holdout, Trial }
@@ -24,6 +25,14 @@ pub fn add_routes(edit router: http.Router<Text>) {
   })
 }
 
+// Each route under /years calls this, since a misspelt option would silently give another figure.
+pub fn check_query(request: Request, takes: [Str]) {
+  (_, query) = request.target().cut('?')
+  for param in url.parse_query(query else return) {
+    error.check(takes.has(param.name), "the query has a name that this route doesn't take")
+  }
+}
+
 pub fn find_counter(state: State, site_id: Str, mode: Mode) -> Counter {
   error.found(error.found(state.sites.get(site_id)).counter(mode))
 }
@@ -38,6 +47,7 @@ fn show_days(
   mode: Mode,
   site_id: Slug,
 ) -> DaysReply {
+  check_query(request, takes: [])
   database.read(request, state => screened_days(state, year, mode, site_id))
 }
 
@@ -96,6 +106,7 @@ fn GroupReply.of(group: Group) -> GroupReply {
 }
 
 fn show_groups(_: SignedIn<Text>, request: Request, year: Year, mode: Mode) -> GroupsReply {
+  check_query(request, takes: [])
   database.read(request, state => published_groups(state, year, mode))
 }
 
@@ -124,6 +135,7 @@ data AccuracyReply { overall: Errors?, by_site: List<SiteErrors>, by_month: List
 AccuracyReply is Json { writes_null = true }
 
 fn show_accuracy(_: SignedIn<Text>, request: Request, year: Year, mode: Mode) -> AccuracyReply {
+  check_query(request, takes: [])
   database.read(request, state => {
     profiles = Survey(state, mode, year).network().profiles
     var by_site = List<SiteErrors>(), trials = List<Trial>()
