@@ -27,19 +27,19 @@ pub fn add_routes(edit router: http.Router<Text>) {
 data Borrowing is http.Query { factor_year: Year? }
 
 // The permanent counters that short counts borrow from, and that the method is tested on.
-data Lender { year: Year, groups: List<Group>, holdouts: List<Holdout> }
+data Reference { year: Year, groups: List<Group>, holdouts: List<Holdout> }
 
-fn Lender.new(state: State, mode: Mode, year: Year) -> Lender {
+fn Reference.new(state: State, mode: Mode, year: Year) -> Reference {
   claim result.year == year
     and every group in result.groups { on_record.is_group(group, state, mode, year) }
 
   profiles = Survey(state, mode, year).network().profiles
   holdouts = profiles.map(profile => Holdout(profile, profiles, mode))
-  Lender { year, groups: groups.group(profiles, mode), holdouts }
+  Reference { year, groups: groups.group(profiles, mode), holdouts }
 }
 
 // How the method does on counts like this one, at the sites of the group that scaled it.
-fn Lender.errors(self, count: Sample, pattern: Pattern) -> Errors? {
+fn Reference.errors(self, count: Sample, pattern: Pattern) -> Errors? {
   var trials = List<accuracy.Trial>()
   for holdout in @holdouts {
     if holdout.site.shape.pattern() == pattern { trials.append(holdout.trials_like(count)) }
@@ -113,7 +113,7 @@ spec fn EstimateReply.is_scaled_by(self, group: Group, factor_year: Year) -> Boo
 // A permanent counter that's too patchy to stand alone is scaled like a short count.
 fn estimate_site(
   survey: Survey,
-  lender: Lender,
+  reference: Reference,
   site_id: Str,
   kind: CounterKind,
   screened: Screened,
@@ -124,12 +124,12 @@ fn estimate_site(
   proved require (kind == :permanent) == on_record.is_permanent(state, site_id, mode)
   proved require on_record.are_usable(screened.usable, state, site_id, mode, year)
   proved require on_record.are_left_out(screened.left_out, state, site_id, mode, year)
-  proved require every group in lender.groups {
-    on_record.is_group(group, state, mode, lender.year)
+  proved require every group in reference.groups {
+    on_record.is_group(group, state, mode, reference.year)
   }
 
   claim if succeeds {
-    result.site == site_id and result.is_on_record(state, mode, year, lender.year)
+    result.site == site_id and result.is_on_record(state, mode, year, reference.year)
   }
 
   claim (succeeds and result.method == :measured)
@@ -146,11 +146,11 @@ fn estimate_site(
     )
   }
 
-  expansion = estimate.expand(sample, lender.groups)
+  expansion = estimate.expand(sample, reference.groups)
   var reply =
     EstimateReply.of(expansion.estimate, :expanded, sample, survey.year, screened.left_out)
-  reply.group = GroupUsed.of(expansion.group, lender.year)
-  reply.errors = lender.errors(sample, expansion.group.pattern)
+  reply.group = GroupUsed.of(expansion.group, reference.year)
+  reply.errors = reference.errors(sample, expansion.group.pattern)
   reply
 }
 
@@ -204,8 +204,8 @@ fn one_estimate(
 
   counter = years.find_counter(state, site_id, mode)
   survey = Survey(state, mode, year)
-  lender = Lender(state, mode, borrowing.factor_year else year)
-  estimate_site(survey, lender, site_id, counter.kind, survey.screen(site_id)) catch obstacle {
+  reference = Reference(state, mode, borrowing.factor_year else year)
+  estimate_site(survey, reference, site_id, counter.kind, survey.screen(site_id)) catch obstacle {
     fail refusal(obstacle)
   }
 }
@@ -263,14 +263,14 @@ fn page_of_estimates(
   }
 
   survey = Survey(state, mode, year)
-  lender = Lender(state, mode, borrowing.factor_year else year)
+  reference = Reference(state, mode, borrowing.factor_year else year)
   page = state.sites.all()
     .page(paging.cursor, paging.limit, (id, site) => some((id, (try site.counter(mode)).kind)))
   var reply = EstimatesReply { next: page.next }
   for (site_id, kind) in page.items {
     screened = survey.screen(site_id)
     if screened.usable.is_empty() and screened.left_out.is_empty() { continue }
-    reply.estimates.push(estimate_site(survey, lender, site_id, kind, screened) catch reason {
+    reply.estimates.push(estimate_site(survey, reference, site_id, kind, screened) catch reason {
       reply.unestimated.push(Unestimated { site: site_id, reason })
       continue
     })
