@@ -5,7 +5,7 @@ import time { Date }
 import /src/model/site { Mode }
 import ./estimate
 import ./groups { Group }
-import ./profile { Profile, Sample }
+import ./profile { Profile, Sample, kind_of }
 import ./screening { UsableDay }
 
 // A permanent counter, and the groups that there would be without it.
@@ -25,17 +25,18 @@ pub data Trial { site_id: Text, date: Date, percent: F64 }
 // Returns none if the method would have given no estimate for these days.
 fn Holdout.trial(self, take days: List<UsableDay>) -> Trial? {
   claim if result is some(trial) { trial.site_id == @site.sample.site_id }
-  claim before estimate.expand(_, candidates) {
+  claim before estimate.choose_group(_, candidates) {
     every group in candidates {
       every member in group.members { member.sample.site_id != @site.sample.site_id }
     }
   }
 
-  claim if result is not none { estimate.expand returned _ }
+  claim if result is not none { estimate.choose_group returned _ }
 
   sample = Sample { site_id: @site.sample.site_id, mode: @site.sample.mode, days }
-  expansion = estimate.expand(sample, @groups) catch _ { return none }
-  percent = (F64(expansion.estimate.daily_average) / @site.daily_average - 1.0) * 100.0
+  group = estimate.choose_group(sample, @groups) catch _ { return none }
+  average = estimate.average_of(sample.days, date => group.factors[kind_of(date)])
+  percent = (F64(average) / @site.daily_average - 1.0) * 100.0
   Trial { site_id: sample.site_id, date: sample.days[0].date, percent }
 }
 

@@ -26,8 +26,21 @@ fn Estimate.of(take days: List<ScaledDay>) -> Estimate {
 
   var total: i128 = 0
   for day in days { total += i128(day.count) * i128(day.factor.units) }
-  divisor = i128(days.size) * 1_000_000
-  Estimate { daily_average: Int((total + divisor / 2) / divisor), days }
+  Estimate { daily_average: whole_mean(total, days.size), days }
+}
+
+// The `daily_average` that these days would get, without the cost of listing them.
+pub fn average_of(days: [UsableDay], factor_on: fn(Date) -> Factor) -> Int {
+  require days.size > 0
+
+  var total: i128 = 0
+  for day in days { total += i128(day.total) * i128(factor_on(day.date).units) }
+  whole_mean(total, days.size)
+}
+
+fn whole_mean(total_millionths: i128, days: Size) -> Int {
+  divisor = i128(days) * 1_000_000
+  Int((total_millionths + divisor / 2) / divisor)
 }
 
 // Whether an estimate lists just these days, each with its total and with who posted it.
@@ -102,12 +115,16 @@ pub fn expand(sample: Sample, candidates: [Group]) -> Expansion {
     every group in candidates { gap(group, sample.mode, shape) is none }
   }
 
+  group = choose_group(sample, candidates)
+  estimate = Estimate.of(sample.days.map(day => scale(day, group.factors[kind_of(day.date)])))
+  Expansion { estimate, group }
+}
+
+pub fn choose_group(sample: Sample, candidates: [Group]) -> read Group {
   if sample.days.is_empty() { fail Obstacle.no_usable_days }
   if not candidates.any(group => group.mode == sample.mode) { fail Obstacle.no_permanent_counters }
 
-  group = closest(candidates, sample.mode, Shape.of(sample.days)) else fail Obstacle.pattern_unknown
-  estimate = Estimate.of(sample.days.map(day => scale(day, group.factors[kind_of(day.date)])))
-  Expansion { estimate, group }
+  closest(candidates, sample.mode, Shape.of(sample.days)) else fail Obstacle.pattern_unknown
 }
 
 // How far a group is from a count, or none if they can't be compared.

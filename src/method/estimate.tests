@@ -20,6 +20,10 @@ test "a week in any season gives the true average of a street that follows a pat
   expect expansion.group.pattern == pattern
   expect is_rounded(expansion.estimate, true_average(pattern, 5))
   expect expansion.estimate.days.map(day => day.date) == week
+  expect average_of(
+    sample("elm", pattern, 5, week).days,
+    date => expansion.group.factors[kind_of(date)],
+  ) == expansion.estimate.daily_average
 }
 
 test "weekdays alone show the pattern, and a weekend alone doesn't" {
