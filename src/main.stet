@@ -12,6 +12,7 @@ import server/saved_state
 import ./routes/accounts
 import ./routes/counts
 import ./routes/estimates
+import ./routes/factors
 import ./routes/marks
 import ./routes/sites
 import ./routes/sources
@@ -26,6 +27,7 @@ fn add_routes(edit router: http.Router<Text>) {
   marks.add_routes(edit router)
   years.add_routes(edit router)
   estimates.add_routes(edit router)
+  factors.add_routes(edit router)
   router.health("/healthz", () => true)
 }
 

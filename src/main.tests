@@ -98,7 +98,7 @@ fn set_up_team(name: Str) -> Customer {
   _ = planner.get("/sites/{name}-street/counts/bicycle?from=2026-05-04&through=2026-05-10")
   _ = planner.delete("/sites/{name}-street/counts/bicycle/2026-05-10")
 
-  for report in ["days/{name}-street", "groups", "accuracy", "estimates"] {
+  for report in ["days/{name}-street", "groups", "accuracy", "estimates", "factors/2026-05-04"] {
     expect planner.get("/years/2026/bicycle/{report}").status() == 200
   }
 

@@ -1,6 +1,7 @@
 // Reads one mode's counts for one year out of the store, for the method. Nothing that's worked out
 // from them is saved, so a new mark or a corrected count shows in the next reply.
 import time { Date }
+import ./method/daily { Readings }
 import ./method/date_order { dates_rise }
 import ./method/faults
 import ./method/profile { Profile, Sample, has_every_kind }
@@ -236,4 +237,11 @@ pub fn Survey.network(self) -> Network {
   }
 
   network
+}
+
+// What these counters saw in this survey's year, whichever year their profiles are from.
+pub fn Survey.readings(self, profiles: [Frozen<Profile>]) -> Readings {
+  var readings = Readings.new()
+  for profile in profiles { readings.add(@sample(profile.sample.site_id)) }
+  readings
 }

@@ -110,6 +110,6 @@ test "a permanent counter's factors only make up for its gaps" {
 }
 
 test "the busiest year times the largest factor doesn't overflow" {
-  day = ScaledDay { date: on(1, 1), count: 10_400_000, factor: 100_000_000, posted_by: [] }
-  expect Estimate.of(List.filled(366, day)).daily_average == 1_040_000_000_000_000
+  day = ScaledDay { date: on(1, 1), count: 10_400_000, factor: 100_000_000_000, posted_by: [] }
+  expect Estimate.of(List.filled(366, day)).daily_average == 1_040_000_000_000_000_000
 }

@@ -4,14 +4,14 @@ import ./profile { Profile, day_kinds }
 import ./shape { Pattern, Shape }
 
 // What a day's count is multiplied by to give the year's daily average. It's rounded before it's
-// used, so the factor that a planner sees is the one that was applied. The largest comes from a
-// site that's full all year, apart from one traveler in five Sundays.
-pub type Factor = Ratio where 0 <= it <= 100_000_000
+// used, so the factor that a planner sees is the one that was applied. The largest come from a
+// date on which full roads had 20 travelers in all. That's 520,000 for each lender, so this has
+// room for far more lenders than a report can screen.
+pub type Factor = Ratio where 0 <= it <= 100_000_000_000
 pub type Ratio = Decimal(6)
 
 pub fn to_factor(ratio: F64) -> Factor {
-  rounded =
-    Ratio.from_float(ratio, :half_even) else panic("a profile has traffic on every kind of day")
+  rounded = Ratio.from_float(ratio, :half_even) else panic("a factor comes from some traffic")
   Factor.of(rounded) else panic("no day is that much quieter than the average")
 }
 

@@ -1,0 +1,142 @@
+// Daily factors in a town where May 6, 2025 was wet and May 13 was fine.
+import json
+import time { Date }
+import server/scenarios { TestClient }
+import ./model/site { Mode }
+import ./scenes { add_source, add_street, admin, upload_json, with_server }
+
+with scenarios
+
+fn date(text: Str) -> Date { Date.parse(text) else panic("that's a date") }
+
+// A day at `level` has that and one more in alternate hours, which is 24 × level + 12 in all.
+fn at(level: Int) -> List<Int> { List.filled_by(24, hour => level + hour % 2) }
+
+fn post(planner: TestClient, id: Str, from: Str, hours: [Int], mode: Mode = :bicycle) {
+  upload = upload_json("north", "{from}T00:00:00Z", json.encode(hours))
+  expect planner.post("/sites/{id}/counts/{mode.name}", upload).status() == 200
+}
+
+fn days_at(level: Int, days: Size) -> List<Int> {
+  List.filled_by(days * 24, hour => level + hour % 2)
+}
+
+fn mark(planner: TestClient, id: Str, day: Str) {
+  body =
+    json.object().put("reason", "festival").put("from", day).put("through", day).put("site", id)
+  expect planner.post("/marks", body.finish()).status() == 201
+}
+
+// The permanent counters a and b average 252 and 492. The short count s had the wet day.
+fn planner_of_town() -> TestClient {
+  planner = admin()
+  for (id, level) in [("a", 10), ("b", 20)] {
+    add_street(planner, id, "permanent")
+    post(planner, id, "2025-01-01", days_at(level, 365))
+    post(planner, id, "2025-05-06", at(level / 2))
+    post(planner, id, "2025-05-13", at(level * 3 / 2))
+  }
+
+  add_street(planner, "s", "short")
+  post(planner, "s", "2025-05-05", at(10) + at(5) + days_at(10, 5))
+  planner
+}
+
+// A permanent vehicle counter, and a permanent bicycle counter on a leisure route.
+fn add_unrelated_counters(planner: TestClient) {
+  add_street(planner, "cars", "permanent")
+  post(planner, "cars", "2025-01-01", days_at(50, 365), :vehicle)
+  add_street(planner, "park", "permanent")
+  year = date("2025-01-01").through(date("2025-12-31"))
+  post(
+    planner,
+    "park",
+    "2025-01-01",
+    year.flat_map(day => at(if day.weekday() > 5 { 90 } else { 30 })),
+  )
+}
+
+// In one week of May 2026, a and b have about twice last year's traffic.
+fn report_in_2026(planner: TestClient) {
+  post(planner, "a", "2026-05-04", days_at(20, 7))
+  post(planner, "b", "2026-05-04", days_at(40, 7))
+}
+
+const wet_day = "/years/2025/bicycle/factors/2025-05-06"
+
+test "a date's factor names its lenders, which are of its own group and mode" {
+  with_server(() => {
+    planner = planner_of_town()
+    lenders = `[{"site":"a","count":132,"yearly_average":252},{"site":"b","count":252,"yearly_average":492}]`
+    commuters =
+      `{"pattern":"commuter","factor":1.930493,"basis":"daily","absent":[],"lenders":ALL}`.replace(
+        "ALL",
+        lenders,
+      )
+    expect planner.get(wet_day).json_at("groups") == "[{commuters}]"
+
+    add_unrelated_counters(planner)
+    post(planner, "a", "2025-05-06", at(900), :vehicle)
+    shown = planner.get(wet_day)
+    expect shown.int_at("groups.size") == 2 and shown.json_at("groups.0") == commuters
+    expect shown.text_at("groups.1.pattern") == "leisure"
+    expect planner.get("/years/2025/vehicle/factors/2025-05-06").json_at("groups.0.lenders")
+      == `[{"site":"cars","count":1212,"yearly_average":1212}]`
+  })
+}
+
+type Spoiler = festival | spike | stuck | missing_hour
+
+fn spoil_wet_day_at_b(planner: TestClient, spoiler: Spoiler) {
+  match spoiler {
+    :festival => mark(planner, "b", "2025-05-06")
+    :spike => post(planner, "b", "2025-05-06", [10, 11, 9999])
+    :stuck => post(planner, "b", "2025-05-06", [7, 7, 7, 7, 7, 7])
+    :missing_hour => {
+      expect planner.delete("/sites/b/counts/bicycle/2025-05-06").status() == 204
+      post(planner, "b", "2025-05-06", at(10)[..23])
+    }
+  }
+}
+
+test "a site doesn't lend a day that isn't usable" {
+  spoiler = each(Spoiler.all)
+  with_server(() => {
+    planner = planner_of_town()
+    spoil_wet_day_at_b(planner, spoiler)
+    shown = planner.get(wet_day)
+    expect shown.json_at("groups.0.factor") == "1.909091"
+    expect shown.json_at("groups.0.absent") == `["b"]`
+      and shown.int_at("groups.0.lenders.size") == 1
+  })
+}
+
+test "a date in the running year has last year's groups and averages, and its own counts" {
+  with_server(() => {
+    planner = planner_of_town()
+    report_in_2026(planner)
+    path = "/years/2026/bicycle/factors/2026-05-04"
+    expect planner.get(path).body == `{"groups":[]}`
+    shown = planner.get("{path}?factor_year=2025")
+    expect shown.json_at("groups.0.factor") == "0.509166"
+    expect shown.json_at("groups.0.lenders.0") == `{"site":"a","count":492,"yearly_average":252}`
+
+    expect planner.get("/years/2026/bicycle/factors/2026-05-11?factor_year=2025").json_at("groups")
+      == `[{"pattern":"commuter","factor":1.000000,"basis":"monthly","absent":["a","b"],"lenders":[]}]`
+  })
+}
+
+test "only planners see a date's factors, and only under its own year" {
+  with_server(() => {
+    planner = planner_of_town()
+    expect add_source(planner, "acme", "s").get(wet_day).status() == 401
+    expect scenarios.anonymous().get(wet_day).status() == 401
+    for path in ["2026-05-06", "2026-05-06?factor_year=2026", "2024-12-31", "2025-02-29"] {
+      expect planner.get("/years/2025/bicycle/factors/{path}").status() == 404
+    }
+
+    for query in ["factors=daily", "factoryear=2025", "factor_year=soon"] {
+      expect planner.get("{wet_day}?{query}").status() == 400
+    }
+  })
+}
