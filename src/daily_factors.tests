@@ -140,3 +140,21 @@ test "only planners see a date's factors, and only under its own year" {
     }
   })
 }
+
+test "the accuracy report has the same trials with daily factors, and smaller errors" {
+  with_server(() => {
+    planner = planner_of_town()
+    path = "/years/2025/bicycle/accuracy"
+    (monthly, daily) = (planner.get(path), planner.get("{path}?factors=daily"))
+    expect planner.get("{path}?factors=monthly").body == monthly.body
+    expect monthly.int_at("overall.trials") == 102 and daily.int_at("overall.trials") == 102
+    expect monthly.json_at("overall.mean_percent") == "0.3"
+    expect daily.json_at("overall.mean_percent") == "0.0"
+    for query in [
+      "factors=weekly", "factors=", "factors", "factors=Daily", "factors=daily&factors=weekly",
+      "factors=daily&factor_year=2025",
+    ] {
+      expect planner.get("{path}?{query}").status() == 400
+    }
+  })
+}

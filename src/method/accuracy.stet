@@ -3,13 +3,22 @@
 import json { Json }
 import time { Date }
 import /src/model/site { Mode }
+import ./daily { Basis, DateFactor, Readings }
 import ./estimate
-import ./groups { Group }
+import ./groups { Factor, Group }
 import ./profile { Profile, Sample, kind_of }
 import ./screening { UsableDay }
+import ./shape { Pattern }
 
 // A permanent counter, and the groups that there would be without it.
-pub type Holdout { pub readonly site: Frozen<Profile>, groups: List<Group> }
+pub type Holdout {
+  pub readonly site: Frozen<Profile>,
+  groups: List<Group>,
+
+  // These are worked out just once, since a page of estimates may try each date thousands of times.
+  // A date that isn't here takes the monthly factor.
+  daily_factors: Map<(Pattern, Date), Factor> = Map(),
+}
   claim every group in @groups {
     every member in group.members { member.sample.site_id != @site.sample.site_id }
   }
@@ -17,6 +26,31 @@ pub type Holdout { pub readonly site: Frozen<Profile>, groups: List<Group> }
 pub fn Holdout.new(site: Frozen<Profile>, profiles: [Frozen<Profile>], mode: Mode) -> Holdout {
   others = profiles.filter(other => other.sample.site_id != site.sample.site_id)
   Holdout { site, groups: groups.group(others, mode) }
+}
+
+// Holds each of the profiles out in turn, to be tried with that kind of factor.
+pub fn holdouts(profiles: [Frozen<Profile>], mode: Mode, factors: Basis) -> List<Holdout> {
+  var held = profiles.map(profile => Holdout(profile, profiles, mode))
+  if factors == :daily {
+    var readings = Readings.new()
+    for profile in profiles { readings.add(profile.sample) }
+    for edit holdout in held { holdout.add_daily_factors(readings) }
+  }
+
+  held
+}
+
+fn Holdout.add_daily_factors(edit self, readings: Readings) {
+  for group in @groups {
+    for day in @site.sample.days {
+      found = DateFactor.of(group, readings, day.date, @site.sample.site_id)
+      if found.basis == :daily { @daily_factors[(group.pattern, day.date)] = found.factor }
+    }
+  }
+}
+
+fn Holdout.factor_on(self, date: Date, group: Group) -> Factor {
+  @daily_factors.get((group.pattern, date)) else group.factors[kind_of(date)]
 }
 
 // `percent` is above 0 if the estimate was too high.
@@ -35,7 +69,7 @@ fn Holdout.trial(self, take days: List<UsableDay>) -> Trial? {
 
   sample = Sample { site_id: @site.sample.site_id, mode: @site.sample.mode, days }
   group = estimate.choose_group(sample, @groups) catch _ { return none }
-  average = estimate.average_of(sample.days, date => group.factors[kind_of(date)])
+  average = estimate.average_of(sample.days, date => @factor_on(date, group))
   percent = (F64(average) / @site.daily_average - 1.0) * 100.0
   Trial { site_id: sample.site_id, date: sample.days[0].date, percent }
 }

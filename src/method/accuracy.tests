@@ -21,6 +21,37 @@ test "a site is never tested against its own factors" {
     < 0.01
 }
 
+// The town's traffic, with `percent` of it in the first full week of January.
+fn with_first_week(site_id: Str, size: Int, percent: Int, dates: [Date]) -> Frozen<Profile> {
+  var counted = sample(site_id, :leisure, size, dates)
+  for edit day in counted.days {
+    if on(1, 5) <= day.date <= on(1, 11) { day.total = day.total * percent / 100 }
+  }
+
+  profile_of(counted)
+}
+
+fn first_weeks_error(profiles: [Frozen<Profile>], factors: Basis) -> F64 {
+  holdouts(profiles, :bicycle, factors)[0].weekly_trials()[0].percent
+}
+
+test "daily factors make up for rain that others had too, and a held-out site never lends" {
+  wet_lake = with_first_week("lake", 1000, 50, whole_year())
+  all_wet = [wet_lake, with_first_week("park", 300, 50, whole_year())]
+  expect first_weeks_error(all_wet, :monthly) < -40.0
+  expect first_weeks_error(all_wet, :daily).abs() < 0.01
+  expect first_weeks_error([wet_lake, permanent("park", :leisure, 300)], :daily) < -49.0
+}
+
+test "a trial's day with no lender takes the monthly factor of the other sites" {
+  dates = whole_year().filter(date => not on(1, 5) <= date <= on(1, 11))
+  profiles = [
+    with_first_week("lake", 1000, 50, whole_year()),
+    with_first_week("park", 300, 100, dates),
+  ]
+  expect first_weeks_error(profiles, :daily) == first_weeks_error(profiles, :monthly)
+}
+
 test "a count is imitated on the same days of the week, in the weeks around it" {
   holdout = holdout_of([permanent("lake", :leisure, 40), permanent("park", :leisure, 7)])
   year = each(2024, 2026, 2027)

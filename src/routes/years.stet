@@ -5,7 +5,8 @@ import time { Date }
 import url
 import server/http { Request, SignedIn }
 import server/verbs { Verbs }
-import /src/method/accuracy { Errors, Holdout, Trial }
+import /src/method/accuracy { Errors, Trial }
+import /src/method/daily { Basis }
 import /src/method/groups { Factor, Group }
 import /src/method/screening { LeftOutDay, UsableDay }
 import /src/method/shape { Pattern, Shape }
@@ -134,16 +135,24 @@ SiteErrors is Json { writes_null = true }
 data AccuracyReply { overall: Errors?, by_site: List<SiteErrors>, by_month: List<Errors?> }
 AccuracyReply is Json { writes_null = true }
 
-fn show_accuracy(_: SignedIn<Text>, request: Request, year: Year, mode: Mode) -> AccuracyReply {
-  check_query(request, takes: [])
+data AccuracyQuery is http.Query { factors: Basis = :monthly }
+
+fn show_accuracy(
+  _: SignedIn<Text>,
+  request: Request,
+  year: Year,
+  mode: Mode,
+  query: AccuracyQuery,
+) -> AccuracyReply {
+  check_query(request, takes: ["factors"])
   database.read(request, state => {
     profiles = Survey(state, mode, year).network().profiles
     var by_site = List<SiteErrors>(), trials = List<Trial>()
-    for profile in profiles {
-      own = Holdout(profile, profiles, mode).weekly_trials()
+    for holdout in accuracy.holdouts(profiles, mode, query.factors) {
+      own = holdout.weekly_trials()
       by_site.push(SiteErrors {
-        site: profile.sample.site_id,
-        pattern: profile.shape.pattern(),
+        site: holdout.site.sample.site_id,
+        pattern: holdout.site.shape.pattern(),
         errors: Errors.of(own),
       })
 
