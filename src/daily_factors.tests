@@ -1,7 +1,7 @@
 // Daily factors in a town where May 6, 2025 was wet and May 13 was fine.
 import json
 import time { Date }
-import server/scenarios { TestClient }
+import server/scenarios { Reply, TestClient }
 import ./model/site { Mode }
 import ./scenes { add_source, add_street, admin, upload_json, with_server }
 
@@ -62,6 +62,28 @@ fn report_in_2026(planner: TestClient) {
   post(planner, "b", "2026-05-04", days_at(40, 7))
 }
 
+// The short count t is from the same week.
+fn add_count_in_2026(planner: TestClient) {
+  add_street(planner, "t", "short")
+  post(planner, "t", "2026-05-04", days_at(30, 7))
+}
+
+// Each day's basis, factor and absent sites.
+fn scaling(estimate: Reply) -> List<Text> {
+  List.filled_by(estimate.int_at("days.size"), index => {
+    ["basis", "factor", "absent"].map(field => estimate.json_at("days.{index}.{field}")).join(" ")
+  })
+}
+
+// The number of trials, the mean size of their errors, and the size that nine in ten were within.
+fn errors(estimate: Reply) -> Text {
+  ["trials", "mean_percent", "p90_percent"]
+    .map(field => estimate.json_at("errors.{field}"))
+    .join(" ")
+}
+
+const daily_s = "/years/2025/bicycle/estimates/s?factors=daily"
+const daily_t = "/years/2026/bicycle/estimates/t?factor_year=2025&factors=daily"
 const wet_day = "/years/2025/bicycle/factors/2025-05-06"
 
 test "a date's factor names its lenders, which are of its own group and mode" {
@@ -80,6 +102,7 @@ test "a date's factor names its lenders, which are of its own group and mode" {
     shown = planner.get(wet_day)
     expect shown.int_at("groups.size") == 2 and shown.json_at("groups.0") == commuters
     expect shown.text_at("groups.1.pattern") == "leisure"
+    expect planner.get(daily_s).int_at("daily_average") == 252
     expect planner.get("/years/2025/vehicle/factors/2025-05-06").json_at("groups.0.lenders")
       == `[{"site":"cars","count":1212,"yearly_average":1212}]`
   })
@@ -108,6 +131,10 @@ test "a site doesn't lend a day that isn't usable" {
     expect shown.json_at("groups.0.factor") == "1.909091"
     expect shown.json_at("groups.0.absent") == `["b"]`
       and shown.int_at("groups.0.lenders.size") == 1
+
+    estimate = planner.get(daily_s)
+    expect estimate.int_at("daily_average") == 252
+    expect scaling(estimate)[..2] == [`"daily" 1.000890 []`, `"daily" 1.909091 ["b"]`]
   })
 }
 
@@ -156,5 +183,97 @@ test "the accuracy report has the same trials with daily factors, and smaller er
     ] {
       expect planner.get("{path}?{query}").status() == 400
     }
+  })
+}
+
+test "a wet day makes a street look quiet by monthly factors, and not by daily ones" {
+  with_server(() => {
+    planner = planner_of_town()
+    path = "/years/2025/bicycle/estimates"
+    monthly = planner.get("{path}/s")
+    expect monthly.int_at("daily_average") == 235 and errors(monthly) == "18 1.5 6.9"
+    expect monthly.json_at("days.1")
+      == `{"date":"2025-05-06","count":132,"factor":1.000000,"posted_by":["planner:admin"]}`
+    expect planner.get("{path}/s?factors=monthly").body == monthly.body
+    expect planner.get("{path}?factors=monthly").body == planner.get(path).body
+
+    daily = planner.get(daily_s)
+    expect daily.int_at("daily_average") == 252 and errors(daily) == "18 0.1 0.4"
+    expect scaling(daily) == List<Text>.filled_by(7, day => if day == 1 {
+      `"daily" 1.930493 []`
+    } else {
+      `"daily" 1.000000 []`
+    })
+
+    first = planner.get("{path}?factors=daily&limit=2")
+    expect first.json_at("estimates.0") == planner.get("{path}/a").body
+    expect planner.get("{path}/a?factors=daily").body == planner.get("{path}/a").body
+    expect planner.get("{path}?factors=daily&cursor={first.text_at("next")}").json_at("estimates.0")
+      == daily.body
+    for route in [path, "{path}/s"] { expect planner.get("{route}?factors=weekly").status() == 400 }
+  })
+}
+
+test "a day with no lenders falls back to the monthly factor" {
+  with_server(() => {
+    planner = planner_of_town()
+    for id in ["a", "b"] { mark(planner, id, "2025-05-06") }
+    estimate = planner.get(daily_s)
+    expect estimate.int_at("daily_average") == 233
+    expect scaling(estimate)[..2] == [`"daily" 1.001761 []`, `"monthly" 0.863091 ["a","b"]`]
+  })
+}
+
+test "growth that a street shares with its lenders cancels out, and no site lends to itself" {
+  with_server(() => {
+    planner = planner_of_town()
+    report_in_2026(planner)
+    add_count_in_2026(planner)
+    path = "/years/2026/bicycle/estimates"
+    expect planner.get("{path}/t?factor_year=2025").int_at("daily_average") == 732
+    count = planner.get(daily_t)
+    expect count.int_at("daily_average") == 373
+    expect scaling(count) == List<Text>.filled(7, `"daily" 0.509166 []`)
+
+    own = planner.get("{path}/a?factor_year=2025&factors=daily")
+    expect own.int_at("daily_average") == 249
+    expect scaling(own) == List<Text>.filled(7, `"daily" 0.506173 ["a"]`)
+    listed = planner.get("{path}?factor_year=2025&factors=daily")
+    expect listed.json_at("estimates.0") == own.body and listed.json_at("estimates.2") == count.body
+
+    refused = planner.get("{path}/t?factors=daily")
+    expect refused.status() == 422 and refused.text_at("error") == "no_permanent_counters"
+  })
+}
+
+test "lenders need 20 travelers in all, and aren't absent if they have fewer" {
+  with_server(() => {
+    planner = planner_of_town()
+    report_in_2026(planner)
+    add_count_in_2026(planner)
+    mark(planner, "b", "2026-05-05")
+    post(planner, "a", "2026-05-05", List.filled_by(24, hour => if hour % 6 == 5 { 0 } else { 1 }))
+    expect scaling(planner.get(daily_t))[1] == `"daily" 12.600000 ["b"]`
+
+    post(planner, "a", "2026-05-05", [0])
+    expect scaling(planner.get(daily_t))[1] == `"monthly" 1.000000 ["b"]`
+  })
+}
+
+test "a count that got no help shows the errors of monthly factors" {
+  with_server(() => {
+    planner = planner_of_town()
+    add_count_in_2026(planner)
+    count = planner.get(daily_t)
+    expect count.int_at("daily_average") == 732 and errors(count) == "18 1.5 6.9"
+    expect scaling(count) == List<Text>.filled(7, `"monthly" 1.000000 ["a","b"]`)
+    expect count.json_at("errors")
+      == planner.get("/years/2026/bicycle/estimates/t?factor_year=2025").json_at("errors")
+
+    // The wet day and the fine one were Tuesdays, so that's the day that needs help.
+    post(planner, "a", "2026-05-04", at(20))
+    expect errors(planner.get(daily_t)) == "18 1.5 6.9"
+    post(planner, "a", "2026-05-05", at(20))
+    expect errors(planner.get(daily_t)) == "18 0.1 0.4"
   })
 }

@@ -49,15 +49,20 @@ fn Holdout.add_daily_factors(edit self, readings: Readings) {
   }
 }
 
-fn Holdout.factor_on(self, date: Date, group: Group) -> Factor {
-  @daily_factors.get((group.pattern, date)) else group.factors[kind_of(date)]
+fn Holdout.factor_on(self, date: Date, group: Group, fallbacks: Set<Date>) -> Factor {
+  if @daily_factors.get((group.pattern, date)) is some(factor) and not fallbacks.has(date) {
+    return factor
+  }
+
+  group.factors[kind_of(date)]
 }
 
 // `percent` is above 0 if the estimate was too high.
 pub data Trial { site_id: Text, date: Date, percent: F64 }
 
-// Returns none if the method would have given no estimate for these days.
-fn Holdout.trial(self, take days: List<UsableDay>) -> Trial? {
+// Returns none if the method would have given no estimate for these days. Those in `fallbacks` take
+// the monthly factor, whoever could lend to them.
+fn Holdout.trial(self, take days: List<UsableDay>, fallbacks: Set<Date> = Set()) -> Trial? {
   claim if result is some(trial) { trial.site_id == @site.sample.site_id }
   claim before estimate.choose_group(_, candidates) {
     every group in candidates {
@@ -69,7 +74,7 @@ fn Holdout.trial(self, take days: List<UsableDay>) -> Trial? {
 
   sample = Sample { site_id: @site.sample.site_id, mode: @site.sample.mode, days }
   group = estimate.choose_group(sample, @groups) catch _ { return none }
-  average = estimate.average_of(sample.days, date => @factor_on(date, group))
+  average = estimate.average_of(sample.days, date => @factor_on(date, group, fallbacks))
   percent = (F64(average) / @site.daily_average - 1.0) * 100.0
   Trial { site_id: sample.site_id, date: sample.days[0].date, percent }
 }
@@ -85,8 +90,9 @@ pub fn Holdout.weekly_trials(self) -> List<Trial> {
 const nearby_weeks = 4
 
 // Tries the same days of the week as a real count, at about the same time of year, since two days
-// in winter do worse than two weeks in summer. A trial needs over half of those days.
-pub fn Holdout.trials_like(self, count: Sample) -> List<Trial> {
+// in winter do worse than two weeks in summer. A trial needs over half of those days. On the days
+// that stand for the count's `fallbacks`, it gets no more help than the count did.
+pub fn Holdout.trials_like(self, count: Sample, fallbacks: [Date] = []) -> List<Trial> {
   days = @site.sample.days
   (first, own_first) = (count.days.first() else return [], days.first() else return [])
   year_shift = time.days_between(new_year(first.date), new_year(own_first.date))
@@ -95,7 +101,8 @@ pub fn Holdout.trials_like(self, count: Sample) -> List<Trial> {
   var trials = List<Trial>()
   for week in same_week - nearby_weeks..=same_week + nearby_weeks {
     matching = count.days.filter_map(day => day_on(try day.date.plus_days(week * 7), days))
-    if matching.size * 2 > count.days.size and @trial(matching) is some(trial) {
+    unhelped = Set.of(fallbacks.filter_map(date => date.plus_days(week * 7)))
+    if matching.size * 2 > count.days.size and @trial(matching, unhelped) is some(trial) {
       trials.push(trial)
     }
   }

@@ -52,6 +52,24 @@ test "a trial's day with no lender takes the monthly factor of the other sites" 
   expect first_weeks_error(profiles, :daily) == first_weeks_error(profiles, :monthly)
 }
 
+test "a trial gets no daily factor on a day that stands for one on which the count had none" {
+  profiles = [
+    with_first_week("lake", 1000, 50, whole_year()),
+    with_first_week("park", 300, 50, whole_year()),
+  ]
+  holdout = holdouts(profiles, :bicycle, :daily)[0]
+
+  // A Tuesday and a Wednesday of another year, whose first trial is in the wet week.
+  (tuesday, wednesday) =
+    (Date { year: 2027, month: 2, day: 2 }, Date { year: 2027, month: 2, day: 3 })
+  count = sample("elm", :leisure, 1, [tuesday, wednesday])
+  monthly = holdout_of(profiles).trials_like(count)
+  expect monthly[0].date == on(1, 6) and holdout.trials_like(count)[0].percent.abs() < 0.01
+  expect holdout.trials_like(count, [tuesday, wednesday]) == monthly
+  expect (holdout.trials_like(count, [wednesday])[0].percent - monthly[0].percent / 2.0).abs()
+    < 0.01
+}
+
 test "a count is imitated on the same days of the week, in the weeks around it" {
   holdout = holdout_of([permanent("lake", :leisure, 40), permanent("park", :leisure, 7)])
   year = each(2024, 2026, 2027)

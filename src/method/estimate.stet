@@ -2,12 +2,21 @@
 import json { Json }
 import time { Date }
 import /src/model/site { Mode }
+import ./daily { Basis, DateFactor, Readings }
 import ./groups { Factor, Group }
 import ./profile { Profile, Sample, kind_of }
 import ./screening { UsableDay, Volume }
 import ./shape { Shape }
 
-pub data ScaledDay is Json { date: Date, count: Volume, factor: Factor, posted_by: List<Text> }
+// A day only has `basis` and `absent` if daily factors were asked for.
+pub data ScaledDay is Json {
+  date: Date,
+  count: Volume,
+  factor: Factor,
+  basis: Basis? = none,
+  absent: List<Text>? = none,
+  posted_by: List<Text>,
+}
 
 // `daily_average` is the mean of each day's count times its factor, to the nearest whole traveler.
 pub type Estimate { pub readonly days: List<ScaledDay>, pub readonly daily_average: Int }
@@ -118,6 +127,21 @@ pub fn expand(sample: Sample, candidates: [Group]) -> Expansion {
   group = choose_group(sample, candidates)
   estimate = Estimate.of(sample.days.map(day => scale(day, group.factors[kind_of(day.date)])))
   Expansion { estimate, group }
+}
+
+// Scales a count by what its group's other sites counted on the same dates.
+pub fn scale_by_dates(sample: Sample, group: Group, readings: Readings) -> Estimate {
+  require sample.days.size > 0
+
+  Estimate.of(sample.days.map(day => {
+    found = DateFactor.of(group, readings, day.date, sample.site_id)
+    ScaledDay { ..scale(day, found.factor), basis: found.basis, absent: found.absent }
+  }))
+}
+
+// The dates on which a daily factor was wanted, and there was none.
+pub fn Estimate.fallbacks(self) -> List<Date> {
+  @days.filter_map(day => if day.basis == :monthly { day.date } else { none })
 }
 
 pub fn choose_group(sample: Sample, candidates: [Group]) -> read Group {

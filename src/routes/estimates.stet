@@ -1,9 +1,11 @@
 // The routes for yearly daily averages.
 import error
 import json { Json }
+import time { Date }
 import server/http { Request, SignedIn }
 import server/verbs { Verbs }
 import /src/method/accuracy { Errors, Holdout }
+import /src/method/daily { Basis, Readings }
 import /src/method/estimate { Estimate, Obstacle, ScaledDay }
 import /src/method/groups { Group }
 import /src/method/profile { Profile, Sample, has_every_kind }
@@ -24,25 +26,35 @@ pub fn add_routes(edit router: http.Router<Text>) {
 }
 
 // A year has no factors until it's nearly over, so a planner may borrow another year's.
-data Borrowing is http.Query { factor_year: Year? }
+data Borrowing is http.Query { factor_year: Year?, factors: Basis = :monthly }
 
 // The permanent counters that short counts borrow from, and that the method is tested on.
-data Reference { year: Year, groups: List<Group>, holdouts: List<Holdout> }
+// `readings` are for daily factors. They're from the counts' own year, which needn't be `year`.
+data Reference { year: Year, groups: List<Group>, holdouts: List<Holdout>, readings: Readings? }
 
-fn Reference.new(state: State, mode: Mode, year: Year) -> Reference {
-  claim result.year == year
-    and every group in result.groups { on_record.is_group(group, state, mode, year) }
+// `survey` has the counts that are to be scaled.
+fn Reference.new(survey: Survey, borrowing: Borrowing) -> Reference {
+  claim result.year == (borrowing.factor_year else survey.year) and every group in result.groups {
+    on_record.is_group(group, survey.state, survey.mode, result.year)
+  }
 
-  profiles = Survey(state, mode, year).network().profiles
-  holdouts = profiles.map(profile => Holdout(profile, profiles, mode))
-  Reference { year, groups: groups.group(profiles, mode), holdouts }
+  (mode, year) = (survey.mode, borrowing.factor_year else survey.year)
+  profiles = Survey(survey.state, mode, year).network().profiles
+  Reference {
+    year,
+    groups: groups.group(profiles, mode),
+    holdouts: accuracy.holdouts(profiles, mode, borrowing.factors),
+    readings: if borrowing.factors == :daily { survey.readings(profiles) } else { none },
+  }
 }
 
 // How the method does on counts like this one, at the sites of the group that scaled it.
-fn Reference.errors(self, count: Sample, pattern: Pattern) -> Errors? {
+fn Reference.errors(self, count: Sample, fallbacks: [Date], pattern: Pattern) -> Errors? {
   var trials = List<accuracy.Trial>()
   for holdout in @holdouts {
-    if holdout.site.shape.pattern() == pattern { trials.append(holdout.trials_like(count)) }
+    if holdout.site.shape.pattern() == pattern {
+      trials.append(holdout.trials_like(count, fallbacks))
+    }
   }
 
   Errors.of(trials)
@@ -147,10 +159,14 @@ fn estimate_site(
   }
 
   expansion = estimate.expand(sample, reference.groups)
-  var reply =
-    EstimateReply.of(expansion.estimate, :expanded, sample, survey.year, screened.left_out)
+  found = match reference.readings {
+    some(readings) => estimate.scale_by_dates(sample, expansion.group, readings)
+    none => expansion.estimate
+  }
+
+  var reply = EstimateReply.of(found, :expanded, sample, survey.year, screened.left_out)
   reply.group = GroupUsed.of(expansion.group, reference.year)
-  reply.errors = reference.errors(sample, expansion.group.pattern)
+  reply.errors = reference.errors(sample, found.fallbacks(), expansion.group.pattern)
   reply
 }
 
@@ -186,7 +202,7 @@ fn show(
   site_id: Slug,
   borrowing: Borrowing,
 ) -> EstimateReply {
-  years.check_query(request, takes: ["factor_year"])
+  years.check_query(request, takes: ["factor_year", "factors"])
   database.read(request, state => one_estimate(state, year, mode, site_id, borrowing))
 }
 
@@ -204,7 +220,7 @@ fn one_estimate(
 
   counter = years.find_counter(state, site_id, mode)
   survey = Survey(state, mode, year)
-  reference = Reference(state, mode, borrowing.factor_year else year)
+  reference = Reference(survey, borrowing)
   estimate_site(survey, reference, site_id, counter.kind, survey.screen(site_id)) catch obstacle {
     fail refusal(obstacle)
   }
@@ -245,7 +261,7 @@ fn list(
   borrowing: Borrowing,
   paging: Paging,
 ) -> EstimatesReply {
-  years.check_query(request, takes: ["factor_year", "limit", "cursor"])
+  years.check_query(request, takes: ["factor_year", "factors", "limit", "cursor"])
   database.read(request, state => page_of_estimates(state, year, mode, borrowing, paging))
 }
 
@@ -263,7 +279,7 @@ fn page_of_estimates(
   }
 
   survey = Survey(state, mode, year)
-  reference = Reference(state, mode, borrowing.factor_year else year)
+  reference = Reference(survey, borrowing)
   page = state.sites.all()
     .page(paging.cursor, paging.limit, (id, site) => some((id, (try site.counter(mode)).kind)))
   var reply = EstimatesReply { next: page.next }
