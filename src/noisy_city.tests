@@ -42,7 +42,11 @@ fn Street.of(id: Str, days: [Day]) -> Street {
 fn Street.is_leisure(self) -> Bool { @shares.weekend > @shares.morning }
 
 fn factor(group: [Street], date: Date) -> F64 {
-  level = mean(group.map(street => street.kind_means[date.day_of_year() - 1] / street.average))
+  alike = on(date.month, 1)
+      .through(on(date.month, 7))
+      .first_where(day => day.weekday() == date.weekday())
+    else panic("a week has each day")
+  level = mean(group.map(street => street.kind_means[alike.day_of_year() - 1] / street.average))
   (1e6 / level).round() / 1e6
 }
 
@@ -238,6 +242,159 @@ test "a noisy city's groups, estimates and errors are those of the plain method"
         "by_month.{month - 1}",
         streets.flat_map(street => errors_at(street, streets, begun, 7)),
       )
+    }
+  })
+}
+
+// Each street's usable days in the year of a count.
+type Seen = Map<Text, List<Day>>
+
+data Loan { id: Text, count: F64, average: F64 }
+
+fn loans(group: [Street], seen: Seen, date: Date, borrower: Str) -> List<Loan> {
+  group.filter(street => street.id != borrower).filter_map(street => {
+    days = try seen.get(street.id)
+    count = (try days.first_where(day => day.date == date)).total
+    Loan { id: street.id, count, average: street.average }
+  })
+}
+
+fn daily_factor(lent: [Loan]) -> F64? {
+  if lent.sum(loan => loan.count) < 20.0 { return none }
+  (1e6 / mean(lent.map(loan => loan.count / loan.average))).round() / 1e6
+}
+
+// The error in percent when the other streets scale these dates of `street`. The dates in
+// `unhelped` take monthly factors.
+fn daily_error(street: Street, streets: [Street], dates: [Date], unhelped: [Date]) -> F64 {
+  others = groups_of(streets.filter(other => other.id != street.id))
+  days = street.days.filter(day => dates.has(day.date))
+  group = closest(others, days)
+  seen = Map.of(group, other => (other.id, other.days))
+  scaled = days.map(day => {
+    daily = if unhelped.has(day.date) {
+      none
+    } else {
+      daily_factor(loans(group, seen, day.date, ""))
+    }
+
+    day.total * (daily else factor(group, day.date))
+  })
+
+  (mean(scaled).round() - street.average) / street.average * 100.0
+}
+
+fn Street.usable_among(self, dates: [Date]) -> Int { @days.count(day => dates.has(day.date)) }
+
+// Compares the estimate of a count, and the working for each of its dates. Some of its days must
+// have a daily factor, and some not.
+fn expect_daily_estimate(
+  planner: TestClient,
+  mode: Mode,
+  id: Str,
+  days: [Day],
+  streets: [Street],
+  seen: Seen,
+) {
+  year = days[0].date.year
+  reports = "/years/{year}/{mode.name}"
+  groups = groups_of(streets)
+  group = closest(groups, days)
+  shown = planner.get("{reports}/estimates/{id}?factors=daily&factor_year=2026")
+  expect shown.int_at("days.size") == days.size
+
+  var scaled = List<F64>(), unhelped = List<Date>()
+  for index, day in days {
+    lent = loans(group, seen, day.date, id)
+    daily = daily_factor(lent)
+    used = daily else factor(group, day.date)
+    scaled.push(day.total * used)
+    if daily is none { unhelped.push(day.date) }
+    absent = group.map(street => street.id).filter(site => not lent.any(loan => loan.id == site))
+    expect number_at(shown, "days.{index}.factor") == used
+    expect shown.text_at("days.{index}.basis") == if daily is none { "monthly" } else { "daily" }
+    expect shown.json_at("days.{index}.absent") == json.encode(absent)
+  }
+
+  expect 0 < unhelped.size < days.size
+  expect number_at(shown, "daily_average") == mean(scaled).round()
+
+  var percents = List<F64>()
+  for street in group {
+    for week in -4..=4 {
+      shift = ((2026 - year) * 52 + week) * 7
+      dates = days.map(day => later(day.date, shift))
+      if street.usable_among(dates) * 2 <= days.size { continue }
+      percents.push(daily_error(street, streets, dates, unhelped.map(date => later(date, shift))))
+    }
+  }
+
+  expect_errors(shown, "errors", percents)
+}
+
+fn expect_working(planner: TestClient, mode: Mode, date: Date, streets: [Street], seen: Seen) {
+  shown = planner.get("/years/{date.year}/{mode.name}/factors/{date}?factor_year=2026")
+  for index, group in groups_of(streets) {
+    lent = loans(group, seen, date, "")
+    expect number_at(shown, "groups.{index}.factor")
+      == (daily_factor(lent) else factor(group, date))
+    expect shown.int_at("groups.{index}.lenders.size") == lent.size
+    for at, loan in lent {
+      lender = "groups.{index}.lenders.{at}"
+      expect shown.text_at("{lender}.site") == loan.id
+      expect number_at(shown, "{lender}.count") == loan.count
+      expect (number_at(shown, "{lender}.yearly_average") - loan.average).abs() < 1e-6
+    }
+  }
+}
+
+test "a noisy city's daily factors, estimates and errors are those of the plain method" {
+  set_time_limit(120s)
+  mode = each(Mode.all)
+  with_server(() => {
+    planner = admin()
+    var rng = random.new(2027)
+
+    // No permanent counter has September 15, and each has its own faults besides.
+    streets = add_city(planner, edit rng, mode).map(street => {
+      _ = planner.delete("/sites/{street.id}/counts/{mode.name}/2026-09-15")
+      Street.of(street.id, street.days.filter(day => day.date != on(9, 15)))
+    })
+
+    seen = Map.of(streets, street => (street.id, street.days))
+    dates = on(9, 8).through(on(9, 18))
+    for pattern in Pattern.all {
+      add_street(planner, pattern.name, "short")
+      days = post_noisy(planner, edit rng, pattern.name, pattern, dates, mode)
+      expect_daily_estimate(planner, mode, pattern.name, days, streets, seen)
+    }
+
+    for date in dates[6..10] { expect_working(planner, mode, date, streets, seen) }
+
+    // In the year before, the lake reported for longest, so it had no lenders in the end.
+    first = Date { year: 2025, month: 10, day: 22 }
+    var earlier = Seen()
+    for index, street in streets {
+      pattern: Pattern = if street.is_leisure() { :leisure } else { :commuter }
+      last = later(first, if street.id == "lake" { 16 } else { 8 + index })
+      earlier[street.id] =
+        post_noisy(planner, edit rng, street.id, pattern, first.through(last), mode)
+    }
+
+    lake = earlier.get("lake") else panic("it's a street")
+    expect_daily_estimate(planner, mode, "lake", lake, streets, earlier)
+    for offset in [0, 10, 16] {
+      expect_working(planner, mode, later(first, offset), streets, earlier)
+    }
+
+    accuracy = planner.get("/years/2026/{mode.name}/accuracy?factors=daily")
+    weeks = whole_year()
+      .filter(date => date.weekday() == 1)
+      .map(monday => monday.through(later(monday, 6)))
+    for index, street in streets {
+      whole = weeks.filter(week => street.usable_among(week) == 7)
+      percents = whole.map(week => daily_error(street, streets, week, []))
+      expect_errors(accuracy, "by_site.{index}.errors", percents)
     }
   })
 }
