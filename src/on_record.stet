@@ -1,6 +1,7 @@
 // What the store holds about a counter, in the terms that claims use. None of this runs, and it
 // reads the tables by itself, so that a slip in survey.stet can't hide here too.
 import time { Date }
+import ./method/daily { Readings }
 import ./method/date_order { dates_rise }
 import ./method/groups { Group }
 import ./method/profile { Profile, Sample }
@@ -166,5 +167,32 @@ pub spec fn is_profile(profile: Profile, state: State, mode: Mode, year: Year) -
 pub spec fn is_group(group: Group, state: State, mode: Mode, year: Year) -> Bool {
   group.mode == mode and group.members.size > 0 and every member in group.members {
     is_profile(member, state, mode, year) and member.shape.pattern() == group.pattern
+  }
+}
+
+// Whether the readings have just this counter's sound days in that year, with their totals.
+pub spec fn are_readings_at(
+  readings: Readings,
+  state: State,
+  site_id: Str,
+  mode: Mode,
+  year: Year,
+) -> Bool {
+  any sample: Sample {
+    sample.site_id == site_id
+      and are_usable(sample.days, state, site_id, mode, year)
+      and readings.has_just(sample)
+  }
+}
+
+pub spec fn are_readings(
+  readings: Readings,
+  sites: [Frozen<Profile>],
+  state: State,
+  mode: Mode,
+  year: Year,
+) -> Bool {
+  every site in sites {
+    are_readings_at(readings, state, site.sample.site_id, mode, year)
   }
 }

@@ -241,7 +241,14 @@ pub fn Survey.network(self) -> Network {
 
 // What these counters saw in this survey's year, whichever year their profiles are from.
 pub fn Survey.readings(self, profiles: [Frozen<Profile>]) -> Readings {
+  claim on_record.are_readings(result, profiles, @state, @mode, @year)
+
   var readings = Readings.new()
-  for profile in profiles { readings.add(@sample(profile.sample.site_id)) }
+  for at, profile in profiles {
+    invariant on_record.are_readings(readings, profiles[..at], @state, @mode, @year)
+
+    readings.add(@sample(profile.sample.site_id))
+  }
+
   readings
 }

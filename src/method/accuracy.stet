@@ -41,6 +41,11 @@ pub fn holdouts(profiles: [Frozen<Profile>], mode: Mode, factors: Basis) -> List
 }
 
 fn Holdout.add_daily_factors(edit self, readings: Readings) {
+  // Only a group's members lend, so the held-out site never does.
+  claim before DateFactor.of(lending, _, _, _) {
+    every member in lending.members { member.sample.site_id != (old self).site.sample.site_id }
+  }
+
   for group in @groups {
     for day in @site.sample.days {
       found = DateFactor.of(group, readings, day.date, @site.sample.site_id)

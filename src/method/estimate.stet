@@ -69,11 +69,30 @@ pub spec fn has_own_factors(days: [ScaledDay], profile: Profile) -> Bool {
   counted_share = F64(profile.sample.days.size) / F64(profile.days_in_year)
   every day in days {
     day.factor == groups.to_factor(profile.weights[kind_of(day.date)] * counted_share)
+      and day.basis is none
+      and day.absent is none
   }
 }
 
 pub spec fn has_factors_of(days: [ScaledDay], group: Group) -> Bool {
-  every day in days { group.factors.get(kind_of(day.date)) == day.factor }
+  every day in days {
+    group.factors.get(kind_of(day.date)) == day.factor and day.basis is none and day.absent is none
+  }
+}
+
+// Whether each day has the factor that its lenders give, and says so truly.
+pub spec fn has_date_factors(
+  days: [ScaledDay],
+  site_id: Str,
+  group: Group,
+  readings: Readings,
+) -> Bool {
+  every day in days {
+    lenders = daily.lenders_among(group.members, readings, day.date, site_id)
+    day.basis is some(basis)
+      and daily.follows_from(day.factor, basis, lenders, group, day.date)
+      and day.absent == daily.absent_among(group.members, readings, day.date, site_id)
+  }
 }
 
 // A counter with a whole year borrows nothing. Its factors only make up for its own missing days,
@@ -132,6 +151,8 @@ pub fn expand(sample: Sample, candidates: [Group]) -> Expansion {
 // Scales a count by what its group's other sites counted on the same dates.
 pub fn scale_by_dates(sample: Sample, group: Group, readings: Readings) -> Estimate {
   require sample.days.size > 0
+  claim lists(result.days, sample.days)
+  claim has_date_factors(result.days, sample.site_id, group, readings)
 
   Estimate.of(sample.days.map(day => {
     found = DateFactor.of(group, readings, day.date, sample.site_id)

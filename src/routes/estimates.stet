@@ -32,11 +32,25 @@ data Borrowing is http.Query { factor_year: Year?, factors: Basis = :monthly }
 // `readings` are for daily factors. They're from the counts' own year, which needn't be `year`.
 data Reference { year: Year, groups: List<Group>, holdouts: List<Holdout>, readings: Readings? }
 
+spec fn Reference.factors(self) -> Basis {
+  if @readings is none { :monthly } else { :daily }
+}
+
+// Whether it's what the store gives for counts in `count_year`.
+spec fn Reference.is_on_record(self, state: State, mode: Mode, count_year: Year) -> Bool {
+  every group in @groups {
+    on_record.is_group(group, state, mode, @year)
+      and if @readings is some(readings) {
+        on_record.are_readings(readings, group.members, state, mode, count_year)
+      }
+  }
+}
+
 // `survey` has the counts that are to be scaled.
 fn Reference.new(survey: Survey, borrowing: Borrowing) -> Reference {
-  claim result.year == (borrowing.factor_year else survey.year) and every group in result.groups {
-    on_record.is_group(group, survey.state, survey.mode, result.year)
-  }
+  claim result.year == (borrowing.factor_year else survey.year)
+  claim result.factors() == borrowing.factors
+  claim result.is_on_record(survey.state, survey.mode, survey.year)
 
   (mode, year) = (survey.mode, borrowing.factor_year else survey.year)
   profiles = Survey(survey.state, mode, year).network().profiles
@@ -86,6 +100,7 @@ spec fn EstimateReply.is_on_record(
   mode: Mode,
   year: Year,
   factor_year: Year,
+  factors: Basis,
 ) -> Bool {
   opaque
 
@@ -101,7 +116,15 @@ spec fn EstimateReply.is_on_record(
         on_record.are_usable(usable, state, @site, mode, year) and estimate.lists(@days, usable)
       })
         and any group: Group {
-          on_record.is_group(group, state, mode, factor_year) and @is_scaled_by(group, factor_year)
+          on_record.is_group(group, state, mode, factor_year)
+            and @names(group, factor_year)
+            and match factors {
+              :monthly => estimate.has_factors_of(@days, group)
+              :daily => any readings: Readings {
+                on_record.are_readings(readings, group.members, state, mode, year)
+                  and estimate.has_date_factors(@days, @site, group, readings)
+              }
+            }
         }
     }
 }
@@ -113,13 +136,12 @@ spec fn EstimateReply.is_measured_from(self, profile: Profile) -> Bool {
     and estimate.has_own_factors(@days, profile)
 }
 
-spec fn EstimateReply.is_scaled_by(self, group: Group, factor_year: Year) -> Bool {
+spec fn EstimateReply.names(self, group: Group, factor_year: Year) -> Bool {
   @group is some(named)
     and named.year == factor_year
     and named.mode == group.mode
     and named.pattern == group.pattern
     and named.sites == group.members.map(member => member.sample.site_id)
-    and estimate.has_factors_of(@days, group)
 }
 
 // A permanent counter that's too patchy to stand alone is scaled like a short count.
@@ -136,12 +158,11 @@ fn estimate_site(
   proved require (kind == :permanent) == on_record.is_permanent(state, site_id, mode)
   proved require on_record.are_usable(screened.usable, state, site_id, mode, year)
   proved require on_record.are_left_out(screened.left_out, state, site_id, mode, year)
-  proved require every group in reference.groups {
-    on_record.is_group(group, state, mode, reference.year)
-  }
+  proved require reference.is_on_record(state, mode, year)
 
   claim if succeeds {
-    result.site == site_id and result.is_on_record(state, mode, year, reference.year)
+    result.site == site_id
+      and result.is_on_record(state, mode, year, reference.year, reference.factors())
   }
 
   claim (succeeds and result.method == :measured)
@@ -215,7 +236,7 @@ fn one_estimate(
 ) -> EstimateReply {
   claim if succeeds {
     result.site == site_id
-      and result.is_on_record(state, mode, year, borrowing.factor_year else year)
+      and result.is_on_record(state, mode, year, borrowing.factor_year else year, borrowing.factors)
   }
 
   counter = years.find_counter(state, site_id, mode)
@@ -274,7 +295,7 @@ fn page_of_estimates(
 ) -> EstimatesReply {
   claim if succeeds {
     every listed in result.estimates {
-      listed.is_on_record(state, mode, year, borrowing.factor_year else year)
+      listed.is_on_record(state, mode, year, borrowing.factor_year else year, borrowing.factors)
     }
   }
 

@@ -4,10 +4,11 @@ import json { Json }
 import time { Date }
 import server/http { Request, SignedIn }
 import server/verbs { Verbs }
-import /src/method/daily { Basis, DateFactor, Lender }
-import /src/method/groups { Factor }
+import /src/method/daily { Basis, DateFactor, Lender, Readings }
+import /src/method/groups { Factor, Group }
 import /src/method/shape { Pattern }
 import /src/model/site { Mode }
+import /src/on_record
 import /src/state { database, State }
 import /src/survey { Survey, Year }
 import ./years
@@ -28,6 +29,20 @@ data GroupFactor is Json {
   lenders: List<Lender>,
 }
 
+spec fn GroupFactor.shows(self, group: Group, readings: Readings, date: Date) -> Bool {
+  @pattern == group.pattern
+    and identical(@lenders, daily.lenders_among(group.members, readings, date, none))
+    and @absent == daily.absent_among(group.members, readings, date, none)
+    and daily.follows_from(@factor, @basis, @lenders, group, date)
+}
+
+fn GroupFactor.of(group: Group, readings: Readings, date: Date) -> GroupFactor {
+  claim result.shows(group, readings, date)
+
+  DateFactor { factor, basis, absent, lenders } = DateFactor.of(group, readings, date, none)
+  GroupFactor { pattern: group.pattern, factor, basis, absent, lenders }
+}
+
 data FactorsReply is Json { groups: List<GroupFactor> }
 
 fn show(
@@ -44,12 +59,18 @@ fn show(
 }
 
 fn factors_on(state: State, year: Year, mode: Mode, date: Date, factor_year: Year) -> FactorsReply {
+  claim every shown in result.groups {
+    any group: Group {
+      on_record.is_group(group, state, mode, factor_year) and any readings: Readings {
+        on_record.are_readings(readings, group.members, state, mode, year)
+          and shown.shows(group, readings, date)
+      }
+    }
+  }
+
   profiles = Survey(state, mode, factor_year).network().profiles
   readings = Survey(state, mode, year).readings(profiles)
   FactorsReply {
-    groups: groups.group(profiles, mode).map(group => {
-      DateFactor { factor, basis, absent, lenders } = DateFactor.of(group, readings, date, none)
-      GroupFactor { pattern: group.pattern, factor, basis, absent, lenders }
-    }),
+    groups: groups.group(profiles, mode).map(group => GroupFactor.of(group, readings, date)),
   }
 }
