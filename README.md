@@ -14,7 +14,7 @@ names that it's called by once it's deployed. The two `ADMIN_` settings are need
 time.
 
 This adds a permanent counter with a made-up year, has a contractor count another street for a week
-in May, and asks for that street's estimate:
+in May, and asks for that street's estimate by each kind of factor:
 
 ```sh
 api() { path=$1; shift; curl -sS "127.0.0.1:8080$path" -H "Authorization: Bearer $token" "$@"; echo; }
@@ -36,13 +36,15 @@ key=$(api /sources/acme/key --json '{}' | field key)
   "start":"2026-05-04T00:00:00+02:00","counts":['"$(hours 168 '10 + $1 % 2')"']}')
 
 api /years/2026/bicycle/estimates/elm
+api '/years/2026/bicycle/estimates/elm?factors=daily'
 ```
 
 ## Routes
 There are two modes, so `:mode` is `bicycle` or `vehicle`. Planners may call everything, apart from
 adding and removing planners, which is for the administrator. A source is a device or a contractor,
 and its key can only post counts for the sites that it's assigned to. Lists of sites, sources, marks
-and estimates take `limit` (up to 200) and `cursor`, which is the `next` of the page before.
+and estimates take `limit` (up to 200) and `cursor`, which is the `next` of the page before. A
+route under `/years` answers 400 to a query name that it doesn't take.
 
 | Route | What it does |
 |-|-|
@@ -57,9 +59,10 @@ and estimates take `limit` (up to 200) and `cursor`, which is the `next` of the 
 | `DELETE /sites/:id/counts/:mode/:date` | Removes a day's counts |
 | `GET`, `POST /marks`, `DELETE /marks/:id` | A mark has a `reason` (`closure` or `festival`), `from`, `through`, and optionally a `note` and a `site`. Without a site it covers the city |
 | `GET /years/:year/:mode/days/:site` | Which counted days are usable, and why the others aren't |
-| `GET /years/:year/:mode/groups` | The groups and their factors, by month and then from Monday to Sunday |
-| `GET /years/:year/:mode/estimates`, `…/estimates/:site` | Daily averages. Add `factor_year=` to borrow another year's factors, as you must until about December 7 |
-| `GET /years/:year/:mode/accuracy` | The errors of one-week counts, overall, by site and by month |
+| `GET /years/:year/:mode/groups` | The groups and their monthly factors, by month and then from Monday to Sunday |
+| `GET /years/:year/:mode/estimates`, `…/estimates/:site` | Daily averages. Add `factors=daily` to scale by the same dates, and `factor_year=` to borrow another year's factors, as you must until about December 7 |
+| `GET /years/:year/:mode/factors/:date` | Each group's daily factor for that date, and its lenders. It takes `factor_year=` too |
+| `GET /years/:year/:mode/accuracy` | The errors of one-week counts, overall, by site and by month. It takes `factors=daily` too |
 | `GET /healthz` | Whether the server is up |
 
 A source's key outlasts the planner who issued it, so devices keep reporting. Each reply that shows
@@ -79,8 +82,8 @@ be from anyone.
    much as it does in the calendar. Any other is scaled like a short count.
 3. **Groups.** A site's `weekend_share` compares a weekend day with a weekday, and its
    `morning_share` compares 07:00–09:00 with 11:00–13:00 on weekdays. It's a `leisure` site if the
-   first is larger, and otherwise a `commuter` one. A group's factor for a kind of day is 1 over its
-   members' mean level on those days, where a member's yearly average is 1.
+   first is larger, and otherwise a `commuter` one. A group's monthly factor for a kind of day is 1
+   over its members' mean level on those days, where a member's yearly average is 1.
 4. **Estimates.** A short count takes the group of its mode that's closest in pattern, and not on
    the map: the one whose two shares are nearest its own. Its `daily_average`, for all directions
    together, is the mean of each day's `count` × `factor`.
@@ -89,6 +92,47 @@ be from anyone.
    (`bias_percent`), its mean size (`mean_percent`) and the size that nine in ten stayed within
    (`p90_percent`). It's null if there was nothing to test on. With few sites in `tested_on`, or a
    street that's much quieter than they are, expect the real error to be larger.
+
+## Monthly and daily factors
+A **monthly** factor is for a kind of day, such as a Tuesday in May. It doesn't know that it rained,
+so a wet week makes a street look quiet all year. It's what you get by default, or with
+`factors=monthly`.
+
+A **daily** factor, which you get with `factors=daily`, is for one date. It comes from permanent
+counters that were in the same rain. The choice of a group, and `measured` estimates, are the same
+either way.
+- A group's *lenders* on a date are its sites for which that date is usable, even with a count of 0.
+  A site never lends to its own estimate.
+- A lender's level is its `count` on that date over its unrounded `yearly_average`. The factor is 1
+  over the lenders' mean level, rounded to six decimals.
+- If there are no lenders, or they counted fewer than 20 travelers in all, the day falls back to the
+  monthly factor.
+
+Each day of an `expanded` estimate then has a `basis`, which is `daily` or `monthly`, and lists the
+group's sites that weren't lenders as `absent`. `GET …/factors/:date` shows the lenders' figures. If
+two with averages of 252 and 492 counted 132 and 252, the factor is 2 / (132/252 + 252/492), or
+1.930493.
+
+**The running year.** With `factor_year`, the groups, yearly averages and monthly factors are that
+year's, but the lenders' counts are from the count's own dates. So you can use a count as soon as the
+permanent counters have reported those days. Growth that the street shares with its lenders cancels
+out, so **days with a daily factor give an average at `factor_year`'s level of traffic.** Days with a
+monthly factor keep the growth, and an estimate with both kinds of day falls in between.
+
+**Comparing their errors.** Both kinds are tried on the same sites and days, so ask twice, and compare
+`mean_percent` and `p90_percent`. That takes two permanent counters or more.
+
+```sh
+api '/years/2026/bicycle/accuracy?factors=monthly'       # for the city, see `overall`
+api '/years/2026/bicycle/accuracy?factors=daily'
+api '/years/2026/bicycle/estimates/elm?factors=monthly'  # for one count, see `errors`
+api '/years/2026/bicycle/estimates/elm?factors=daily'
+```
+
+A trial is scaled on its own dates, and its held-out site never lends. In an estimate's trials, a day
+also falls back if the count's day that it stands for did, so a count that got no help shows the
+monthly errors. But a trial's other days use all the lenders that they have. If most of a count's
+group was `absent`, expect the real error to be larger.
 
 ## Limits of the screening
 Some faults can't be told from real traffic, so they get into the estimates unless a planner marks
@@ -125,14 +169,21 @@ that tie a reply to the store.
   number. It's `measured` exactly when the counter is permanent and has usable traffic on every kind
   of day.
 - A `measured` estimate's factors come from its own usable days and the calendar. An `expanded`
-  one's are those of the sites that it names, for that month and day of the week. Those sites are
-  permanent counters of the same mode, and the factors follow by the method's formulas from their
-  usable days in `factor_year`, or else in the estimate's year. The same goes for the report of
-  groups.
+  one's monthly factors are those of the sites that it names, for that month and day of the week.
+  Those sites are permanent counters of the same mode, and the factors follow by the method's
+  formulas from their usable days in `factor_year`, or else in the estimate's year. The same goes for
+  the report of groups.
+- With daily factors, a day's lenders are just those of the named sites, other than the estimate's
+  own, for which that very date is usable in that mode, screened with the estimate's year. `absent`
+  lists the rest, in order. The `basis` is `daily` exactly when the lenders counted 20 or more. The
+  factor then follows by the formula from their stored counts and yearly averages, and is otherwise
+  the monthly one. The same goes for the report of a date's factors, which lists just those lenders
+  and figures. With monthly factors, and in a `measured` estimate, no day has a `basis` or `absent`.
 - Of the groups that it's offered, a count takes the nearest of its mode, or the earlier in a tie,
   and commuters come first. It's refused only if it has no usable day, or no such group to compare
   with.
-- A site that's held out to measure an error is in none of the groups that it's tested with.
+- A site that's held out to measure an error is in none of the groups that it's tested with, or
+  that its trials' daily factors are worked out from.
 
 The proofs take the store's and the time zones' own code on trust, and don't rule out a panic, which
 would fail that request. They end at the record that a report returns. Passing it a request's
@@ -152,12 +203,15 @@ that has counts keeps its directions and time zone.
   both from the stored day.
 - A site's two shares, its pattern, the distance between shapes, which counts show too little to be
   compared, the calendar of a year's days, and how a factor is rounded.
-- That a count is offered every group, that each has all of its sites just once, and that the list
-  of estimates skips no site that has counts.
-- The choice of trials, with their group, mode and year, and the arithmetic of errors.
+- That a count is offered every group, that each has all of its sites just once, that a date's
+  report has every group, and that the list of estimates skips no site that has counts.
+- The choice of trials, with their group, mode and year, which factor each of their days takes, and
+  the arithmetic of errors.
+- Which query names and values are refused.
 - Signing in, which uploads are accepted, and that an accepted one survives a crash.
 
 The tests use a made-up town whose true averages are known, and compare the stuck rules and a noisy
 city's replies in each mode with plain models. They also upload at the same time through crashes and
 disk faults, call the routes as each kind of caller, and send the largest upload to the built
-server.
+server. Another script checks that a page of 200 estimates by daily factors takes under 5 seconds,
+with 60 permanent counters and 2,000 short ones.
