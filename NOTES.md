@@ -1,7 +1,13 @@
 # Notes
 
+## Open question
+- What should become of an hour with only some of its quarters or halves, because one is null or the
+  upload ends partway through it? The sum of what was sent would treat the rest as an empty street,
+  against rule 1. So for now that hour isn't accepted, and the upload's whole hours are. The other
+  safe choice is to refuse the whole upload.
+
 ## Rules that must always hold
-1. A missing hour is never treated as an empty street.
+1. A missing hour is never treated as an empty street, and nor is a missing part of one.
 2. The traffic of a day that a planner marked as a closure or a festival never gets into a factor or
    an average. Its counts matter in just one way: they may show that a counter was stuck at a number
    from 1 up.
@@ -19,11 +25,22 @@
     lender's marked, stuck, spiked or incomplete day never gets into it, as a zero or otherwise.
 12. Every day of an estimate says truly how it was scaled, and I can work a daily factor out again
     from its lenders.
+13. The same traffic gives the same stored hours and the same estimates, whether it's posted by the
+    hour, the half hour or the quarter hour.
+14. An upload without `minutes` is hourly, and the rules for shorter periods make no difference to
+    whether it's accepted, or to what's stored.
 
 ## Other rules
 - A count that's posted again replaces the earlier one, whoever sent that. A null erases nothing.
 - An upload is saved whole or not at all. Each count is 0 to 100,000, for an hour that starts on the
   site's clock, in 1970 or later, and is over. A device's clock may be five minutes fast.
+- `minutes` is 15, 30 or 60, and anything else gets 400, even null. An hour's count is the sum of its
+  periods, which aren't kept. The limit of 100,000 applies to each number and to each hour's sum.
+- An hour with only some of its periods is `incomplete`. Like a null, it stores nothing and erases
+  nothing, and parts from separate uploads are never joined. Like a count, it has to start on the
+  site's clock, be over, and add up to 100,000 at most.
+- An upload covers up to 366 days. Its body may be 256 KiB by the hour, 512 KiB by the half hour or
+  1 MiB by the quarter hour, and a larger one gets 413.
 - A day runs from midnight to midnight in the site's time zone, so it may have 23 or 25 hours. On
   those days, times of day are taken as hours since midnight. A day on which the clocks change by
   part of an hour can't be posted.
