@@ -8,15 +8,19 @@ import ./model/site { Mode, Slug }
 import ./state { day_key, State }
 
 pub const max_days = 366
-const max_hours = max_days * 24
+pub const max_hours = max_days * 24
 
 // How far a device's clock may run ahead of ours.
 const clock_slack = 5m
 
-pub type Series = List<Count?> where 1 <= it.size <= max_hours
+// An incomplete hour has only some of its periods. It has no count, since their sum would treat the
+// rest of the hour as an empty street.
+pub type Hour = counted(Count) | incomplete | uncounted
 
-// Consecutive hours from `start`, with null for any that wasn't counted.
-pub data Upload is Json { direction: Slug, start: Moment, counts: Series }
+pub type Series = List<Hour> where 1 <= it.size <= max_hours
+
+// Consecutive hours from `start`.
+pub data Upload { direction: Slug, start: Moment, hours: Series }
 
 pub data Receipt is Json { added: Int = 0, replaced: Int = 0, unchanged: Int = 0 }
 
@@ -41,12 +45,14 @@ spec fn Upload.slot(self, index: Size, zone: Zone) -> Slot? {
 // Each count is stored at its own hour, just as it was sent. Every other hour is as it was, so a
 // null erases nothing, and an hour that wasn't counted doesn't become 0.
 spec fn Upload.is_filed(self, lane: Lane, zone: Zone, before: State, after: State) -> Bool {
-  (every index, sent in @counts {
-    sent is none or (@slot(index, zone) is some(slot) and lane.at(slot).count_in(after) == sent)
+  (every index, sent in @hours {
+    if sent is :counted(count) {
+      @slot(index, zone) is some(slot) and lane.at(slot).count_in(after) == count
+    }
   })
     and every place: Place {
-      place.count_in(after) == place.count_in(before) or any index, sent in @counts {
-        sent is not none and @slot(index, zone) is some(slot) and place == lane.at(slot)
+      place.count_in(after) == place.count_in(before) or any index, sent in @hours {
+        sent is :counted(_) and @slot(index, zone) is some(slot) and place == lane.at(slot)
       }
     }
 }
@@ -164,20 +170,20 @@ fn file(
 }
 
 spec fn Reading.is_from(self, upload: Upload, index: Size, zone: Zone) -> Bool {
-  upload.counts.get(index) == some(some(@count)) and upload.slot(index, zone) == @slot
+  upload.hours.get(index) == some(Hour.counted(@count)) and upload.slot(index, zone) == @slot
 }
 
 // An hour that isn't over is refused, since its count can only be partial, or a device's padding.
 fn readings_in(upload: Upload, zone: Zone, now: Moment) -> List<Reading> {
   claim if succeeds {
     every reading in result {
-      any index in 0..upload.counts.size { reading.is_from(upload, index, zone) }
+      any index in 0..upload.hours.size { reading.is_from(upload, index, zone) }
     }
   }
 
   claim if succeeds {
-    every index, sent in upload.counts {
-      sent is none or any reading in result { reading.is_from(upload, index, zone) }
+    every index, sent in upload.hours {
+      sent is not :counted(_) or any reading in result { reading.is_from(upload, index, zone) }
     }
   }
 
@@ -192,8 +198,8 @@ fn readings_in(upload: Upload, zone: Zone, now: Moment) -> List<Reading> {
 
   error.check(upload.start >= Moment.epoch(), "counts can't start before 1970")
   var readings = List<Reading>()
-  for index, sent in upload.counts {
-    count = sent else continue
+  for index, sent in upload.hours {
+    if sent is :uncounted { continue }
     start = upload.start + 1h * index
     error.check(
       start + 1h <= now + clock_slack,
@@ -204,7 +210,7 @@ fn readings_in(upload: Upload, zone: Zone, now: Moment) -> List<Reading> {
       "{start} doesn't begin an hour of the site's day",
       code: "not_on_the_hour",
     )
-    readings.push(Reading { slot, count })
+    if sent is :counted(count) { readings.push(Reading { slot, count }) }
   }
 
   readings

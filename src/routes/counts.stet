@@ -1,4 +1,4 @@
-// The routes that post hourly counts, show them and remove them.
+// The routes that post counts, show them and remove them.
 import error
 import json { Json }
 import time { Date }
@@ -6,8 +6,9 @@ import server/http { Request, Response, SignedIn }
 import server/verbs { Verbs }
 import /src/model/counts { Hours }
 import /src/model/site { Mode, Slug }
+import /src/periods { Periods }
 import /src/state { database, day_key }
-import /src/uploads { Upload, max_days }
+import /src/uploads { max_days }
 
 pub fn add_routes(edit router: http.Router<Text>) {
   router.read("GET /sites/:site_id/counts/:mode", list)
@@ -24,8 +25,9 @@ fn post(
   request: Request,
   site_id: Slug,
   mode: Mode,
-  upload: Upload,
+  sent: Periods,
 ) -> Response {
+  upload = sent.by_hour()
   database.write(request, caller, (state, tx) => {
     poster = state.poster(tx, site_id)
       else fail error.forbidden("this source isn't assigned to that site", code: "not_assigned")

@@ -1,0 +1,94 @@
+// Uploads by the quarter hour and the half hour, through the whole server.
+import json
+import server/scenarios { Reply, TestClient }
+import ./scenes { add_street, admin, with_server }
+
+with scenarios
+
+const eight = "2025-05-05T08:00:00Z"
+
+fn planner_with_street() -> TestClient {
+  planner = admin()
+  add_street(planner, "s", "short")
+  planner
+}
+
+fn body(start: Str, counts: List<Int?>, minutes: Int?) -> Text {
+  upload = json.object().put("direction", "north").put("start", start).put("counts", counts)
+  if minutes is some(length) { upload.put("minutes", length).finish() } else { upload.finish() }
+}
+
+fn send(
+  client: TestClient,
+  start: Str,
+  counts: List<Int?>,
+  minutes: Int? = 15,
+  id: Str = "s",
+) -> Reply {
+  client.post("/sites/{id}/counts/bicycle", body(start, counts, minutes))
+}
+
+fn stored(planner: TestClient, id: Str = "s") -> Reply {
+  planner.get("/sites/{id}/counts/bicycle?from=2025-01-01&through=2025-12-31")
+}
+
+// The hours from 08:00, 09:00 and 10:00 on the first day that s has.
+fn morning(planner: TestClient) -> Text {
+  shown = stored(planner)
+  [8, 9, 10].map(hour => shown.json_at("days.0.hours.north.{hour}")).join(" ")
+}
+
+test "quarters are added up into hours, which halves and whole hours then replace" {
+  with_server(() => {
+    planner = planner_with_street()
+    quarters: List<Int?> = [1, 2, 3, 4, 10, 0, 0, 5, 0, 0, 0, 0]
+    expect send(planner, eight, quarters).body == `{"added":3,"replaced":0,"unchanged":0}`
+    expect morning(planner) == "10 15 0"
+    expect send(planner, eight, quarters).body == `{"added":0,"replaced":0,"unchanged":3}`
+
+    expect send(planner, eight, [4, 6, 8, 8], 30).body == `{"added":0,"replaced":1,"unchanged":1}`
+    expect morning(planner) == "10 16 0"
+    expect send(planner, eight, [11], none).body == `{"added":0,"replaced":1,"unchanged":0}`
+    expect send(planner, eight, [11], 60).body == `{"added":0,"replaced":0,"unchanged":1}`
+  })
+}
+
+test "a number or an hour's sum that's out of range saves nothing" {
+  with_server(() => {
+    planner = planner_with_street()
+    too_many = send(planner, eight, [1, 1, 1, 1, 25_000, 25_000, 25_000, 25_001])
+    expect too_many.status() == 400
+    expect too_many.text_at("message")
+      == "counts: the hour from counts[4] must add up to at most 100000"
+    expect send(planner, eight, [5, -1, 0, 0]).status() == 400
+    expect stored(planner).int_at("days.size") == 0
+    expect send(planner, eight, [100_000, 0, 0, 0]).int_at("added") == 1
+  })
+}
+
+test "minutes is 15, 30 or 60" {
+  with_server(() => {
+    planner = planner_with_street()
+    good = body(eight, List<Int?>.filled(12, 1), 15)
+    for minutes in ["0", "5", "45", "120", "20", "-15", "15.5", "null", `"15"`] {
+      refused = planner.post("/sites/s/counts/bicycle", good.replace("15", minutes))
+      expect refused.status() == 400 and refused.text_at("field") == "minutes"
+    }
+  })
+}
+
+test "an hour that isn't over is refused, even if the quarters that were sent are" {
+  with_server(() => {
+    planner = planner_with_street()
+    scenarios.wait(40m)  // from just after 09:00 UTC
+    for refused in [
+      send(planner, "2027-03-01T10:00:00Z", List<Int?>.filled(12, 1)),
+      send(planner, "2027-03-01T09:00:00Z", [1, 1, none, none]),
+      send(planner, "2027-03-01T08:00:00Z", [1, 1, 1, 1, 1]),
+    ] {
+      expect refused.status() == 400 and refused.text_at("error") == "future_hour"
+    }
+
+    expect send(planner, "2027-03-01T08:00:00Z", [1, 1, 1, 1, none]).int_at("added") == 1
+  })
+}
