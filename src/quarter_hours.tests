@@ -5,6 +5,7 @@ import ./scenes { add_street, admin, with_server }
 
 with scenarios
 
+const midnight = "2025-05-05T00:00:00Z"
 const eight = "2025-05-05T08:00:00Z"
 
 fn planner_with_street() -> TestClient {
@@ -36,6 +37,14 @@ fn stored(planner: TestClient, id: Str = "s") -> Reply {
 fn morning(planner: TestClient) -> Text {
   shown = stored(planner)
   [8, 9, 10].map(hour => shown.json_at("days.0.hours.north.{hour}")).join(" ")
+}
+
+fn days(planner: TestClient, id: Str = "s") -> Reply {
+  planner.get("/years/2025/bicycle/days/{id}")
+}
+
+fn repeated(counts: [Int], times: Size) -> List<Int?> {
+  List.filled_by(counts.size * times, index => some(counts[index % counts.size]))
 }
 
 test "quarters are added up into hours, which halves and whole hours then replace" {
@@ -90,5 +99,33 @@ test "an hour that isn't over is refused, even if the quarters that were sent ar
     }
 
     expect send(planner, "2027-03-01T08:00:00Z", [1, 1, 1, 1, none]).int_at("added") == 1
+  })
+}
+
+test "an hour that lacks a period is reported as incomplete, and neither stores nor erases a count" {
+  with_server(() => {
+    planner = planner_with_street()
+    expect send(planner, eight, [1, 2, none, none, 1, 2, 3, 4, 9, 9]).body
+      == `{"added":1,"replaced":0,"unchanged":0,"incomplete":2}`
+    expect morning(planner) == "null 10 null"
+
+    expect send(planner, eight, [none, 7, 5], 30).body
+      == `{"added":0,"replaced":0,"unchanged":0,"incomplete":2}`
+    expect send(planner, eight, [none, none, none, none], 30).body
+      == `{"added":0,"replaced":0,"unchanged":0}`
+    expect morning(planner) == "null 10 null"
+
+    expect send(planner, eight, [1, 2, 3, 4]).int_at("added") == 1
+    expect morning(planner) == "10 10 null"
+  })
+}
+
+test "a day that lacks one quarter isn't usable" {
+  with_server(() => {
+    planner = planner_with_street()
+    var quarters = repeated([5, 5, 5, 5, 5, 5, 5, 6], 12)
+    if each(true, false) { quarters[33] = none } else { quarters.truncate(95) }
+    expect send(planner, midnight, quarters).int_at("added") == 23
+    expect days(planner).json_at("left_out") == `[{"date":"2025-05-05","reason":"missing_hours"}]`
   })
 }

@@ -22,7 +22,13 @@ pub type Series = List<Hour> where 1 <= it.size <= max_hours
 // Consecutive hours from `start`.
 pub data Upload { direction: Slug, start: Moment, hours: Series }
 
-pub data Receipt is Json { added: Int = 0, replaced: Int = 0, unchanged: Int = 0 }
+// These count hours. `incomplete` ones weren't accepted, and are only mentioned if there were any.
+pub data Receipt is Json {
+  added: Int = 0,
+  replaced: Int = 0,
+  unchanged: Int = 0,
+  incomplete: Int? = none,
+}
 
 // One direction of one counter.
 data Lane { site_id: Text, mode: Mode, direction: Size }
@@ -89,7 +95,8 @@ pub fn save(
   receipt = file(edit state, lane, counter.directions.size, readings, poster)
   prove every reading in readings { lane.at(reading.slot).count_in(state) == reading.count }
   prove upload.is_filed(lane, zone, old state, state)
-  receipt
+  incomplete = upload.hours.count(hour => hour is :incomplete)
+  if incomplete > 0 { Receipt { ..receipt, incomplete } } else { receipt }
 }
 
 data Reading { slot: Slot, count: Count }
