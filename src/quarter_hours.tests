@@ -1,7 +1,9 @@
 // Uploads by the quarter hour and the half hour, through the whole server.
 import json
+import random
+import tasks
 import server/scenarios { Reply, TestClient }
-import ./scenes { add_street, admin, with_server }
+import ./scenes { add_source, add_street, admin, site_json, with_server }
 
 with scenarios
 
@@ -127,5 +129,117 @@ test "a day that lacks one quarter isn't usable" {
     if each(true, false) { quarters[33] = none } else { quarters.truncate(95) }
     expect send(planner, midnight, quarters).int_at("added") == 23
     expect days(planner).json_at("left_out") == `[{"date":"2025-05-05","reason":"missing_hours"}]`
+  })
+}
+
+test "quarters follow the site's clock" {
+  with_server(() => {
+    planner = admin()
+    oslo = site_json("short").replace(`,"south"`, "")
+    _ = planner.put("/sites/s", oslo)
+    rising = List.filled_by(100, index => some(index + 1))
+    expect send(planner, "2025-10-26T00:00:00+02:00", rising).int_at("added") == 25
+    expect stored(planner).json_at("days.0.hours.north")
+      == json.encode(List.filled_by(25, hour => 10 + 16 * hour))
+    expect days(planner).json_at("usable") == `[{"date":"2025-10-26","count":5050}]`
+
+    id = "kolkata"
+    _ = planner.put("/sites/{id}", oslo.replace("Europe/Oslo", "Asia/Kolkata"))
+    expect send(planner, "2025-05-05T00:00:00+05:30", [1, 2, 3, 4], 15, id).int_at("added") == 1
+    expect stored(planner, id).int_at("days.0.hours.north.0") == 10
+    for refused in [
+      send(planner, midnight, [1, 2, 3, 4], 15, id),
+      send(planner, "2025-05-05T00:15:00+05:30", [2, 3, 4], 15, id),
+    ] {
+      expect refused.status() == 400 and refused.text_at("error") == "not_on_the_hour"
+    }
+  })
+}
+
+test "it's the hours that are screened, and not the quarters" {
+  with_server(() => {
+    planner = planner_with_street()
+    _ = send(planner, midnight, repeated([5, 5, 5, 5, 5, 5, 5, 6], 12))
+    expect days(planner).json_at("usable") == `[{"date":"2025-05-05","count":492}]`
+
+    add_street(planner, "t", "short")
+    _ = send(planner, midnight, repeated([1, 2, 3, 4, 4, 3, 2, 1], 12), id: "t")
+    expect days(planner, "t").json_at("left_out") == `[{"date":"2025-05-05","reason":"stuck"}]`
+  })
+}
+
+fn add_year_of_halves(planner: TestClient) {
+  add_street(planner, "a", "permanent")
+  halves = repeated([5, 5, 5, 6], 365 * 12)
+  expect send(planner, "2025-01-01T00:00:00Z", halves, 30, "a").int_at("added") == 8760
+}
+
+const estimates = "/years/2025/bicycle/estimates"
+
+test "a source's quarters are scaled by a permanent counter's halves" {
+  with_server(() => {
+    planner = planner_with_street()
+    add_year_of_halves(planner)
+    measured = planner.get("{estimates}/a")
+    expect measured.text_at("method") == "measured" and measured.int_at("daily_average") == 252
+
+    acme = add_source(planner, "acme", "s")
+    expect send(acme, midnight, repeated([1, 2, 3, 4, 2, 2, 3, 4], 84)).int_at("added") == 168
+    for factors in ["monthly", "daily"] {
+      estimate = planner.get("{estimates}/s?factors={factors}")
+      expect estimate.int_at("daily_average") == 252 and estimate.int_at("days.size") == 7
+      for day in 0..7 {
+        expect estimate.json_at("days.{day}.posted_by") == `["source:acme"]`
+      }
+    }
+  })
+}
+
+// The same traffic in periods that are twice as long, as a contractor would have added it up.
+fn paired(counts: [Int?]) -> List<Int?> {
+  counts.chunks(2).map(pair => if pair is [some(a), some(b)] { some(a + b) } else { none })
+}
+
+test "a noisy week with gaps gives the same hours and estimates by periods of any length" {
+  with_server(() => {
+    planner = admin()
+    add_year_of_halves(planner)
+    var rng = random.new(1)
+    var quarters = List.filled_by(7 * 96, _ => some(Int(rng.below(40))))
+    for gap in [100, 203, 204] { quarters[gap] = none }
+    halves = paired(quarters)
+    for (minutes, counts) in [(60, paired(halves)), (30, halves), (15, quarters)] {
+      id = "by-{minutes}"
+      add_street(planner, id, "short")
+      expect send(planner, midnight, counts, minutes, id).int_at("added") == 165
+      expect stored(planner, id).body == stored(planner, "by-60").body
+      for factors in ["monthly", "daily"] {
+        estimate = planner.get("{estimates}/{id}?factors={factors}")
+        expect estimate.int_at("days.size") == 5
+        expect estimate.body.replace(id, "by-60")
+          == planner.get("{estimates}/by-60?factors={factors}").body
+      }
+    }
+  })
+}
+
+// This runs many times, with crashes, power losses and disk faults, and the uploads in any order.
+test "whatever fails, an hour that's sent at once in periods of each length is counted once" {
+  with_server(() => {
+    planner = planner_with_street()
+    uploads: List<(Int, List<Int?>)> = [
+      (15, [1, 2, 3, 4, 9]),
+      (30, [3, 7, 9, 11]),
+      (60, [10, 20, 30]),
+    ]
+    replies =
+      simulate(() => tasks.map_index(3, i => send(planner, eight, uploads[i].1, uploads[i].0)))
+    for i, reply in replies {
+      retry = send(planner, eight, uploads[i].1, uploads[i].0)
+      expect retry.int_at("replaced") == 0
+      if reply.end is :status(200) { expect retry.int_at("added") == 0 }
+    }
+
+    expect morning(planner) == "10 20 30"
   })
 }
