@@ -40,7 +40,7 @@ fn main() {
   host = settings.host("HOST") else "127.0.0.1"
   port = settings.port("PORT") else 8080
   http_config = http.Config {
-    max_body: 262_144,  // A year of hours takes about 60 KB, or more if it's indented.
+    max_body: counts.max_hourly_body,
     staff_role: accounts.admin_role,
     logged_params: ["id", "site_id"],
   }

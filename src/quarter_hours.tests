@@ -243,3 +243,28 @@ test "whatever fails, an hour that's sent at once in periods of each length is c
     expect morning(planner) == "10 20 30"
   })
 }
+
+const leap_year = "2024-01-01T00:00:00Z"
+
+test "an upload covers up to 366 days, whatever its periods are" {
+  with_server(() => {
+    planner = planner_with_street()
+    expect send(planner, leap_year, repeated([25_000], 35_136)).int_at("added") == 8784
+    expect send(planner, leap_year, repeated([50_000], 17_568), 30).int_at("unchanged") == 8784
+    for (minutes, size) in [(15, 35_140), (15, 35_137), (30, 17_570), (60, 8785), (15, 0)] {
+      expect send(planner, leap_year, repeated([1], size), minutes).status() == 400
+    }
+  })
+}
+
+test "a body has more room for shorter periods, and no more than it had for hours" {
+  with_server(() => {
+    planner = planner_with_street()
+    limits: List<(Int?, Size)> = [(none, 262_144), (60, 262_144), (30, 524_288), (15, 1_048_576)]
+    for (minutes, limit) in limits {
+      largest = body(eight, [1, 2, 3, 4], minutes).pad_end(limit)
+      expect planner.post("/sites/s/counts/bicycle", largest).status() == 200
+      expect planner.post("/sites/s/counts/bicycle", largest + " ").status() == 413
+    }
+  })
+}

@@ -9,12 +9,13 @@ import web
 
 data Login is Json { name: Text, password: Text }
 data Session is Json { token: Text }
-data Upload is Json { direction: Text, start: Text, counts: List<Int> }
+data Upload is Json { direction: Text, start: Text, minutes: Int?, counts: List<Int> }
 data Receipt is Json { added: Int }
 data Estimate is Json { daily_average: Int, method: Text }
 
 const password = "a long password"
 const directions = ["north", "south", "east", "west"]
+const periods: List<Int?> = [none, 60, 30, 15]  // each direction's `minutes`
 
 // Starts the server, and waits until it says that it's ready.
 fn start() -> exec.Child {
@@ -43,9 +44,16 @@ fn add_site(api: web.Client, id: Str, kind: Str, days: Size, peak: Int) {
     body: :bytes("application/json", site),
   })
 
-  for direction in directions {
-    counts = List.filled_by(days * 24, hour => peak - hour % 2 * 2)
-    upload = json.encode(Upload { direction, start: "2024-01-01T00:00:00Z", counts })
+  for index, direction in directions {
+    minutes = periods[index]
+    per_hour = 60 / (minutes else 60)
+    counts = List.filled_by(days * 24 * per_hour, period => {
+      hourly = peak - period / per_hour % 2 * 2
+      (hourly + period % per_hour) / per_hour  // The hour's last periods share the remainder.
+    })
+
+    upload =
+      json.pretty(json.encode(Upload { direction, start: "2024-01-01T00:00:00Z", minutes, counts }))
     receipt = api.post_json<Receipt>("/sites/{id}/counts/vehicle", upload)
     if receipt.added != days * 24 { panic("some hours weren't saved") }
   }

@@ -10,14 +10,17 @@ import /src/periods { Periods }
 import /src/state { database, day_key }
 import /src/uploads { max_days }
 
+// A year of hours takes about 60 KB, or more if it's indented. Shorter periods get as much room for
+// each number.
+pub const max_hourly_body = 262_144
+
 pub fn add_routes(edit router: http.Router<Text>) {
   router.read("GET /sites/:site_id/counts/:mode", list)
   router.write("DELETE /sites/:site_id/counts/:mode/:date", delete)
 
   // This is the only route that a source's key opens.
-  router.with(http.Options { caller_kinds: ["_", "team_key"] }, group => {
-    group.write("POST /sites/:site_id/counts/:mode", post)
-  })
+  options = http.Options { caller_kinds: ["_", "team_key"], max_body: 4 * max_hourly_body }
+  router.with(options, group => { group.write("POST /sites/:site_id/counts/:mode", post) })
 }
 
 fn post(
@@ -26,7 +29,12 @@ fn post(
   site_id: Slug,
   mode: Mode,
   sent: Periods,
+  body: http.Body,
 ) -> Response {
+  if body.bytes.size > sent.per_hour() * max_hourly_body {
+    fail error.new(413, "the request is too large", code: "too_large")
+  }
+
   upload = sent.by_hour()
   database.write(request, caller, (state, tx) => {
     poster = state.poster(tx, site_id)
