@@ -31,6 +31,8 @@ fn post(
   sent: Periods,
   body: http.Body,
 ) -> Response {
+  claim before uploads.save(upload: saved) { sent.by_hour() returns hourly and saved == hourly }
+
   if body.bytes.size > sent.per_hour() * max_hourly_body {
     fail error.new(413, "the request is too large", code: "too_large")
   }
