@@ -39,6 +39,24 @@ api /years/2026/bicycle/estimates/elm
 api '/years/2026/bicycle/estimates/elm?factors=daily'
 ```
 
+### Quarter and half hours
+An upload's `minutes` is the length of its periods: 15, 30 or, by default, 60. Its `start` still has
+to begin an hour on the site's clock. The service adds up each hour and keeps just the sum, so this
+stores 10 at 08:00 and 15 at 09:00:
+
+```sh
+api /sites/elm/counts/bicycle --json '{"direction":"east","start":"2026-05-11T08:00:00+02:00",
+  "minutes":15,"counts":[1,2,3,4, 10,0,0,5]}'
+# {"added":2,"replaced":0,"unchanged":0}
+```
+
+The reply counts hours. Each number is 0 to 100,000, and so is each hour's sum.
+
+**Send all of an hour's periods in one upload.** If some are null, or the upload ends partway through
+the hour, their sum would make the street look quieter than it was. So that hour isn't accepted, and
+keeps any count that it had. The other hours are saved, and the reply then has `incomplete`, the
+number of such hours.
+
 ## Routes
 There are two modes, so `:mode` is `bicycle` or `vehicle`. Planners may call everything, apart from
 adding and removing planners, which is for the administrator. A source is a device or a contractor,
@@ -54,7 +72,7 @@ route under `/years` answers 400 to a query name that it doesn't take.
 | `GET /sites`, `GET`, `PUT /sites/:id` | A site has a `name`, a `time_zone`, and for either mode or both a `kind` (`permanent` or `short`) and 1 to 4 `directions` |
 | `GET /sources`, `PUT /sources/:id` | Assigns a source to its `sites` |
 | `POST`, `DELETE /sources/:id/key` | Issues a key in place of the old one, or revokes it. Ten minutes after logging in, issuing needs your `password` |
-| `POST /sites/:id/counts/:mode` | Takes one `direction`'s hourly `counts` from `start`, for up to 366 days. **Send null for an hour that wasn't counted** |
+| `POST /sites/:id/counts/:mode` | Takes one `direction`'s `counts` from `start`, for up to 366 days. They're hourly, unless `minutes` is 15 or 30. **Send null for a period that wasn't counted** |
 | `GET /sites/:id/counts/:mode?from=&through=` | Shows the hours as they were posted |
 | `DELETE /sites/:id/counts/:mode/:date` | Removes a day's counts |
 | `GET`, `POST /marks`, `DELETE /marks/:id` | A mark has a `reason` (`closure` or `festival`), `from`, `through`, and optionally a `note` and a `site`. Without a site it covers the city |
@@ -149,7 +167,11 @@ hour on a street that's otherwise nearly empty.
 ## What's proved and what's tested
 **Proved,** for any stored data, of each call that gives an answer. src/on_record.stet has the terms
 that tie a reply to the store.
-- An upload that's saved puts each of its counts at its own hour, and changes no other hour of any
+- An upload gives an hour a count exactly when it has a number for each of that hour's periods, and
+  the count is their sum. So the same traffic gives the same count by the hour, the half or the
+  quarter. The adding refuses just those uploads that are empty, cover over 366 days, or have an hour
+  whose numbers add up to over 100,000.
+- An upload that's saved puts each of those counts at its own hour, and changes no other hour of any
   counter. So a null never becomes a 0, and a count that's sent twice isn't added up.
 - The check of who may post passes only a planner, or the key of a source that's assigned to the
   site.
@@ -208,7 +230,9 @@ that has counts keeps its directions and time zone.
 - The choice of trials, with their group, mode and year, which factor each of their days takes, and
   the arithmetic of errors.
 - Which query names and values are refused.
-- Signing in, which uploads are accepted, and that an accepted one survives a crash.
+- Signing in, the other reasons to refuse an upload, the numbers in its reply, and that an accepted
+  one survives a crash.
+- That whole estimates come out the same for periods of each length.
 
 The tests use a made-up town whose true averages are known, and compare the stuck rules and a noisy
 city's replies in each mode with plain models. They also upload at the same time through crashes and
