@@ -165,51 +165,53 @@ The same rule leaves out a real crowd that's as brief and as rare, such as a wee
 hour on a street that's otherwise nearly empty.
 
 ## What's proved and what's tested
-**Proved,** for any stored data, of each call that gives an answer. src/on_record.stet has the terms
-that tie a reply to the store.
-- An upload gives an hour a count exactly when it has a number for each of that hour's periods, and
-  the count is their sum. So the same traffic gives the same count by the hour, the half or the
-  quarter. The adding refuses just those uploads that are empty, cover over 366 days, or have an hour
-  whose numbers add up to over 100,000.
-- An upload that's saved puts each of those counts at its own hour, and changes no other hour of any
-  counter. So a null never becomes a 0, and a count that's sent twice isn't added up.
+**Proved,** whatever data is stored:
+
+*Uploads*
+- An upload gives an hour a count exactly when it has a number for each of that hour's periods. The
+  count is their sum, so it's the same by the hour, the half or the quarter.
+- An upload is refused if it's empty, covers over 366 days, or has an hour that adds up to over
+  100,000.
+- Saving an upload puts each count at its own hour, and changes no other hour of any counter. So a
+  null never becomes a 0, and a count that's sent twice isn't doubled.
 - The check of who may post passes only a planner, or the key of a source that's assigned to the
   site.
-- An estimate, and the report of a site's days, account for every day that's stored for that site,
-  mode and year. A day is used, once, exactly when every hour of each direction was counted, no
-  stored mark covers it, and it wasn't found to be stuck or to have a spike. Its count is the sum of
-  its stored hours. Every other day is listed as left out, with a true reason.
-- What was counted at another site or in the other mode makes no difference to which of a counter's
-  days are used, or to their totals.
-- A counter is found to be stuck at a number from 1 up in just those hours that are in a run of it,
-  in any direction, for 6 counted hours if the number is from 5 up, or else for 12. Marks have no part
-  in that, and each unmarked day with such an hour is left out as `stuck`.
-- A marked day's counts may decide which unmarked hours are in such a run. They make no other
-  difference to which of a counter's days are used, or to their totals.
-- Any estimate, `measured` or `expanded`, lists just its usable days, with their counts and who
-  posted them. Its average is the mean of those counts times their factors, to the nearest whole
-  number. It's `measured` exactly when the counter is permanent and has usable traffic on every kind
-  of day.
-- A `measured` estimate's factors come from its own usable days and the calendar. An `expanded`
-  one's monthly factors are those of the sites that it names, for that month and day of the week.
-  Those sites are permanent counters of the same mode, and the factors follow by the method's
-  formulas from their usable days in `factor_year`, or else in the estimate's year. The same goes for
-  the report of groups.
-- With daily factors, a day's lenders are just those of the named sites, other than the estimate's
-  own, for which that very date is usable in that mode, screened with the estimate's year. `absent`
-  lists the rest, in order. The `basis` is `daily` exactly when the lenders counted 20 or more. The
-  factor then follows by the formula from their stored counts and yearly averages, and is otherwise
-  the monthly one. The same goes for the report of a date's factors, which lists just those lenders
-  and figures. With monthly factors, and in a `measured` estimate, no day has a `basis` or `absent`.
-- Of the groups that it's offered, a count takes the nearest of its mode, or the earlier in a tie,
-  and commuters come first. It's refused only if it has no usable day, or no such group to compare
-  with.
-- A site that's held out to measure an error is in none of the groups that it's tested with, or
-  that its trials' daily factors are worked out from.
 
-The proofs take the store's and the time zones' own code on trust, and don't rule out a panic, which
-would fail that request. They end at the record that a report returns. Passing it a request's
-parameters, and writing it as JSON, are only tested.
+*Which days are used*
+- An estimate, and the report of a site's days, list every stored day of that site, mode and year,
+  either as used or as left out with a true reason.
+- A day is used exactly when every hour of each direction was counted, no mark covers it, and it
+  wasn't found to be stuck or to have a spike. It's used once, and its count is the sum of its hours.
+- An unmarked day is left out as `stuck` if it has any hour of a long run of one number in one
+  direction. That's 6 counted hours of a number from 5 up, or 12 of a number from 1 to 4.
+- A marked day's hours can be part of such a run. Otherwise its counts make no difference to which
+  days are used, or to their totals. Counts at another site or in the other mode make none at all.
+
+*Estimates and their factors*
+- An estimate's average is the mean of its days' counts times their factors, to the nearest whole
+  number.
+- It's `measured` exactly when the counter is permanent and has usable traffic on every kind of day.
+  Its factors then come from its own usable days and the calendar.
+- An `expanded` estimate names the sites that it borrows from, which are all permanent counters of the
+  same mode. Its monthly factors follow by the formulas above from their usable days in
+  `factor_year`, or else in the estimate's year. So do the factors in the report of groups.
+- With `factors=daily`, a day's lenders are just those named sites for which that very date is usable
+  in that mode, apart from the estimate's own site. `absent` lists the rest.
+- If the lenders counted 20 or more, the `basis` is `daily`, and the factor follows from their counts
+  and yearly averages. Otherwise the day takes the monthly factor, and says so. The report of a date's
+  factors follows the same rules, and shows just those lenders and their figures.
+- With monthly factors, and in a `measured` estimate, no day has a `basis` or `absent`.
+
+*The choice of a group, and errors*
+- The step that chooses a count's group takes the nearest one of its mode among those that it's
+  offered. A tie goes to the first, and groups are made with commuters first. That the reply then uses
+  this group is only tested.
+- A site that's held out to measure an error is in none of the groups that its trials' factors come
+  from, monthly or daily.
+
+These rules hold for any reply that's given. That a good count gets an estimate at all is only tested,
+and the proofs don't rule out a panic, which would fail that request. They take the store's and the
+time zones' own code on trust. src/on_record.stet has the terms in which they tie a reply to the store.
 
 **Checked on every change to the data,** as the server runs: only planners change sites, sources and
 marks; a source only posts for its own sites; a source's `key_issued_by` changes only with its key,
@@ -221,7 +223,7 @@ that has counts keeps its directions and time zone.
 - Which hours are spikes, and which runs of zeros are stuck. That includes that a plainly stuck spell
   sways neither, that a spike doesn't sway the zeros, and that a working counter isn't taken for a
   stuck one.
-- How many hours a day has in its time zone, and whose name a count is filed under. The proofs take
+- How many hours a day has in its time zone, and whose names are in its `posted_by`. The proofs take
   both from the stored day.
 - A site's two shares, its pattern, the distance between shapes, which counts show too little to be
   compared, the calendar of a year's days, and how a factor is rounded.
@@ -229,7 +231,8 @@ that has counts keeps its directions and time zone.
   report has every group, and that the list of estimates skips no site that has counts.
 - The choice of trials, with their group, mode and year, which factor each of their days takes, and
   the arithmetic of errors.
-- Which query names and values are refused.
+- Reading a request, handing its site, mode, year and options to the proved code, and writing the
+  reply as JSON. That includes which query names and values are refused.
 - Signing in, the other reasons to refuse an upload, the numbers in its reply, and that an accepted
   one survives a crash.
 - That whole estimates come out the same for periods of each length.
