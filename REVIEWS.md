@@ -57,3 +57,50 @@ The owner has already accepted these. Zeros from 18:00 to 09:00 each night give 
 with one stray count a day gives 1, and six hours near 9,999 give 8,808, all with no day left out. If
 all traffic doubles in 2026, `factor_year=2025` gives 504 by monthly factors and 252 by daily ones,
 and both show errors of 0.
+
+## 2027-01-07, a second look, at 4503f12
+**I found no bug.** I looked where the review above didn't, and its gaps aren't repeated here.
+
+### What I tried
+All of it was on the built server, and I saw no panic.
+- Upgrades from the data of a169a9d and eeddb31, after a clean stop and after a kill. The replies were
+  the same, and old keys worked. 3,000 random hourly uploads had the same outcome on eeddb31 as on
+  this build, as rule 14 asks.
+- A full disk, where uploads that got 200 were kept and those that got 507 stored nothing. Data behind
+  a link works. The server won't start on data that's in use, or on a journal that's missing, empty or
+  has a flipped byte. With one cut in half, it starts without the later changes, and warns in its log.
+- Uploads racing with a change of time zone or directions, 16 keys issued at once for one source, and
+  uploads during 16 slow reports.
+- All four lists with 2,718 sites, in pages of 1, 7 and 200. Nothing was skipped or repeated.
+- Odd queries, JSON, encodings and planners' names, bodies cut short, a changed password, and an upload
+  repeated with its idempotency key after a planner had corrected it.
+- A leap year, the running year, and counts and stuck runs across New Year.
+
+### Gaps for the owner to decide
+The worst come first, with the same week and permanent counters as above, so the truth is 252 unless
+it says otherwise. The wrong estimates of short counts in 1, 2, 3 and 5 all show errors of 0.
+
+1. **A street that's like no group is scaled anyway, with no warning.** The leisure week from June 30,
+   whose truth is 799, gets 1,584 where there are only commuter counters. That also happens if the one
+   leisure counter is dead from February 1 to 23, even by daily factors, though it worked all summer.
+   The estimate doesn't say that a group has gone. The report of groups has the counter as `ungrouped`.
+2. **Removing a stuck day lets the rest of its run in.** With 150 an hour from Wednesday at 19:00 until
+   Thursday at 15:00, both days are `stuck`, and I get 252. Once Thursday is removed, I get 368, with
+   no day left out. Rule 8 guards against this for marks only.
+3. **Two stray counts hide a counter that's dead all week.** Zeros, but for a 1 at noon on Wednesday
+   and on Saturday, give an estimate of 0 from seven usable days. "Limits of the screening" in
+   README.md only warns of a stray count each day.
+4. **A source can overwrite all of a site's history, and there's no undo.** Its key covers both modes
+   and every year. A source for a site that has a short vehicle count posted a week of about 500 an
+   hour to the site's permanent bicycle counter. It got 200, the 168 old hours were gone, and the
+   `measured` average became 478.
+5. **Zeros at the ends of a count are taken as traffic,** as when a device is on before it's laid or
+   after it's lifted. Nine hours of them at the start give 239, and at the end 238, with no day left
+   out.
+6. **A stray query name can widen a change,** much as in gap 4 above.
+   - `DELETE /sites/u/counts/bicycle/2025-05-05?direction=s` gets 204, and removes both directions.
+   - `POST /marks?site=u` for July marks the whole city, and that year's estimates then get 422.
+7. **A wrong time zone or direction is hard to mend.** Once a counter has counts, changing either, or
+   adding a direction, gets 409 until every day is removed, one request at a time.
+8. **Hundreds of permanent counters are slow.** With four directions and two years each, a page of
+   estimates took 1 second for 60 of them, 11 for 300, and 28.5 for 600. A request is allowed 30.
