@@ -1,0 +1,59 @@
+// Helpers for scenes in 2025, in a town whose streets mostly carry the same traffic every day.
+import json
+import time { Date }
+import server/scenarios { Reply, TestClient }
+import ./scenes { add_street, admin, upload_json }
+
+pub const monday = "2025-05-05"
+
+pub fn date(text: Str) -> Date { Date.parse(text) else panic("that's a date") }
+
+// These come to 252 a day.
+pub fn steady(days: Size) -> List<Int> { List.filled_by(days * 24, hour => 10 + hour % 2) }
+
+// Steady traffic, with weekends tripled, and May to August quadrupled. It averages 799 a day.
+pub fn leisure(from: Str, through: Str) -> List<Int> {
+  date(from).through(date(through)).flat_map(day => {
+    times = (if day.weekday() > 5 { 3 } else { 1 }) * (if day.month is 5..=8 { 4 } else { 1 })
+    steady(1).map(count => count * times)
+  })
+}
+
+// `from` is in hours since the first.
+pub fn changed(take hours: List<Int>, from: Size, counts: [Int]) -> List<Int> {
+  for index, count in counts { hours[from + index] = count }
+  hours
+}
+
+pub fn send(client: TestClient, id: Str, day: Str, counts: [Int], hour: Int = 0) -> Reply {
+  upload = upload_json("north", "{day}T{hour.zero_pad(2)}:00:00Z", json.encode(counts))
+  client.post("/sites/{id}/counts/bicycle", upload)
+}
+
+pub fn add_count(planner: TestClient, id: Str, day: Str, counts: [Int], kind: Str = "short") {
+  add_street(planner, id, kind)
+  expect send(planner, id, day, counts).int_at("added") == counts.size
+}
+
+// The permanent counters a and b are steady all year.
+pub fn planner_of_town() -> TestClient {
+  planner = admin()
+  for id in ["a", "b"] {
+    add_count(planner, id, "2025-01-01", steady(365), "permanent")
+  }
+
+  planner
+}
+
+// A site's estimate, which has to be the same by either kind of factor, and in the list.
+pub fn estimate_of(planner: TestClient, id: Str) -> Reply {
+  path = "/years/2025/bicycle/estimates"
+  (monthly, daily) = (planner.get("{path}/{id}"), planner.get("{path}/{id}?factors=daily"))
+  for field in ["daily_average", "errors", "group"] {
+    expect monthly.json_at(field) == daily.json_at(field)
+  }
+
+  expect planner.get(path).body.contains(monthly.body)
+  expect planner.get("{path}?factors=daily").body.contains(daily.body)
+  monthly
+}
