@@ -78,7 +78,7 @@ type Method = measured | expanded
 
 data GroupUsed { year: Int, mode: Mode, pattern: Pattern, shape: Shape, sites: List<Text> }
 
-data EstimateReply {
+type EstimateReply {
   site: Text,
   mode: Mode,
   year: Int,
@@ -90,8 +90,19 @@ data EstimateReply {
   days: List<ScaledDay>,
   left_out: List<LeftOutDay>,
 }
+  // Errors are measured at the group's sites, so they're only shown for a street that's like those.
+  claim @errors is none or (@group is some(used) and not are_unlike(@shape, used.shape))
 
 EstimateReply is Json { writes_null = true }
+
+spec fn are_unlike(street: Shape, group: Shape) -> Bool {
+  are_far_apart(street.weekend_share, group.weekend_share)
+    or are_far_apart(street.morning_share, group.morning_share)
+}
+
+spec fn are_far_apart(share: F64?, other: F64?) -> Bool {
+  share is some(a) and other is some(b) and (a - b > 0.2 or a - b < -0.2)
+}
 
 // Whether the reply is what the stored counts and marks give for the site that it names.
 spec fn EstimateReply.is_on_record(
