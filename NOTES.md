@@ -29,6 +29,7 @@
     hour, the half hour or the quarter hour.
 14. An upload without `minutes` is hourly, and the rules for shorter periods make no difference to
     whether it's accepted, or to what's stored.
+15. A poor fit never shows errors. Whether errors are shown changes no average, group or factor.
 
 ## Other rules
 - A count that's posted again replaces the earlier one, whoever sent that. A null erases nothing.
@@ -69,6 +70,8 @@
   It needs traffic on a weekday at 07:00–09:00 or 11:00–13:00, or else a weekday and a weekend day
   with traffic on either. Other counts, such as a weekend alone, get 422 `pattern_unknown`.
 - If two groups are equally close, the commuter one is used.
+- A share that's exactly 0.2 from its group's may or may not make a poor fit. A trial counts towards
+  the errors whether its days fit their group or not.
 - Estimates aren't stored. They follow the counts and marks as they are now, so keep a copy of a
   reply that you publish.
 - With `factor_year`, the errors are that year's too, so they don't include any change in patterns

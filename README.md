@@ -110,6 +110,11 @@ be from anyone.
    (`bias_percent`), its mean size (`mean_percent`) and the size that nine in ten stayed within
    (`p90_percent`). It's null if there was nothing to test on. With few sites in `tested_on`, or a
    street that's much quieter than they are, expect the real error to be larger.
+6. **Fit.** Even the closest group may be nothing like the street. An `expanded` estimate has
+   `poor_fit` true if either of its shares is more than 0.2 from its group's. A share that either
+   lacks isn't compared. A poor fit keeps its average, which may be far out, and its `errors` is null.
+   **A street can fit and still have different seasons.** The shares can't show those, and nor can
+   `errors`.
 
 ## Monthly and daily factors
 A **monthly** factor is for a kind of day, such as a Tuesday in May. It doesn't know that it rained,
@@ -206,6 +211,8 @@ hour on a street that's otherwise nearly empty.
 - The step that chooses a count's group takes the nearest one of its mode among those that it's
   offered. A tie goes to the first, and groups are made with commuters first. That the reply then uses
   this group is only tested.
+- An estimate has `poor_fit` exactly when it's `expanded` and one of its shares is over 0.2 from its
+  group's. It then has no errors.
 - A site that's held out to measure an error is in none of the groups that its trials' factors come
   from, monthly or daily.
 

@@ -49,7 +49,7 @@ pub fn planner_of_town() -> TestClient {
 pub fn estimate_of(planner: TestClient, id: Str) -> Reply {
   path = "/years/2025/bicycle/estimates"
   (monthly, daily) = (planner.get("{path}/{id}"), planner.get("{path}/{id}?factors=daily"))
-  for field in ["daily_average", "errors", "group"] {
+  for field in ["daily_average", "errors", "poor_fit", "group"] {
     expect monthly.json_at(field) == daily.json_at(field)
   }
 

@@ -66,3 +66,17 @@ fn squared_gap(a: F64?, b: F64?) -> F64? {
   gap = (try a) - (try b)
   gap * gap
 }
+
+// A street whose share is further than this from its group's is a poor fit.
+const widest_gap = 0.2
+
+// A share that either lacks isn't compared.
+pub fn Shape.is_far_from(self, other: Shape) -> Bool {
+  is_wide_gap(@weekend_share, other.weekend_share)
+    or is_wide_gap(@morning_share, other.morning_share)
+}
+
+fn is_wide_gap(a: F64?, b: F64?) -> Bool {
+  gap = (a else return false) - (b else return false)
+  gap.abs() > widest_gap
+}

@@ -41,3 +41,21 @@ test "a group's share is the mean of those that its members have" {
   expect Shape.mean(shapes) == Shape { weekend_share: 0.5, morning_share: 0.125 }
   expect Shape.mean(shapes[..1]) == shapes[0]
 }
+
+fn is_far_from_even(weekend_share: F64?, morning_share: F64?) -> Bool {
+  (even, other) =
+    (Shape { weekend_share: 0.5, morning_share: 0.5 }, Shape { weekend_share, morning_share })
+  expect even.is_far_from(other) == other.is_far_from(even)
+  other.is_far_from(even)
+}
+
+test is_far_from_even {
+  0.699, 0.301 => false
+  0.701, 0.5   => true
+  0.299, 0.5   => true
+  0.5, 0.701   => true
+  none, 0.299  => true
+  1.0, none    => true
+  none, 0.5    => false
+  0.5, none    => false
+}

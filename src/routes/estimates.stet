@@ -84,6 +84,7 @@ type EstimateReply {
   year: Int,
   daily_average: Int,
   errors: Errors? = none,
+  poor_fit: Bool = false,
   method: Method,
   shape: Shape,
   group: GroupUsed? = none,
@@ -92,6 +93,8 @@ type EstimateReply {
 }
   // Errors are measured at the group's sites, so they're only shown for a street that's like those.
   claim @errors is none or (@group is some(used) and not are_unlike(@shape, used.shape))
+  claim @poor_fit
+    == (@method == :expanded and @group is some(used) and are_unlike(@shape, used.shape))
 
 EstimateReply is Json { writes_null = true }
 
@@ -124,7 +127,9 @@ spec fn EstimateReply.is_on_record(
         on_record.is_profile(profile, state, mode, year) and @is_measured_from(profile)
       }
       :expanded => (any usable: List<UsableDay> {
-        on_record.are_usable(usable, state, @site, mode, year) and estimate.lists(@days, usable)
+        on_record.are_usable(usable, state, @site, mode, year)
+          and estimate.lists(@days, usable)
+          and identical(@shape, Shape.of(usable))
       })
         and any group: Group {
           on_record.is_group(group, state, mode, factor_year)
@@ -152,6 +157,7 @@ spec fn EstimateReply.names(self, group: Group, factor_year: Year) -> Bool {
     and named.year == factor_year
     and named.mode == group.mode
     and named.pattern == group.pattern
+    and identical(named.shape, group.shape)
     and named.sites == group.members.map(member => member.sample.site_id)
 }
 
@@ -196,10 +202,11 @@ fn estimate_site(
     none => expansion.estimate
   }
 
-  var reply = EstimateReply.of(found, :expanded, sample, survey.year, screened.left_out)
-  reply.group = GroupUsed.of(expansion.group, reference.year)
-  reply.errors = reference.errors(sample, found.fallbacks(), expansion.group.pattern)
-  reply
+  reply = EstimateReply.of(found, :expanded, sample, survey.year, screened.left_out)
+  group = GroupUsed.of(expansion.group, reference.year)
+  poor_fit = reply.shape.is_far_from(group.shape)
+  errors = if poor_fit { none } else { reference.errors(sample, found.fallbacks(), group.pattern) }
+  EstimateReply { ..reply, group, poor_fit, errors }
 }
 
 fn EstimateReply.of(

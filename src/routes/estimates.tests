@@ -4,6 +4,7 @@ import /src/method/town { on, true_average }
 import /src/scenes {
   add_permanent, add_source, add_street, admin, post_traffic, upload_json, with_server,
 }
+import /src/steady_town { send, steady }
 
 with scenarios
 
@@ -213,7 +214,14 @@ test "errors are those of the group that scaled the count, in the year that it b
     upload = upload_json("north", "2025-05-05T00:00:00Z", json.encode(week))
     _ = planner.post("/sites/elm/counts/bicycle", upload)
 
-    shown = planner.get("/years/2025/bicycle/estimates/elm?factor_year=2026")
+    path = "/years/2025/bicycle/estimates/elm?factor_year=2026"
+    unlike = planner.get(path)
+    expect unlike.json_at("group.sites") == `["bridge","station"]`
+    expect unlike.json_at("poor_fit") == "true" and unlike.json_at("errors") == "null"
+
+    // It fits them once they have no morning rush either.
+    for id in ["bridge", "station"] { _ = send(planner, id, "2026-01-01", steady(365)) }
+    shown = planner.get(path)
     expect shown.json_at("group.sites") == `["bridge","station"]`
     expect shown.json_at("errors.tested_on") == `["bridge","station"]`
   })
