@@ -30,6 +30,10 @@ pub fn send(client: TestClient, id: Str, day: Str, counts: [Int], hour: Int = 0)
   client.post("/sites/{id}/counts/bicycle", upload)
 }
 
+pub fn stored(planner: TestClient, id: Str) -> Text {
+  planner.get("/sites/{id}/counts/bicycle?from=2025-01-01&through=2026-01-01").json_at("days")
+}
+
 pub fn add_count(planner: TestClient, id: Str, day: Str, counts: [Int], kind: Str = "short") {
   add_street(planner, id, kind)
   expect send(planner, id, day, counts).int_at("added") == counts.size
