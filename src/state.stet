@@ -79,6 +79,15 @@ pub State is saved_state.Stored {
 
     tx.guard_rule("a source only posts counts, and only for its own sites", only_assigned)
 
+    only_own_days = is_planner
+      or days.all_changes(before.days, ((site_id, _, _), old_day, new_day) => {
+        (earlier, later) = (old_day else return true, new_day else return false)
+        later.has_counts_of(earlier)
+          or (before.poster(tx, site_id) is some(poster) and earlier.posted_by.has(poster))
+      })
+
+    tx.guard_rule("a source only changes counts on days that it had a part in", only_own_days)
+
     names_issuer = sources.all_changes(before.sources, (_, earlier, saved) => {
       (saved else return true).has_right_issuer(earlier, tx.members.get(tx.user_id)?.name)
     })

@@ -17,12 +17,20 @@ fn counted_at(direction: Size, hour: Size, count: Count) -> CountedDay {
   day
 }
 
+// A day at Elm Street that the source had no part in.
+fn others_key() -> (Text, Text, Date) { day_key("elm", :bicycle, may_day.with_day(3)) }
+
+fn others_day() -> CountedDay {
+  CountedDay { ..counted_at(1, 23, 0), posted_by: ["planner:acme", "source:acme-2"] }
+}
+
 // Whether a source that's assigned to Elm Street, and not to Oak Street, may make this edit.
 fn source_may(make_edit: fn(edit State)) -> Bool {
   var before = State {}
   for id in ["elm", "oak"] { before.sites.put(id, elm) }
   before.sources.put("acme", Source { sites: ["elm"], key_id: "1" })
   before.days.put(day_key("elm", :bicycle, may_day), counted_at(1, 23, 0))
+  before.days.put(others_key(), others_day())
   var after = copy before, tx = saved_state.fake_tx("key:1", Moment.epoch())
   make_edit(edit after)
   saved_state.run_rules(before, after, edit tx)
@@ -60,6 +68,14 @@ test "an hour that was counted stays counted, even if it was 0" {
   for day in [counted_at(0, 23, 0), counted_at(1, 22, 0), CountedDay.blank(2, 23)] {
     expect not source_may(state => state.days.put(key, day))
   }
+}
+
+test "a source only adds hours to a day that it had no part in, even if it names itself there" {
+  (direction, hour, count) = (each<Size>(0, 1), each<Size>(0, 23), each<Count>(0, 5))
+  var day = others_day()
+  _ = day.record(0, 12, 5, "source:acme")
+  outcome = day.record(direction, hour, count, "source:acme")
+  expect source_may(state => state.days.put(others_key(), day)) == (outcome != :replaced)
 }
 
 test "a source names the planner who issued its key, or nobody if that was never stored" {

@@ -59,11 +59,20 @@ pub spec fn CountedDay.count_at(self, direction: Int, hour: Int) -> Count? {
 
 // Whether it has a count, though maybe another one, for each hour that `earlier` has one for.
 pub fn CountedDay.has_hours_of(self, earlier: CountedDay) -> Bool {
+  @covers(earlier, (_, _) => true)
+}
+
+// Whether it has each of `earlier`'s counts unchanged, and maybe more hours besides.
+pub fn CountedDay.has_counts_of(self, earlier: CountedDay) -> Bool {
+  @covers(earlier, (was, now) => was == now)
+}
+
+fn CountedDay.covers(self, earlier: CountedDay, agree: fn(Count, Count) -> Bool) -> Bool {
   for direction, hours in earlier.directions {
     for hour, count in hours {
-      if count is not none and @directions.get(direction)?.get(hour) is not some(some(_)) {
-        return false
-      }
+      was = count else continue
+      some(some(now)) = @directions.get(direction)?.get(hour) else return false
+      if not agree(was, now) { return false }
     }
   }
 
