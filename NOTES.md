@@ -30,9 +30,13 @@
 14. An upload without `minutes` is hourly, and the rules for shorter periods make no difference to
     whether it's accepted, or to what's stored.
 15. A poor fit never shows errors. Whether errors are shown changes no average, group or factor.
+16. A source never changes a count on a day that it had no part in.
+17. A refused request changes no count or mark.
 
 ## Other rules
-- A count that's posted again replaces the earlier one, whoever sent that. A null erases nothing.
+- A day's `posted_by` names those who added or changed one of its counts. Sending an equal count gives
+  a source no part in the day. A null erases nothing.
+- An upload only gets `not_your_counts` if there's no other reason to refuse it.
 - An upload is saved whole or not at all. Each count is 0 to 100,000, for an hour that starts on the
   site's clock, in 1970 or later, and is over. A device's clock may be five minutes fast.
 - `minutes` is 15, 30 or 60, and anything else gets 400, even null. An hour's count is the sum of its

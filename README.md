@@ -83,6 +83,12 @@ route under `/years` answers 400 to a query name that it doesn't take.
 | `GET /years/:year/:mode/accuracy` | The errors of one-week counts, overall, by site and by month. It takes `factors=daily` too |
 | `GET /healthz` | Whether the server is up |
 
+A count that's posted again replaces the earlier one, and there's no undo. A planner may replace any
+count. A source may add hours and send equal counts again, but can only change a count on a day whose
+`posted_by` already names it. Otherwise the upload gets 409 `not_your_counts` with the first such
+date, and none of it is saved. **A source can still overwrite any day that it had a part in,** in each
+direction, even if it only added one hour, or a planner has since corrected its counts.
+
 A source's key outlasts the planner who issued it, so devices keep reporting. Each reply that shows
 a source has that planner's name as `key_issued_by`, even after they're removed. When a planner
 leaves, look for their name in `GET /sources`, and replace those keys. The field is null if there's
@@ -221,10 +227,11 @@ and the proofs don't rule out a panic, which would fail that request. They take 
 time zones' own code on trust. src/on_record.stet has the terms in which they tie a reply to the store.
 
 **Checked on every change to the data,** as the server runs: only planners change sites, sources and
-marks; a source only posts for its own sites; a source's `key_issued_by` changes only with its key,
-to the planner who issued that, or to null with no key; a stored day has all of its counter's
-directions; an hour that was counted stays counted, unless a planner removes its day; and a counter
-that has counts keeps its directions and time zone.
+marks; a source only posts for its own sites, and only changes a count on a day whose `posted_by`
+already named it; a source's `key_issued_by` changes only with its key, to the planner who issued
+that, or to null with no key; a stored day has all of its counter's directions; an hour that was
+counted stays counted, unless a planner removes its day; and a counter that has counts keeps its
+directions and time zone.
 
 **Only tested:**
 - Which hours are spikes, and which runs of zeros are stuck. That includes that a plainly stuck spell

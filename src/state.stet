@@ -41,9 +41,12 @@ pub fn day_key(site_id: Str, mode: Mode, date: Date) -> (Text, Text, Date) {
   (site_id, mode.name, date)
 }
 
-// The name that the caller's counts are filed under, or none if they may not post for this site.
-pub fn State.poster(self, tx: Tx, site_id: Str) -> Text? {
-  // The route and the rule below both rely on this.
+// `name` is what their counts are filed under.
+pub data Poster { name: Text, is_planner: Bool }
+
+// Returns none if the caller may not post for this site.
+pub fn State.poster(self, tx: Tx, site_id: Str) -> Poster? {
+  // The route and the rules below both rely on this.
   claim if result is not none and tx.members.get(tx.user_id) is none {
     any id: Text {
       @sources.row(id) is some(source)
@@ -53,9 +56,13 @@ pub fn State.poster(self, tx: Tx, site_id: Str) -> Text? {
     }
   }
 
-  if tx.members.get(tx.user_id) is some(planner) { return "planner:{planner.name}" }
+  if tx.members.get(tx.user_id) is some(planner) {
+    return Poster { name: "planner:{planner.name}", is_planner: true }
+  }
+
   (id, source) = try @sources.find(it => it.caller, tx.user_id)
-  if source.sites.any(assigned => assigned == site_id) { "source:{id}" } else { none }
+  if not source.sites.any(assigned => assigned == site_id) { return none }
+  Poster { name: "source:{id}", is_planner: false }
 }
 
 pub State is saved_state.Stored {
@@ -83,7 +90,7 @@ pub State is saved_state.Stored {
       or days.all_changes(before.days, ((site_id, _, _), old_day, new_day) => {
         (earlier, later) = (old_day else return true, new_day else return false)
         later.has_counts_of(earlier)
-          or (before.poster(tx, site_id) is some(poster) and earlier.posted_by.has(poster))
+          or (before.poster(tx, site_id) is some(poster) and earlier.posted_by.has(poster.name))
       })
 
     tx.guard_rule("a source only changes counts on days that it had a part in", only_own_days)

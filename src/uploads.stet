@@ -5,7 +5,8 @@ import time { Date }
 import zone { Zone }
 import ./model/counts { Count, CountedDay, Slot }
 import ./model/site { Mode, Slug }
-import ./state { day_key, State }
+import ./sentences
+import ./state { day_key, Poster, State }
 
 pub const max_days = 366
 pub const max_hours = max_days * 24
@@ -63,12 +64,13 @@ spec fn Upload.is_filed(self, lane: Lane, zone: Zone, before: State, after: Stat
     }
 }
 
+// This may fail after it has filed some days, so the change that it's in has to fail too.
 pub fn save(
   edit state: State,
   site_id: Str,
   mode: Mode,
   upload: Upload,
-  poster: Str,
+  poster: Poster,
   now: Moment,
 ) -> Receipt {
   claim if succeeds {
@@ -123,9 +125,10 @@ fn file(
   lane: Lane,
   directions: Size,
   readings: [Reading],
-  poster: Str,
+  poster: Poster,
 ) -> Receipt {
-  claim lane.has_filed(readings, readings, state) and lane.only_files(readings, old state, state)
+  claim if succeeds { lane.has_filed(readings, readings, state) }
+  claim lane.only_files(readings, old state, state)
 
   var receipt = Receipt {}
   runs = readings.chunks_by(reading => reading.slot.date)
@@ -147,6 +150,9 @@ fn file(
     Slot { date, day_length, .. } = of_day[0].slot
     key = day_key(lane.site_id, lane.mode, date)
     var day = state.days.get(key) else CountedDay.blank(directions, day_length)
+
+    // This comes first, since adding an hour gives the poster a part in the day.
+    may_replace = poster.is_planner or day.posted_by.has(poster.name)
     for at, reading in of_day {
       invariant every earlier in of_day[..at] {
         lane.has_read(
@@ -163,9 +169,13 @@ fn file(
         }
       }
 
-      match day.record(lane.direction, reading.slot.hour, reading.count, poster) {
+      match day.record(lane.direction, reading.slot.hour, reading.count, poster.name) {
         :added => receipt.added += 1
-        :replaced => receipt.replaced += 1
+        :replaced if may_replace => receipt.replaced += 1
+        :replaced => fail error.conflict(
+          "this source had no part in {sentences.date(date)}, so it can't change that day's counts",
+          code: "not_your_counts",
+        )
         :unchanged => receipt.unchanged += 1
       }
     }
