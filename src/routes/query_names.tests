@@ -1,0 +1,83 @@
+// Options in the address that a route doesn't take.
+import json
+import server/scenarios { anonymous }
+import /src/scenes { add_source, add_street, admin, site_json, upload_json, with_server }
+import /src/steady_town { monday, steady, stored }
+
+with scenarios
+
+const festival = `{"reason":"festival","from":"2025-05-09","through":"2025-05-09"}`
+
+test "an option that belongs in the body, or doesn't exist, changes no count or mark" {
+  with_server(() => {
+    planner = admin()
+    _ = planner.put("/sites/u", site_json("short").replace("Europe/Oslo", "UTC"))
+    (counts, start) = ("/sites/u/counts/bicycle", "{monday}T00:00:00Z")
+    for direction in ["north", "south"] {
+      week = upload_json(direction, start, json.encode(steady(7)))
+      expect planner.post(counts, week).int_at("added") == 168
+    }
+
+    before = stored(planner, "u")
+    quarters = upload_json("north", start, json.encode(steady(4 * 7)))
+    expect planner.post("{counts}?minutes=15", quarters).status() == 400
+    expect add_source(planner, "acme", "u").post("{counts}?minutes=15", quarters).status() == 400
+    expect planner.delete("{counts}/{monday}?direction=south").status() == 400
+    expect planner.post("/marks?site=u", festival).status() == 400
+    expect planner.get("/marks?site=u").status() == 400
+    expect stored(planner, "u") == before and planner.get("/marks").int_at("marks.size") == 0
+
+    for list in ["sites", "sources", "marks"] {
+      expect planner.get("/{list}?limit=1&cursor=").status() == 200
+    }
+
+    expect anonymous().get("/healthz?x=1").status() == 200
+  })
+}
+
+// routes/years.tests has the routes under /years.
+test "each route refuses the other routes' query names, and then works without them" {
+  with_server(() => {
+    var planner = admin()
+    add_street(planner, "u", "short")
+    ann = planner.post("/planners", `{"name":"ann","password":"ann password"}`).text_at("id")
+    mark = planner.post("/marks", festival).text_at("id")
+    (counts, paging) = ("/sites/u/counts/bicycle", "limit cursor")
+    passwords = `{"old_password":"admin password","new_password":"a better secret"}`
+
+    // Each has a method, a path, a body and the names that it takes.
+    requests: List<(Text, Text, Text, Text)> = [
+      ("POST", "/login", `{"name":"ann","password":"ann password"}`, ""),
+      ("GET", "/planners", "", ""),
+      ("POST", "/planners", `{"name":"bo","password":"bo password"}`, ""),
+      ("DELETE", "/planners/{ann}", "", ""),
+      ("GET", "/sites", "", paging),
+      ("GET", "/sites/u", "", ""),
+      ("PUT", "/sites/v", site_json("short"), ""),
+      ("GET", "/sources", "", paging),
+      ("PUT", "/sources/acme", `{"sites":[]}`, ""),
+      ("POST", "/sources/acme/key", `{}`, ""),
+      ("DELETE", "/sources/acme/key", "", ""),
+      ("POST", counts, upload_json("north", "{monday}T00:00:00Z", "[5]"), ""),
+      ("GET", "{counts}?from={monday}&through={monday}", "", "from through"),
+      ("DELETE", "{counts}/{monday}", "", ""),
+      ("GET", "/marks", "", paging),
+      ("POST", "/marks", festival, ""),
+      ("DELETE", "/marks/{mark}", "", ""),
+      ("PUT", "/me/password", passwords, ""),
+      ("POST", "/logout", "", ""),
+    ]
+
+    for (method, path, body, takes) in requests {
+      joiner = if path.contains("?") { "&" } else { "?" }
+      for option in ["x", "limit=1", "cursor=", "from=2025-05-05", "factors=daily"] {
+        if takes.words().has(option.cut('=').0) { continue }
+        expect planner.call(method, "{path}{joiner}{option}", body).status() == 400
+      }
+
+      reply = planner.call(method, path, body)
+      expect reply.status() < 300
+      if path == "/me/password" { planner = scenarios.as_user("admin").with_login(reply) }
+    }
+  })
+}
