@@ -19,6 +19,13 @@ import ./routes/sources
 import ./routes/years
 import ./state { database }
 
+// No route writes to the store, or answers with a success, until it has checked its query's names.
+claim before http.route_answers(_, _, answer) inside http.run_route {
+  answer is :refused(_) or years.check_query returned _
+}
+
+claim before saved_state.Database.write inside http.run_route { years.check_query returned _ }
+
 fn add_routes(edit router: http.Router<Text>) {
   accounts.add_routes(edit router)
   sites.add_routes(edit router)
