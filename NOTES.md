@@ -86,8 +86,8 @@
 - The route for a date's factors leaves no site out, so for such a counter, take it out of the
   `lenders` to work its factor out again.
 - A lender's date is the one in its own time zone.
-- A route under `/years` refuses a query name that it doesn't take, even one with no value. An empty
-  `factors=` gets 400 too.
+- A route refuses a query name that it doesn't take, even one with no value. An empty `factors=` gets
+  400 too.
 - A counter's `kind` applies to all of its years, so making a permanent one `short` takes it out of
   the earlier years' factors too.
 - Sites and sources can't be removed. A source's key works until it's revoked or replaced, even if

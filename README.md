@@ -61,8 +61,8 @@ number of such hours.
 There are two modes, so `:mode` is `bicycle` or `vehicle`. Planners may call everything, apart from
 adding and removing planners, which is for the administrator. A source is a device or a contractor,
 and its key can only post counts for the sites that it's assigned to. Lists of sites, sources, marks
-and estimates take `limit` (up to 200) and `cursor`, which is the `next` of the page before. A
-route under `/years` answers 400 to a query name that it doesn't take.
+and estimates take `limit` (up to 200) and `cursor`, which is the `next` of the page before. Every
+route but `/healthz` answers 400 to a query name that it doesn't take, and changes nothing.
 
 | Route | What it does |
 |-|-|
@@ -187,6 +187,10 @@ hour on a street that's otherwise nearly empty.
   null never becomes a 0, and a count that's sent twice isn't doubled.
 - The check of who may post passes only a planner, or the key of a source that's assigned to the
   site.
+
+*Requests*
+- No route but `/healthz` succeeds until the check of its query's names has passed. Nor does one make
+  the call by which counts and marks are saved. Which names that check refuses is only tested.
 
 *Which days are used*
 - An estimate, and the report of a site's days, list every stored day of that site, mode and year,

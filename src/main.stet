@@ -14,6 +14,7 @@ import ./routes/counts
 import ./routes/estimates
 import ./routes/factors
 import ./routes/marks
+import ./routes/query_names
 import ./routes/sites
 import ./routes/sources
 import ./routes/years
@@ -21,10 +22,10 @@ import ./state { database }
 
 // No route writes to the store, or answers with a success, until it has checked its query's names.
 claim before http.route_answers(_, _, answer) inside http.run_route {
-  answer is :refused(_) or years.check_query returned _
+  answer is :refused(_) or query_names.check returned _
 }
 
-claim before saved_state.Database.write inside http.run_route { years.check_query returned _ }
+claim before saved_state.Database.write inside http.run_route { query_names.check returned _ }
 
 fn add_routes(edit router: http.Router<Text>) {
   accounts.add_routes(edit router)

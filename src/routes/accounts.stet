@@ -5,6 +5,7 @@ import server/http { Anyone, Created, NoLimit, Reply, Request, Response, SignedI
 import server/members { Member }
 import server/verbs { Verbs }
 import /src/state { database }
+import ./query_names
 
 pub const admin_role = 1
 
@@ -23,16 +24,19 @@ pub fn add_routes(edit router: http.Router<Text>) {
 
 // server/members limits guessing itself.
 fn log_in(_: Anyone<NoLimit>, request: Request) -> Response {
+  query_names.check(request, takes: [])
   members.log_in_by_name(request, database)
 }
 
 fn log_out(caller: SignedIn<Text>, request: Request) -> Response {
+  query_names.check(request, takes: [])
   members.log_out(request, caller, database)
 }
 
 data Passwords is Json { old_password: account.Password, new_password: account.Password }
 
 fn change_password(caller: SignedIn<Text>, request: Request, sent: Passwords) -> Response {
+  query_names.check(request, takes: [])
   members.new_password(
     request,
     caller,
@@ -50,13 +54,15 @@ fn Planner.of(member: Member) -> Planner {
   Planner { id: member.id, name: member.name, is_admin: member.role >= admin_role }
 }
 
-fn list(_: SignedIn<Text>) -> Planners {
+fn list(_: SignedIn<Text>, request: Request) -> Planners {
+  query_names.check(request, takes: [])
   Planners { planners: database.members().list().items.map(member => Planner.of(member)) }
 }
 
 data NewPlanner is Json { name: Text, password: Text }
 
 fn add(admin: Staff<Text>, request: Request, new: NewPlanner) -> Response {
+  query_names.check(request, takes: [])
   password = members.hash_password(new.password, database)
   database.write(request, admin, (_, tx) => {
     member = members.add_account(edit tx, new.name, password, database)
@@ -66,6 +72,7 @@ fn add(admin: Staff<Text>, request: Request, new: NewPlanner) -> Response {
 
 // What a planner saved belongs to the city, so it stays.
 fn remove(admin: Staff<Text>, request: Request, id: Str) -> Response {
+  query_names.check(request, takes: [])
   database.write(request, admin, (_, tx) => {
     members.remove_account(edit tx, id, members.as_staff(admin), database)
     http.empty(204)

@@ -9,6 +9,7 @@ import /src/model/site { Mode, Slug }
 import /src/periods { Periods }
 import /src/state { database, day_key }
 import /src/uploads { max_days }
+import ./query_names
 
 // A year of hours takes about 60 KB, or more if it's indented. Shorter periods get as much room for
 // each number.
@@ -33,6 +34,7 @@ fn post(
 ) -> Response {
   claim before uploads.save(upload: saved) { sent.by_hour() returns hourly and saved == hourly }
 
+  query_names.check(request, takes: [])
   if body.bytes.size > sent.per_hour() * max_hourly_body {
     fail error.new(413, "the request is too large", code: "too_large")
   }
@@ -51,6 +53,7 @@ data DayReply is Json { date: Date, hours: Map<Text, Hours>, posted_by: List<Tex
 data DaysReply is Json { days: List<DayReply> }
 
 fn list(_: SignedIn<Text>, request: Request, site_id: Slug, mode: Mode, span: Span) -> DaysReply {
+  query_names.check(request, takes: ["from", "through"])
   is_short = 0 <= time.days_between(span.from, span.through) < max_days
   error.check(is_short, "ask for 1 to {max_days} days at a time")
   database.read(request, state => {
@@ -75,6 +78,7 @@ fn delete(
   mode: Mode,
   date: Date,
 ) -> Response {
+  query_names.check(request, takes: [])
   database.write(request, caller, (state, _) => {
     key = day_key(site_id, mode, date)
     if not state.days.has(key) { fail error.not_found() }

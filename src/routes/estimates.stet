@@ -16,6 +16,7 @@ import /src/on_record
 import /src/state { database, State }
 import /src/survey { Survey, Year }
 import ./paging { Paging }
+import ./query_names
 import ./years
 
 pub fn add_routes(edit router: http.Router<Text>) {
@@ -241,7 +242,7 @@ fn show(
   site_id: Slug,
   borrowing: Borrowing,
 ) -> EstimateReply {
-  years.check_query(request, takes: ["factor_year", "factors"])
+  query_names.check(request, takes: ["factor_year", "factors"])
   database.read(request, state => one_estimate(state, year, mode, site_id, borrowing))
 }
 
@@ -300,7 +301,7 @@ fn list(
   borrowing: Borrowing,
   paging: Paging,
 ) -> EstimatesReply {
-  years.check_query(request, takes: ["factor_year", "factors", "limit", "cursor"])
+  query_names.check(request, takes: ["factor_year", "factors", "limit", "cursor"])
   database.read(request, state => page_of_estimates(state, year, mode, borrowing, paging))
 }
 

@@ -11,6 +11,7 @@ import /src/model/site { Mode }
 import /src/on_record
 import /src/state { database, State }
 import /src/survey { Survey, Year }
+import ./query_names
 import ./years
 
 pub fn add_routes(edit router: http.Router<Text>) {
@@ -53,7 +54,7 @@ fn show(
   date: Date,
   query: FactorQuery,
 ) -> FactorsReply {
-  years.check_query(request, takes: ["factor_year"])
+  query_names.check(request, takes: ["factor_year"])
   if date.year != year { fail error.not_found() }
   database.read(request, state => factors_on(state, year, mode, date, query.factor_year else year))
 }

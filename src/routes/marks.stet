@@ -7,6 +7,7 @@ import server/verbs { Verbs }
 import /src/model/mark { Mark }
 import /src/state { database }
 import ./paging { Paging }
+import ./query_names
 
 pub fn add_routes(edit router: http.Router<Text>) {
   router.read("GET /marks", list)
@@ -20,6 +21,7 @@ data MarkReply is Json { id: Text, mark: Flat<Mark> }
 data MarksReply is Json { marks: List<MarkReply>, next: Text? }
 
 fn list(_: SignedIn<Text>, request: Request, paging: Paging) -> MarksReply {
+  query_names.check(request, takes: ["limit", "cursor"])
   database.read(request, state => {
     page = state.marks.all()
       .page(paging.cursor, paging.limit, (id, mark) => MarkReply { id, mark: Flat(mark) })
@@ -28,6 +30,7 @@ fn list(_: SignedIn<Text>, request: Request, paging: Paging) -> MarksReply {
 }
 
 fn add(caller: SignedIn<Text>, request: Request, mark: Mark) -> Response {
+  query_names.check(request, takes: [])
   database.write(request, caller, (state, tx) => {
     if mark.site is some(site_id) {
       error.check(state.sites.has(site_id), "there's no such site", code: "unknown_site")
@@ -40,6 +43,7 @@ fn add(caller: SignedIn<Text>, request: Request, mark: Mark) -> Response {
 }
 
 fn delete(caller: SignedIn<Text>, request: Request, id: Str) -> Response {
+  query_names.check(request, takes: [])
   database.write(request, caller, (state, _) => {
     if not state.marks.has(id) { fail error.not_found() }
     state.marks.remove(id)

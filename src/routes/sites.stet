@@ -7,6 +7,7 @@ import server/verbs { Verbs }
 import /src/model/site { Site, Slug }
 import ./paging { Paging }
 import /src/state { database }
+import ./query_names
 
 pub fn add_routes(edit router: http.Router<Text>) {
   router.read("GET /sites", list)
@@ -20,6 +21,7 @@ data SiteReply is Json { id: Text, site: Flat<Site> }
 data SitesReply is Json { sites: List<SiteReply>, next: Text? }
 
 fn list(_: SignedIn<Text>, request: Request, paging: Paging) -> SitesReply {
+  query_names.check(request, takes: ["limit", "cursor"])
   database.read(request, state => {
     page = state.sites.all()
       .page(paging.cursor, paging.limit, (id, site) => SiteReply { id, site: Flat(site) })
@@ -27,11 +29,13 @@ fn list(_: SignedIn<Text>, request: Request, paging: Paging) -> SitesReply {
   })
 }
 
-fn show(_: SignedIn<Text>, site_id: Slug) -> SiteReply {
+fn show(_: SignedIn<Text>, request: Request, site_id: Slug) -> SiteReply {
+  query_names.check(request, takes: [])
   SiteReply { id: site_id, site: Flat(error.found(database.state().sites.get(site_id))) }
 }
 
 fn put(caller: SignedIn<Text>, request: Request, site_id: Slug, site: Site) -> Response {
+  query_names.check(request, takes: [])
   has_counter = site.bicycle is not none or site.vehicle is not none
   error.check(has_counter, "a site needs a bicycle counter, a vehicle counter or both")
   database.write(request, caller, (state, _) => {

@@ -9,6 +9,7 @@ import server/verbs { Verbs }
 import /src/model/site { Slug }
 import /src/state { database, Source }
 import ./paging { Paging }
+import ./query_names
 
 pub fn add_routes(edit router: http.Router<Text>) {
   router.read("GET /sources", list)
@@ -34,6 +35,7 @@ fn SourceReply.of(id: Str, source: Source) -> SourceReply {
 }
 
 fn list(_: SignedIn<Text>, request: Request, paging: Paging) -> SourcesReply {
+  query_names.check(request, takes: ["limit", "cursor"])
   database.read(request, state => {
     page = state.sources.all()
       .page(paging.cursor, paging.limit, (id, source) => SourceReply.of(id, source))
@@ -44,6 +46,7 @@ fn list(_: SignedIn<Text>, request: Request, paging: Paging) -> SourcesReply {
 data Assignment is Json { sites: List<Slug> }
 
 fn put(caller: SignedIn<Text>, request: Request, id: Slug, assignment: Assignment) -> Response {
+  query_names.check(request, takes: [])
   database.write(request, caller, (state, _) => {
     for index, site_id in assignment.sites {
       error.check(state.sites.has(site_id), "sites[{index}] isn't a site", code: "unknown_site")
@@ -64,6 +67,7 @@ fn put(caller: SignedIn<Text>, request: Request, id: Slug, assignment: Assignmen
 // A new key ends the source's old one. A key outlasts the session that made it, so this needs the
 // planner's password unless they logged in during the last ten minutes.
 fn issue_key(caller: SignedIn<Text>, request: Request, id: Slug) -> Response {
+  query_names.check(request, takes: [])
   password = account.password_if_sent(request)
   api_keys.create(
     request,
@@ -86,6 +90,7 @@ fn issue_key(caller: SignedIn<Text>, request: Request, id: Slug) -> Response {
 }
 
 fn revoke_key(caller: SignedIn<Text>, request: Request, id: Slug) -> Response {
+  query_names.check(request, takes: [])
   database.write(request, caller, (state, tx) => {
     source = error.found(state.sources.get(id))
     state.sources.put(id, Source { ..source, key_id: none, key_issued_by: none })

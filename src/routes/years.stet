@@ -2,7 +2,6 @@
 import error
 import json { Json }
 import time { Date }
-import url
 import server/http { Request, SignedIn }
 import server/verbs { Verbs }
 import /src/method/accuracy { Errors, Trial }
@@ -14,6 +13,7 @@ import /src/model/site { Counter, Mode, Slug }
 import /src/on_record
 import /src/state { database, State }
 import /src/survey { Survey, Year }
+import ./query_names
 
 // A report may screen a whole year of every permanent counter.
 pub const report_limits = http.Options { cpu: 30s }
@@ -24,14 +24,6 @@ pub fn add_routes(edit router: http.Router<Text>) {
     group.read("GET /years/:year/:mode/groups", show_groups)
     group.read("GET /years/:year/:mode/accuracy", show_accuracy)
   })
-}
-
-// Each route under /years calls this, since a misspelt option would silently give another figure.
-pub fn check_query(request: Request, takes: [Str]) {
-  (_, query) = request.target().cut('?')
-  for param in url.parse_query(query else return) {
-    error.check(takes.has(param.name), "the query has a name that this route doesn't take")
-  }
 }
 
 pub fn find_counter(state: State, site_id: Str, mode: Mode) -> Counter {
@@ -48,7 +40,7 @@ fn show_days(
   mode: Mode,
   site_id: Slug,
 ) -> DaysReply {
-  check_query(request, takes: [])
+  query_names.check(request, takes: [])
   database.read(request, state => screened_days(state, year, mode, site_id))
 }
 
@@ -107,7 +99,7 @@ fn GroupReply.of(group: Group) -> GroupReply {
 }
 
 fn show_groups(_: SignedIn<Text>, request: Request, year: Year, mode: Mode) -> GroupsReply {
-  check_query(request, takes: [])
+  query_names.check(request, takes: [])
   database.read(request, state => published_groups(state, year, mode))
 }
 
@@ -144,7 +136,7 @@ fn show_accuracy(
   mode: Mode,
   query: AccuracyQuery,
 ) -> AccuracyReply {
-  check_query(request, takes: ["factors"])
+  query_names.check(request, takes: ["factors"])
   database.read(request, state => {
     profiles = Survey(state, mode, year).network().profiles
     var by_site = List<SiteErrors>(), trials = List<Trial>()

@@ -162,6 +162,6 @@ test "a report refuses a query name that it doesn't take" {
 
     list = "/years/2026/bicycle/estimates"
     expect planner.get("{list}?limit=1&cursor=&factor%5Fyear=2025").status() == 200
-    expect planner.get("/sites?unknown=1").status() == 200
+    expect planner.get("/sites?unknown=1").status() == 400
   })
 }
