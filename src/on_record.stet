@@ -144,6 +144,20 @@ pub spec fn is_reason(
   }
 }
 
+// Whether that year's reports use this date.
+pub spec fn is_usable(state: State, site_id: Str, mode: Mode, year: Year, date: Date) -> Bool {
+  date.year == year
+    and counted(state, site_id, mode, date) is some(day)
+    and is_sound(day, state, site_id, faults_at(state, site_id, mode, year))
+}
+
+// Whether they leave it out as stuck.
+pub spec fn is_stuck(state: State, site_id: Str, mode: Mode, year: Year, date: Date) -> Bool {
+  date.year == year
+    and counted(state, site_id, mode, date) is some(day)
+    and is_reason(:stuck, day, state, site_id, faults_at(state, site_id, mode, year))
+}
+
 pub spec fn is_permanent(state: State, site_id: Str, mode: Mode) -> Bool {
   state.sites.row(site_id) is some(site) and match mode {
     :bicycle => site.bicycle?.kind == :permanent

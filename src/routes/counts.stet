@@ -7,6 +7,7 @@ import server/verbs { Verbs }
 import /src/model/counts { Hours }
 import /src/model/site { Mode, Slug }
 import /src/periods { Periods }
+import /src/removals
 import /src/state { database, day_key }
 import /src/uploads { max_days }
 import ./query_names
@@ -70,7 +71,6 @@ fn list(_: SignedIn<Text>, request: Request, site_id: Slug, mode: Mode, span: Sp
   })
 }
 
-// This is for counts that were posted to the wrong site or day.
 fn delete(
   caller: SignedIn<Text>,
   request: Request,
@@ -80,9 +80,7 @@ fn delete(
 ) -> Response {
   query_names.check(request, takes: [])
   database.write(request, caller, (state, _) => {
-    key = day_key(site_id, mode, date)
-    if not state.days.has(key) { fail error.not_found() }
-    state.days.remove(key)
+    removals.remove(edit state, site_id, mode, date)
     http.empty(204)
   })
 }
