@@ -32,6 +32,7 @@
 15. A poor fit never shows errors. Whether errors are shown changes no average, group or factor.
 16. A source never changes a count on a day that it had no part in.
 17. A refused request changes no count or mark.
+18. Unless I force it, removing a day never makes a stuck day usable.
 
 ## Other rules
 - A day's `posted_by` names those who added or changed one of its counts. Sending an equal count gives
@@ -66,6 +67,8 @@
 - Runs of a number from 1 up are found as if there were no marks. Everything else skips marked days,
   so a closure's zeros never make its neighbors look stuck.
 - Screening looks no more than a week outside the year.
+- A removal is judged by the reasons that days are left out for just then. A marked day isn't left out
+  as `stuck`, so the rest of its run can be removed without force, and it may be usable once unmarked.
 - A day with no counts at all is listed as neither usable nor left out.
 - The weekend is Saturday and Sunday. A public holiday is an ordinary day unless it's marked.
 - A mark covers both modes. One that takes all of a month's Sundays, say, leaves that counter without

@@ -74,7 +74,7 @@ route but `/healthz` answers 400 to a query name that it doesn't take, and chang
 | `POST`, `DELETE /sources/:id/key` | Issues a key in place of the old one, or revokes it. Ten minutes after logging in, issuing needs your `password` |
 | `POST /sites/:id/counts/:mode` | Takes one `direction`'s `counts` from `start`, for up to 366 days. They're hourly, unless `minutes` is 15 or 30. **Send null for a period that wasn't counted** |
 | `GET /sites/:id/counts/:mode?from=&through=` | Shows the hours as they were posted |
-| `DELETE /sites/:id/counts/:mode/:date` | Removes a day's counts |
+| `DELETE /sites/:id/counts/:mode/:date` | Removes a day's counts, in every direction. It takes `force=true` (see below) |
 | `GET`, `POST /marks`, `DELETE /marks/:id` | A mark has a `reason` (`closure` or `festival`), `from`, `through`, and optionally a `note` and a `site`. Without a site it covers the city |
 | `GET /years/:year/:mode/days/:site` | Which counted days are usable, and why the others aren't |
 | `GET /years/:year/:mode/groups` | The groups and their monthly factors, by month and then from Monday to Sunday |
@@ -88,6 +88,11 @@ count. A source may add hours and send equal counts again, but can only change a
 `posted_by` already names it. Otherwise the upload gets 409 `not_your_counts` with the first such
 date, and none of it is saved. **A source can still overwrite any day that it had a part in,** in each
 direction, even if it only added one hour, or a planner has since corrected its counts.
+
+Removing one day of a stuck run can leave the rest too short to be found. So a removal gets 409
+`would_unstick` if another of the counter's days, in any year, is left out as `stuck` and would become
+usable. The message names the first such date. If the day has to go anyway, as when it was posted to
+the wrong site, add `?force=true`. The default is `force=false`, and any other value gets 400.
 
 A source's key outlasts the planner who issued it, so devices keep reporting. Each reply that shows
 a source has that planner's name as `key_issued_by`, even after they're removed. When a planner
@@ -191,6 +196,9 @@ hour on a street that's otherwise nearly empty.
 *Requests*
 - No route but `/healthz` succeeds until the check of its query's names has passed. Nor does one make
   the call by which counts and marks are saved. Which names that check refuses is only tested.
+- A removal that isn't forced never makes a day of that counter usable that was left out as `stuck`,
+  in any year. `would_unstick` is only given if it would have. That the message names the first such
+  date is only tested.
 
 *Which days are used*
 - An estimate, and the report of a site's days, list every stored day of that site, mode and year,

@@ -40,6 +40,8 @@ spec fn searched_dates(year: Year) -> List<Date> {
   first.through(last)
 }
 
+pub spec fn is_searched(date: Date, year: Year) -> Bool { searched_dates(year).has(date) }
+
 pub spec fn ordinary_days(state: State, site_id: Str, mode: Mode, year: Year) -> List<DatedCounts> {
   ordinary_on(searched_dates(year), state, site_id, mode)
 }
@@ -68,6 +70,14 @@ pub spec fn ordinary_repeats(
 
 pub spec fn faults_at(state: State, site_id: Str, mode: Mode, year: Year) -> Faults {
   Faults.of(ordinary_days(state, site_id, mode, year), ordinary_repeats(state, site_id, mode, year))
+}
+
+pub proof fn only_searched_days_matter(a: State, b: State, site_id: Str, mode: Mode, year: Year) {
+  claim if every date in searched_dates(year) {
+    counted(a, site_id, mode, date) == counted(b, site_id, mode, date)
+  } and identical(a.marks, b.marks) {
+    identical(faults_at(a, site_id, mode, year), faults_at(b, site_id, mode, year))
+  }
 }
 
 pub spec fn is_sound(day: DatedCounts, state: State, site_id: Str, found: Faults) -> Bool {

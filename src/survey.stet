@@ -44,6 +44,9 @@ pub fn Survey.new(state: State, mode: Mode, year: Year) -> Survey {
   Survey { state, mode, year, first, last, marks }
 }
 
+// Whether a count on this date could sway the year's screening.
+pub fn Survey.searches(self, date: Date) -> Bool { @first <= date <= @last }
+
 // This looks up each date, since a proof can't tell which dates a walk between two keys covers.
 fn Survey.days_at(self, site_id: Str) -> List<DatedCounts> {
   claim identical(

@@ -71,16 +71,22 @@ fn list(_: SignedIn<Text>, request: Request, site_id: Slug, mode: Mode, span: Sp
   })
 }
 
+// A Bool would also take words such as "yes".
+type TrueOrFalse = Text where it == "true" or it == "false", "must be true or false"
+
+data Forcing is http.Query { force: TrueOrFalse = "false" }
+
 fn delete(
   caller: SignedIn<Text>,
   request: Request,
   site_id: Slug,
   mode: Mode,
   date: Date,
+  forcing: Forcing,
 ) -> Response {
-  query_names.check(request, takes: [])
+  query_names.check(request, takes: ["force"])
   database.write(request, caller, (state, _) => {
-    removals.remove(edit state, site_id, mode, date)
+    removals.remove(edit state, site_id, mode, date, forcing.force == "true")
     http.empty(204)
   })
 }

@@ -60,7 +60,7 @@ test "each route refuses the other routes' query names, and then works without t
       ("DELETE", "/sources/acme/key", "", ""),
       ("POST", counts, upload_json("north", "{monday}T00:00:00Z", "[5]"), ""),
       ("GET", "{counts}?from={monday}&through={monday}", "", "from through"),
-      ("DELETE", "{counts}/{monday}", "", ""),
+      ("DELETE", "{counts}/{monday}", "", "force"),
       ("GET", "/marks", "", paging),
       ("POST", "/marks", festival, ""),
       ("DELETE", "/marks/{mark}", "", ""),
@@ -70,7 +70,7 @@ test "each route refuses the other routes' query names, and then works without t
 
     for (method, path, body, takes) in requests {
       joiner = if path.contains("?") { "&" } else { "?" }
-      for option in ["x", "limit=1", "cursor=", "from=2025-05-05", "factors=daily"] {
+      for option in ["x", "limit=1", "cursor=", "from=2025-05-05", "factors=daily", "force=true"] {
         if takes.words().has(option.cut('=').0) { continue }
         expect planner.call(method, "{path}{joiner}{option}", body).status() == 400
       }
