@@ -45,3 +45,31 @@ test "a street that's near its group keeps its errors, and a measured one is nev
     expect measured.text_at("method") == "measured" and measured.json_at("poor_fit") == "false"
   })
 }
+
+test "a site that's alone in its group has no trials, until it gets company" {
+  with_server(() => {
+    planner = planner_of_town()
+    year = leisure("2025-01-01", "2025-12-31")
+    add_count(planner, "park", "2025-01-01", year, "permanent")
+    add_count(planner, "lw", "2025-06-30", leisure("2025-06-30", "2025-07-06"))
+    alone = estimate_of(planner, "lw")
+    expect alone.int_at("daily_average") == 799 and alone.text_at("group.pattern") == "leisure"
+    expect alone.json_at("poor_fit") == "false" and alone.json_at("errors") == "null"
+
+    path = "/years/2025/bicycle/accuracy"
+    for factors in ["monthly", "daily"] {
+      report = planner.get("{path}?factors={factors}")
+      expect report.json_at("by_site.2") == `{"site":"park","pattern":"leisure","errors":null}`
+      expect report.int_at("overall.trials") == 102
+      expect report.json_at("overall.mean_percent") == "0.0"
+      expect report.json_at("overall.tested_on") == `["a","b"]`
+      expect not report.json_at("by_month").contains("park")
+    }
+
+    add_count(planner, "shore", "2025-01-01", year, "permanent")
+    paired = estimate_of(planner, "lw")
+    expect paired.int_at("errors.trials") == 18 and paired.json_at("errors.bias_percent") == "-0.1"
+    expect paired.json_at("errors.tested_on") == `["park","shore"]`
+    expect planner.get(path).int_at("overall.trials") == 204
+  })
+}
