@@ -22,6 +22,10 @@ pub type Holdout {
   claim every group in @groups {
     every member in group.members { member.sample.site_id != @site.sample.site_id }
   }
+  claim every group in @groups {
+    group.members.size > 0
+      and every member in group.members { member.shape.pattern() == group.pattern }
+  }
 
 pub fn Holdout.new(site: Frozen<Profile>, profiles: [Frozen<Profile>], mode: Mode) -> Holdout {
   others = profiles.filter(other => other.sample.site_id != site.sample.site_id)
@@ -76,6 +80,13 @@ fn Holdout.trial(self, take days: List<UsableDay>, fallbacks: Set<Date> = Set())
   }
 
   claim if result is not none { estimate.choose_group returned _ }
+
+  // Its errors are shown as those of its group, so some other site has to have its pattern.
+  claim if result is not none {
+    any group in @groups {
+      any member in group.members { member.shape.pattern() == @site.shape.pattern() }
+    }
+  }
 
   sample = Sample { site_id: @site.sample.site_id, mode: @site.sample.mode, days }
   group = estimate.choose_group(sample, @groups) catch _ { return none }
