@@ -14,7 +14,8 @@
 3. A bicycle count is never scaled by car patterns, nor a vehicle count by bicycle patterns.
 4. Every estimate names its source counts and factors, and I can work it out again from them.
 5. What a stuck counter reported never gets into an estimate or a factor.
-6. An error is measured on sites that had no part in their trials' factors, daily or monthly.
+6. An error is measured on sites that had no part in their trials' factors, daily or monthly, and never
+   on a site that's alone in its group.
 7. A count that was accepted is never lost or counted twice, and only a planner or a source that's
    assigned to the site can post one.
 8. Adding or removing a mark never changes whether an unmarked day is stuck at a number from 1 up.
@@ -78,7 +79,7 @@
   with traffic on either. Other counts, such as a weekend alone, get 422 `pattern_unknown`.
 - If two groups are equally close, the commuter one is used.
 - A share that's exactly 0.2 from its group's may or may not make a poor fit. A trial counts towards
-  the errors whether its days fit their group or not.
+  the errors whether its days fit their group or not, and a group of one may still scale it.
 - Estimates aren't stored. They follow the counts and marks as they are now, so keep a copy of a
   reply that you publish.
 - With `factor_year`, the errors are that year's too, so they don't include any change in patterns

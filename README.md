@@ -120,7 +120,9 @@ be from anyone.
    days of the week as the count, in the nine weeks around it. `errors` has the mean error
    (`bias_percent`), its mean size (`mean_percent`) and the size that nine in ten stayed within
    (`p90_percent`). It's null if there was nothing to test on. With few sites in `tested_on`, or a
-   street that's much quieter than they are, expect the real error to be larger.
+   street that's much quieter than they are, expect the real error to be larger. A site that's alone in
+   its group has no trials, so that group's estimates have null `errors`. So does the site in the
+   accuracy report's `by_site`, and it has no part in `overall` or `by_month`.
 6. **Fit.** Even the closest group may be nothing like the street. An `expanded` estimate has
    `poor_fit` true if either of its shares is more than 0.2 from its group's. A share that either
    lacks isn't compared. A poor fit keeps its average, which may be far out, and its `errors` is null.
@@ -154,7 +156,7 @@ out, so **days with a daily factor give an average at `factor_year`'s level of t
 monthly factor keep the growth, and an estimate with both kinds of day falls in between.
 
 **Comparing their errors.** Both kinds are tried on the same sites and days, so ask twice, and compare
-`mean_percent` and `p90_percent`. That takes two permanent counters or more.
+`mean_percent` and `p90_percent`. That takes a group of two permanent counters or more.
 
 ```sh
 api '/years/2026/bicycle/accuracy?factors=monthly'       # for the city, see `overall`
@@ -232,7 +234,7 @@ hour on a street that's otherwise nearly empty.
 - An estimate has `poor_fit` exactly when it's `expanded` and one of its shares is over 0.2 from its
   group's. It then has no errors.
 - A site that's held out to measure an error is in none of the groups that its trials' factors come
-  from, monthly or daily.
+  from, monthly or daily. It has no trials unless a site in those groups has its pattern.
 
 These rules hold for any reply that's given. That a good count gets an estimate at all is only tested,
 and the proofs don't rule out a panic, which would fail that request. They take the store's and the

@@ -69,8 +69,8 @@ fn Holdout.factor_on(self, date: Date, group: Group, fallbacks: Set<Date>) -> Fa
 // `percent` is above 0 if the estimate was too high.
 pub data Trial { site_id: Text, date: Date, percent: F64 }
 
-// Returns none if the method would have given no estimate for these days. Those in `fallbacks` take
-// the monthly factor, whoever could lend to them.
+// Returns none if the site is alone in its group, or the method would have given no estimate for
+// these days. Those in `fallbacks` take the monthly factor, whoever could lend to them.
 fn Holdout.trial(self, take days: List<UsableDay>, fallbacks: Set<Date> = Set()) -> Trial? {
   claim if result is some(trial) { trial.site_id == @site.sample.site_id }
   claim before estimate.choose_group(_, candidates) {
@@ -88,6 +88,7 @@ fn Holdout.trial(self, take days: List<UsableDay>, fallbacks: Set<Date> = Set())
     }
   }
 
+  if not @groups.any(group => group.pattern == @site.shape.pattern()) { return none }
   sample = Sample { site_id: @site.sample.site_id, mode: @site.sample.mode, days }
   group = estimate.choose_group(sample, @groups) catch _ { return none }
   average = estimate.average_of(sample.days, date => @factor_on(date, group, fallbacks))

@@ -1,3 +1,4 @@
+import ./screening { Volume }
 import ./town { on, permanent, profile_of, sample, true_average, whole_year }
 
 fn holdout_of(profiles: [Frozen<Profile>]) -> Holdout { Holdout(profiles[0], profiles, :bicycle) }
@@ -8,17 +9,40 @@ test "sites that share a pattern predict each other" {
     == Errors { trials: 51, tested_on: ["lake"], bias_percent: 0, mean_percent: 0, p90_percent: 0 }
 }
 
+// A commuter route's daily totals, with `morning` travelers in the rush for each 100 at midday.
+fn with_morning(site_id: Str, morning: Volume) -> Frozen<Profile> {
+  var counted = sample(site_id, :commuter, 1000, whole_year())
+  for edit day in counted.days { (day.morning, day.midday) = (morning, 100) }
+  profile_of(counted)
+}
+
 test "a site is never tested against its own factors" {
   lake = permanent("lake", :leisure, 1000)
   expect Errors.of(holdout_of([lake]).weekly_trials()) is none
 
   // By its own factors there would be no error. A winter week has five days of 1 unit and two of 3,
-  // where a commuter's has five of 2 and two of 1.
-  first_week = holdout_of([lake, permanent("bridge", :commuter, 5)]).weekly_trials()[0]
+  // where a commuter's has five of 2 and two of 1. The pier's quiet mornings put it in the lake's
+  // group, and the trial counts although it's a poor fit.
+  first_week = holdout_of([lake, with_morning("pier", 30)]).weekly_trials()[0]
   estimated = (5.0 * 1.0 / 2.0 + 2.0 * 3.0 / 1.0) / 7.0 * true_average(:commuter, 1000)
   expect first_week.date == on(1, 5)
   expect (first_week.percent - (estimated / true_average(:leisure, 1000) - 1.0) * 100.0).abs()
     < 0.01
+}
+
+test "a site that's alone in its group has no trials, but may still scale another site's" {
+  profiles = [
+    with_morning("bridge", 100),
+    with_morning("pier", 30),
+    permanent("lake", :leisure, 40),
+  ]
+  held = holdouts(profiles, :bicycle, each(Basis.all))
+  expect held[0].weekly_trials().is_empty()
+  expect held[0].trials_like(sample("elm", :commuter, 1, [on(7, 6)])).is_empty()
+
+  // The pier is grouped with the lake, but it's nearer to the bridge, whose factors suit it.
+  expect Errors.of(held[1].weekly_trials())
+    == Errors { trials: 51, tested_on: ["pier"], bias_percent: 0, mean_percent: 0, p90_percent: 0 }
 }
 
 // The town's traffic, with `percent` of it in the first full week of January.

@@ -192,12 +192,12 @@ test "an estimate's errors come from its group's sites, and are null until there
     expect shown.json_at("errors.tested_on") == `["lake","park"]`
     expect shown.int_at("errors.trials") == 18 and shown.json_at("errors.mean_percent") == "0.0"
 
-    // The bridge has no other commuter site to borrow from, so it does badly.
+    // The bridge has no other commuter site to borrow from, so it has no trials.
     measured = planner.get("/years/2026/bicycle/accuracy")
-    expect measured.int_at("overall.trials") == 3 * 51
-      and measured.int_at("by_month.1.trials") == 3 * 4
+    expect measured.int_at("overall.trials") == 2 * 51
+      and measured.int_at("by_month.1.trials") == 2 * 4
     expect measured.json_at("by_site.1.errors.p90_percent") == "0.0"
-    expect measured.json_at("by_site.0.errors.p90_percent").to_float() is some(p90) and p90 > 50.0
+    expect measured.json_at("by_site.0.errors") == "null"
   })
 }
 
