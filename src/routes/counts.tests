@@ -67,6 +67,17 @@ test "a bad upload saves nothing" {
   })
 }
 
+test "a count that's out of range is told the true limits" {
+  with_server(() => {
+    planner = planner_with_site()
+    for count in [-1, 100_001, 4_294_967_296] {
+      refused = send(planner, late_evening, "[1,{count}]")
+      expect refused.status() == 400
+      expect refused.text_at("message") == "counts[1]: must be 0 to 100000"
+    }
+  })
+}
+
 test "a counter's directions and time zone are fixed while it has counts" {
   with_server(() => {
     planner = planner_with_site()
