@@ -22,3 +22,15 @@ test "an hour's numbers can't add up to over 100,000, even if some are missing" 
   expect hours_of(30, [50_000, 50_001]) fails error.Error { status: 400, .. }
   expect hours_of(15, [50_000, none, 50_001]) fails error.Error { status: 400, .. }
 }
+
+test "any number is read if it's 0 to 100,000, and otherwise told of no other limit" (count: i128) {
+  body = `{"direction":"north","start":"2025-05-05T00:00:00Z","counts":[N]}`.replace("N", "{count}")
+  _ = json.decode<Periods>(body) catch refusal {
+    expect not 0 <= count <= 100_000
+    limits = "{refusal}".words().filter_map(word => word.to_float())
+    expect limits.all(limit => limit == 0.0 or limit == 100_000.0)
+    return
+  }
+
+  expect 0 <= count <= 100_000
+}
