@@ -7,22 +7,25 @@ import ./uploads { Hour, Upload, max_hours }
 
 pub type Minutes = Int where it == 15 or it == 30 or it == 60, "must be 15, 30 or 60"
 
+// A Count is a u32, so reading -1 as one would tell the sender a u32's limits.
+pub type SentCount = Int where 0 <= it <= 100_000
+
 // An upload as it's posted: consecutive periods from `start`, with null for any that wasn't
 // counted.
 pub data Periods is Json {
   direction: Slug,
   start: Moment,
   minutes: Minutes = 60,
-  counts: List<Count?>,
+  counts: List<SentCount?>,
 }
 
 pub fn Periods.per_hour(self) -> Int { 60 / @minutes }
 
 // A period past the end of the upload wasn't counted either.
-spec fn Periods.at(self, index: Int) -> Count? { try @counts.get(index) }
+spec fn Periods.at(self, index: Int) -> SentCount? { try @counts.get(index) }
 
 // Each period of the hour that's this many hours after `start`.
-spec fn Periods.parts(self, hour: Int) -> [Count?] {
+spec fn Periods.parts(self, hour: Int) -> [SentCount?] {
   match @minutes {
     15 => [@at(4 * hour), @at(4 * hour + 1), @at(4 * hour + 2), @at(4 * hour + 3)]
     30 => [@at(2 * hour), @at(2 * hour + 1)]
@@ -30,9 +33,9 @@ spec fn Periods.parts(self, hour: Int) -> [Count?] {
   }
 }
 
-spec fn total(parts: [Count?]) -> Int { parts.sum(part => Int(part else 0)) }
+spec fn total(parts: [SentCount?]) -> Int { parts.sum(part => part else 0) }
 
-spec fn is_made_of(hour: Hour, parts: [Count?]) -> Bool {
+spec fn is_made_of(hour: Hour, parts: [SentCount?]) -> Bool {
   missing = parts.count(part => part is none)
   match hour {
     :counted(count) => missing == 0 and count == total(parts)
@@ -72,7 +75,7 @@ pub fn Periods.by_hour(self) -> Upload {
 
     first = index * per_hour
     sent = @counts[first..].first_items(per_hour)
-    prove @parts(index) == sent + List<Count?>.filled(per_hour - sent.size, none) by {
+    prove @parts(index) == sent + List<SentCount?>.filled(per_hour - sent.size, none) by {
       cases @minutes
     }
 
@@ -98,8 +101,8 @@ pub proof fn period_makes_no_difference(a: Periods, b: Periods, hour: Size) {
 }
 
 // Returns none if the sum is too large. `sent` is short if the upload ends within this hour.
-fn add_up(sent: [Count?], per_hour: Int) -> Hour? {
-  sum = try Count.of(sent.sum(count => Int(count else 0)))
+fn add_up(sent: [SentCount?], per_hour: Int) -> Hour? {
+  sum = try Count.of(sent.sum(count => count else 0))
   counted = sent.count(count => count is not none)
   if counted == per_hour { :counted(sum) } else if counted == 0 { :uncounted } else { :incomplete }
 }

@@ -1,8 +1,8 @@
-fn periods(minutes: Minutes, sent: [Count?]) -> Periods {
+fn periods(minutes: Minutes, sent: [SentCount?]) -> Periods {
   Periods { direction: "north", start: Moment.epoch(), minutes, counts: sent }
 }
 
-fn hours_of(minutes: Minutes, sent: List<Count?>) -> List<Hour> {
+fn hours_of(minutes: Minutes, sent: List<SentCount?>) -> List<Hour> {
   periods(minutes, sent).by_hour().hours
 }
 
