@@ -1,11 +1,5 @@
 # Notes
 
-## Open question
-- What should become of an hour with only some of its quarters or halves, because one is null or the
-  upload ends partway through it? The sum of what was sent would treat the rest as an empty street,
-  against rule 1. So for now that hour isn't accepted, and the upload's whole hours are. The other
-  safe choice is to refuse the whole upload.
-
 ## Rules that must always hold
 1. A missing hour is never treated as an empty street, and nor is a missing part of one.
 2. The traffic of a day that a planner marked as a closure or a festival never gets into a factor or
@@ -43,9 +37,9 @@
   site's clock, in 1970 or later, and is over. A device's clock may be five minutes fast.
 - `minutes` is 15, 30 or 60, and anything else gets 400, even null. An hour's count is the sum of its
   periods, which aren't kept. The limit of 100,000 applies to each number and to each hour's sum.
-- An hour with only some of its periods is `incomplete`. Like a null, it stores nothing and erases
-  nothing, and parts from separate uploads are never joined. Like a count, it has to start on the
-  site's clock, be over, and add up to 100,000 at most.
+- An hour with only some of its periods is `incomplete`, and the upload's whole hours are still
+  saved. Like a null, it stores nothing and erases nothing, and parts from separate uploads are never
+  joined. Like a count, it has to start on the site's clock, be over, and add up to 100,000 at most.
 - An upload covers up to 366 days. Its body may be 256 KiB by the hour, 512 KiB by the half hour or
   1 MiB by the quarter hour, and a larger one gets 413.
 - A day runs from midnight to midnight in the site's time zone, so it may have 23 or 25 hours. On

@@ -263,6 +263,7 @@ directions and time zone.
   reply as JSON. That includes which query names and values are refused.
 - Signing in, the other reasons to refuse an upload, the numbers in its reply, and that an accepted
   one survives a crash.
+- That a refused upload or removal changes nothing, which relies on the store to undo it.
 - That whole estimates come out the same for periods of each length.
 
 The tests use a made-up town whose true averages are known, and compare the stuck rules and a noisy
