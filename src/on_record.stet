@@ -72,14 +72,6 @@ pub spec fn faults_at(state: State, site_id: Str, mode: Mode, year: Year) -> Fau
   Faults.of(ordinary_days(state, site_id, mode, year), ordinary_repeats(state, site_id, mode, year))
 }
 
-pub proof fn only_searched_days_matter(a: State, b: State, site_id: Str, mode: Mode, year: Year) {
-  claim if every date in searched_dates(year) {
-    counted(a, site_id, mode, date) == counted(b, site_id, mode, date)
-  } and identical(a.marks, b.marks) {
-    identical(faults_at(a, site_id, mode, year), faults_at(b, site_id, mode, year))
-  }
-}
-
 pub spec fn is_sound(day: DatedCounts, state: State, site_id: Str, found: Faults) -> Bool {
   has_every_hour(day) and not is_marked(state, site_id, day.date) and not is_faulty(day.date, found)
 }

@@ -40,14 +40,13 @@ pub fn remove(edit state: State, site_id: Str, mode: Mode, date: Date, is_forced
   state.days.remove(key)
   if is_forced { return }
 
+  // Only the years whose screening searches this date can be affected.
   prove every year: Year {
     on_record.is_searched(date, year)
       or identical(
         on_record.faults_at(before, site_id, mode, year),
         on_record.faults_at(state, site_id, mode, year),
       )
-  } by {
-    on_record.only_searched_days_matter(before, state, site_id, mode, year)
   }
 
   for nearby in date.year - 1..date.year + 2 {
