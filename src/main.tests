@@ -97,6 +97,7 @@ fn set_up_team(name: Str) -> Customer {
   _ = planner.post("/marks", `{"reason":"festival","from":"2026-05-09","through":"2026-05-09"}`)
   _ = planner.get("/sites/{name}-street/counts/bicycle?from=2026-05-04&through=2026-05-10")
   _ = planner.delete("/sites/{name}-street/counts/bicycle/2026-05-10")
+  _ = planner.delete("/sites/{name}-street/counts/bicycle/2026-05-08?force=true")
 
   for report in ["days/{name}-street", "groups", "accuracy", "estimates", "factors/2026-05-04"] {
     expect planner.get("/years/2026/bicycle/{report}").status() == 200
