@@ -4,44 +4,36 @@
 1. A missing hour is never treated as an empty street, and nor is a missing part of one.
 2. The traffic of a day that a planner marked as a closure or a festival never gets into a factor or
    an average. Its counts matter in just one way: they may show that a counter was stuck at a number
-   from 1 up.
+   from 1 up. Adding or removing a mark never changes whether an unmarked day is stuck in that way.
 3. A bicycle count is never scaled by car patterns, nor a vehicle count by bicycle patterns.
-4. Every estimate names its source counts and factors, and I can work it out again from them.
-5. What a stuck counter reported never gets into an estimate or a factor.
+4. Every estimate names its source counts and factors, and each of its days says truly how it was
+   scaled. A planner can work the estimate out again from those, and a daily factor from its lenders.
+5. A day that the screening finds to be stuck, spiked or incomplete never gets into an average or a
+   factor, as a zero or otherwise, and a spike that it finds never decides whether zeros are real. A
+   daily factor comes only from other sites' usable days, on that very date and in that mode. This
+   rule covers only what the screening finds, and README.md lists the faults that it misses.
 6. An error is measured on sites that had no part in their trials' factors, daily or monthly, and never
    on a site that's alone in its group.
-7. A count that was accepted is never lost or counted twice, and only a planner or a source that's
-   assigned to the site can post one.
-8. Adding or removing a mark never changes whether an unmarked day is stuck at a number from 1 up.
-9. A spike never gets into a factor or an average, and never decides whether zeros are real.
-10. A source's `key_issued_by` is the planner who issued its present key. It's null if there's no key,
+7. A poor fit never shows errors. Whether errors are shown changes no average, group or factor.
+8. A count that was accepted is never lost or counted twice. Only a planner or a source that's assigned
+   to the site can post one, and a source never changes a count on a day that it had no part in.
+9. The same traffic gives the same stored hours and the same estimates, whether it's posted by the
+   hour, the half hour or the quarter hour.
+10. Unless it's forced, removing a day never makes a stuck day usable.
+11. A refused request changes no count or mark.
+12. A source's `key_issued_by` is the planner who issued its present key. It's null if there's no key,
     or if the key is from before issuers were stored.
-11. A daily factor comes only from other sites' usable days, on that very date and in that mode. A
-    lender's marked, stuck, spiked or incomplete day never gets into it, as a zero or otherwise.
-12. Every day of an estimate says truly how it was scaled, and I can work a daily factor out again
-    from its lenders.
-13. The same traffic gives the same stored hours and the same estimates, whether it's posted by the
-    hour, the half hour or the quarter hour.
-14. An upload without `minutes` is hourly, and the rules for shorter periods make no difference to
-    whether it's accepted, or to what's stored.
-15. A poor fit never shows errors. Whether errors are shown changes no average, group or factor.
-16. A source never changes a count on a day that it had no part in.
-17. A refused request changes no count or mark.
-18. Unless I force it, removing a day never makes a stuck day usable.
 
 ## Other rules
 - A day's `posted_by` names those who added or changed one of its counts. Sending an equal count gives
-  a source no part in the day. A null erases nothing.
-- An upload only gets `not_your_counts` if there's no other reason to refuse it.
-- An upload is saved whole or not at all. Each count is 0 to 100,000, for an hour that starts on the
-  site's clock, in 1970 or later, and is over. A device's clock may be five minutes fast.
-- `minutes` is 15, 30 or 60, and anything else gets 400, even null. An hour's count is the sum of its
-  periods, which aren't kept. The limit of 100,000 applies to each number and to each hour's sum.
-- An hour with only some of its periods is `incomplete`, and the upload's whole hours are still
-  saved. Like a null, it stores nothing and erases nothing, and parts from separate uploads are never
-  joined. Like a count, it has to start on the site's clock, be over, and add up to 100,000 at most.
-- An upload covers up to 366 days. Its body may be 256 KiB by the hour, 512 KiB by the half hour or
-  1 MiB by the quarter hour, and a larger one gets 413.
+  a source no part in the day.
+- An upload is saved whole or not at all. It only gets `not_your_counts` if there's no other reason to
+  refuse it.
+- Each hour that's sent, even an `incomplete` one, has to start on the site's clock, be in 1970 or
+  later, be over, and add up to 100,000 at most. A device's clock may be five minutes fast.
+- A `minutes` that's null gets 400, like any value but 15, 30 and 60.
+- An upload's body may be 256 KiB by the hour, 512 KiB by the half hour or 1 MiB by the quarter hour,
+  and a larger one gets 413.
 - A day runs from midnight to midnight in the site's time zone, so it may have 23 or 25 hours. On
   those days, times of day are taken as hours since midnight. A day on which the clocks change by
   part of an hour can't be posted.
@@ -71,7 +63,6 @@
 - A site has one estimate for each mode and calendar year, from all of its usable days in that year.
   It needs traffic on a weekday at 07:00–09:00 or 11:00–13:00, or else a weekday and a weekend day
   with traffic on either. Other counts, such as a weekend alone, get 422 `pattern_unknown`.
-- If two groups are equally close, the commuter one is used.
 - A share that's exactly 0.2 from its group's may or may not make a poor fit. A trial counts towards
   the errors whether its days fit their group or not, and a group of one may still scale it.
 - Estimates aren't stored. They follow the counts and marks as they are now, so keep a copy of a
@@ -84,9 +75,7 @@
 - The route for a date's factors leaves no site out, so for such a counter, take it out of the
   `lenders` to work its factor out again.
 - A lender's date is the one in its own time zone.
-- A route refuses a query name that it doesn't take, even one with no value. An empty `factors=` gets
-  400 too.
+- A query name with no value is refused like any other stray one. An empty `factors=` gets 400 too.
 - A counter's `kind` applies to all of its years, so making a permanent one `short` takes it out of
   the earlier years' factors too.
-- Sites and sources can't be removed. A source's key works until it's revoked or replaced, even if
-  the planner who issued it is removed.
+- Sites and sources can't be removed.
