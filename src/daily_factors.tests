@@ -162,9 +162,7 @@ test "only planners see a date's factors, and only under its own year" {
       expect planner.get("/years/2025/bicycle/factors/{path}").status() == 404
     }
 
-    for query in ["factors=daily", "factoryear=2025", "factor_year=soon"] {
-      expect planner.get("{wet_day}?{query}").status() == 400
-    }
+    expect planner.get("{wet_day}?factor_year=soon").status() == 400
   })
 }
 
@@ -179,7 +177,6 @@ test "the accuracy report has the same trials with daily factors, and smaller er
     expect daily.json_at("overall.mean_percent") == "0.0"
     for query in [
       "factors=weekly", "factors=", "factors", "factors=Daily", "factors=daily&factors=weekly",
-      "factors=daily&factor_year=2025",
     ] {
       expect planner.get("{path}?{query}").status() == 400
     }

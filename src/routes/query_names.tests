@@ -35,7 +35,7 @@ test "an option that belongs in the body, or doesn't exist, changes no count or 
   })
 }
 
-// routes/years.tests has the routes under /years.
+// The next test has the reports, which are the routes under /years.
 test "each route refuses the other routes' query names, and then works without them" {
   with_server(() => {
     var planner = admin()
@@ -79,5 +79,38 @@ test "each route refuses the other routes' query names, and then works without t
       expect reply.status() < 300
       if path == "/me/password" { planner = scenarios.as_user("admin").with_login(reply) }
     }
+  })
+}
+
+test "a report refuses a query name that it doesn't take" {
+  with_server(() => {
+    planner = admin()
+    add_street(planner, "elm", "short")
+    for report in [
+      "days/elm", "groups", "accuracy", "estimates", "estimates/elm", "factors/2026-05-06",
+    ] {
+      path = "/years/2026/bicycle/{report}"
+      expect planner.get("{path}?").status() == planner.get(path).status()
+      for query in ["factor=daily", "factoryear=2025", "daily", "factor_year=2025&Limit=1"] {
+        expect planner.get("{path}?{query}").status() == 400
+        expect anonymous().get("{path}?{query}").status() == 401
+      }
+    }
+
+    for other_routes_option in [
+      "days/elm?factor_year=2025",
+      "groups?factor_year=2025",
+      "groups?factors=daily",
+      "accuracy?factor_year=2025",
+      "accuracy?factors=daily&factor_year=2025",
+      "estimates/elm?limit=1",
+      "factors/2026-05-06?factors=daily",
+    ] {
+      expect planner.get("/years/2026/bicycle/{other_routes_option}").status() == 400
+    }
+
+    list = "/years/2026/bicycle/estimates"
+    expect planner.get("{list}?limit=1&cursor=&factor%5Fyear=2025").status() == 200
+    expect planner.get("/sites?unknown=1").status() == 400
   })
 }

@@ -136,32 +136,3 @@ test "a wild hour at a permanent counter changes neither the factors nor its own
     expect stored.int_at("days.0.hours.north.2") == 9999
   })
 }
-
-test "a report refuses a query name that it doesn't take" {
-  with_server(() => {
-    planner = admin()
-    add_street(planner, "elm", "short")
-    for report in ["days/elm", "groups", "accuracy", "estimates", "estimates/elm"] {
-      path = "/years/2026/bicycle/{report}"
-      expect planner.get("{path}?").status() == planner.get(path).status()
-      for query in ["factor=daily", "factoryear=2025", "daily", "factor_year=2025&Limit=1"] {
-        expect planner.get("{path}?{query}").status() == 400
-        expect scenarios.anonymous().get("{path}?{query}").status() == 401
-      }
-    }
-
-    for other_routes_option in [
-      "days/elm?factor_year=2025",
-      "groups?factor_year=2025",
-      "groups?factors=daily",
-      "accuracy?factor_year=2025",
-      "estimates/elm?limit=1",
-    ] {
-      expect planner.get("/years/2026/bicycle/{other_routes_option}").status() == 400
-    }
-
-    list = "/years/2026/bicycle/estimates"
-    expect planner.get("{list}?limit=1&cursor=&factor%5Fyear=2025").status() == 200
-    expect planner.get("/sites?unknown=1").status() == 400
-  })
-}
