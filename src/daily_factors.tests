@@ -3,7 +3,7 @@ import json
 import time { Date }
 import server/scenarios { Reply, TestClient }
 import ./model/site { Mode }
-import ./scenes { add_source, add_street, admin, upload_json, with_server }
+import ./scenes { add_source, add_street, admin, mark, upload_json, with_server }
 
 with scenarios
 
@@ -19,12 +19,6 @@ fn post(planner: TestClient, id: Str, from: Str, hours: [Int], mode: Mode = :bic
 
 fn days_at(level: Int, days: Size) -> List<Int> {
   List.filled_by(days * 24, hour => level + hour % 2)
-}
-
-fn mark(planner: TestClient, id: Str, day: Str) {
-  body =
-    json.object().put("reason", "festival").put("from", day).put("through", day).put("site", id)
-  expect planner.post("/marks", body.finish()).status() == 201
 }
 
 // The permanent counters a and b average 252 and 492. The short count s had the wet day.
@@ -112,7 +106,7 @@ type Spoiler = festival | spike | stuck | missing_hour
 
 fn spoil_wet_day_at_b(planner: TestClient, spoiler: Spoiler) {
   match spoiler {
-    :festival => mark(planner, "b", "2025-05-06")
+    :festival => { _ = mark(planner, "festival", "2025-05-06", "b") }
     :spike => post(planner, "b", "2025-05-06", [10, 11, 9999])
     :stuck => post(planner, "b", "2025-05-06", [7, 7, 7, 7, 7, 7])
     :missing_hour => {
@@ -214,7 +208,7 @@ test "a wet day makes a street look quiet by monthly factors, and not by daily o
 test "a day with no lenders falls back to the monthly factor" {
   with_server(() => {
     planner = planner_of_town()
-    for id in ["a", "b"] { mark(planner, id, "2025-05-06") }
+    for id in ["a", "b"] { _ = mark(planner, "festival", "2025-05-06", id) }
     estimate = planner.get(daily_s)
     expect estimate.int_at("daily_average") == 233
     expect scaling(estimate)[..2] == [`"daily" 1.001761 []`, `"monthly" 0.863091 ["a","b"]`]
@@ -248,7 +242,7 @@ test "lenders need 20 travelers in all, and aren't absent if they have fewer" {
     planner = planner_of_town()
     report_in_2026(planner)
     add_count_in_2026(planner)
-    mark(planner, "b", "2026-05-05")
+    _ = mark(planner, "festival", "2026-05-05", "b")
     post(planner, "a", "2026-05-05", List.filled_by(24, hour => if hour % 6 == 5 { 0 } else { 1 }))
     expect scaling(planner.get(daily_t))[1] == `"daily" 12.600000 ["b"]`
 

@@ -1,8 +1,7 @@
 // What a planner is told about a week's count in which the counter went wrong.
 import json
 import server/scenarios { TestClient }
-import ./method/town { on }
-import ./scenes { add_street, admin, upload_json, with_server }
+import ./scenes { add_street, admin, mark, upload_json, with_server }
 
 with scenarios
 
@@ -30,14 +29,6 @@ fn planner_with(week: [Int]) -> TestClient {
   planner
 }
 
-// Returns the mark's id.
-fn mark(planner: TestClient, reason: Str, day: Int) -> Text {
-  date = "{on(5, day)}"
-  body =
-    json.object().put("reason", reason).put("from", date).put("through", date).put("site", "elm")
-  planner.post("/marks", body.finish()).text_at("id")
-}
-
 // The estimate, then each usable day that isn't at 252, and then each day that's left out.
 fn outcome(planner: TestClient) -> Text {
   reply = planner.get("/years/2026/bicycle/estimates/elm")
@@ -57,7 +48,7 @@ fn outcome(planner: TestClient) -> Text {
 test "marking the day on which a counter came unstuck doesn't let the evening before in" {
   with_server(() => {
     planner = planner_with(changed(steady(7), 6, 19, [150; 20]))
-    id = mark(planner, "festival", 7)
+    id = mark(planner, "festival", "2026-05-07", "elm")
     expect outcome(planner) == "252 6:stuck 7:festival"
     expect planner.delete("/marks/{id}").status() == 204
     expect outcome(planner) == "252 6:stuck 7:stuck"
@@ -69,7 +60,7 @@ test "a run that begins on a marked day spoils the next one, if it's long enough
     each((19, 6, "252 7:festival 8:stuck"), (20, 5, "275 8:392 7:festival"))
   with_server(() => {
     planner = planner_with(changed(steady(7), 7, from, List.filled(length, 150)))
-    _ = mark(planner, "festival", 7)
+    _ = mark(planner, "festival", "2026-05-07", "elm")
     expect outcome(planner) == expected
   })
 }
@@ -77,7 +68,7 @@ test "a run that begins on a marked day spoils the next one, if it's long enough
 test "the empty hours on either side of a closure are real" {
   with_server(() => {
     planner = planner_with(changed(steady(7), 6, 22, [0; 28]))
-    _ = mark(planner, "closure", 7)
+    _ = mark(planner, "closure", "2026-05-07", "elm")
     expect outcome(planner) == "245 6:231 8:231 7:closure"
   })
 }

@@ -4,7 +4,9 @@ import server/access_test { Customer }
 import server/request_search
 import server/scenarios { anonymous }
 import ./method/town { on }
-import ./scenes { add_source, add_street, post_traffic, admin, log_in, site_json, with_server }
+import ./scenes {
+  add_source, add_street, admin, log_in, mark, post_traffic, site_json, with_server,
+}
 
 // A planner, a site with a week's count and a mark, and the contractor who counted it.
 fn set_up_team(name: Str) -> Customer {
@@ -22,7 +24,7 @@ fn set_up_team(name: Str) -> Customer {
   add_street(planner, "{name}-street", "short")
   source = add_source(planner, "{name}-counts", "{name}-street")
   post_traffic(source, "{name}-street", :commuter, 2, on(5, 4).through(on(5, 10)))
-  _ = planner.post("/marks", `{"reason":"festival","from":"2026-05-09","through":"2026-05-09"}`)
+  _ = mark(planner, "festival", "2026-05-09")
   _ = planner.get("/sites/{name}-street/counts/bicycle?from=2026-05-04&through=2026-05-10")
   _ = planner.delete("/sites/{name}-street/counts/bicycle/2026-05-10")
   _ = planner.delete("/sites/{name}-street/counts/bicycle/2026-05-08?force=true")

@@ -1,7 +1,7 @@
 // Which stored counts a source may change.
 import tasks
 import server/scenarios { Reply, TestClient }
-import ./scenes { add_source, add_street, admin, site_json, upload_json, with_server }
+import ./scenes { add_source, add_street, add_two_way_street, admin, upload_json, with_server }
 import ./steady_town { estimate_of, monday, planner_of_town, send, steady, stored }
 
 with scenarios
@@ -60,7 +60,7 @@ test "a source can't change a 0 from a source with a similar name" {
 test "a part in a day covers its other direction, and not the other mode" {
   with_server(() => {
     planner = admin()
-    _ = planner.put("/sites/s", site_json("short"))
+    add_two_way_street(planner, "s")
     acme = add_source(planner, "acme", "s")
     _ = send(planner, "s", monday, [5])
     southbound = upload_json("south", "{monday}T00:00:00Z", "[3]")

@@ -3,7 +3,7 @@ import json
 import random
 import tasks
 import server/scenarios { Reply, TestClient }
-import ./scenes { add_source, add_street, admin, site_json, with_server }
+import ./scenes { add_source, add_street, admin, with_server }
 
 with scenarios
 
@@ -135,8 +135,7 @@ test "a day that lacks one quarter isn't usable" {
 test "quarters follow the site's clock" {
   with_server(() => {
     planner = admin()
-    oslo = site_json("short").replace(`,"south"`, "")
-    _ = planner.put("/sites/s", oslo)
+    add_street(planner, "s", "short", "Europe/Oslo")
     rising = List.filled_by(100, index => some(index + 1))
     expect send(planner, "2025-10-26T00:00:00+02:00", rising).int_at("added") == 25
     expect stored(planner).json_at("days.0.hours.north")
@@ -144,7 +143,7 @@ test "quarters follow the site's clock" {
     expect days(planner).json_at("usable") == `[{"date":"2025-10-26","count":5050}]`
 
     id = "kolkata"
-    _ = planner.put("/sites/{id}", oslo.replace("Europe/Oslo", "Asia/Kolkata"))
+    add_street(planner, id, "short", "Asia/Kolkata")
     expect send(planner, "2025-05-05T00:00:00+05:30", [1, 2, 3, 4], 15, id).int_at("added") == 1
     expect stored(planner, id).int_at("days.0.hours.north.0") == 10
     for refused in [

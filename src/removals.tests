@@ -1,7 +1,7 @@
 // Removing a day that's part of a stuck run.
 import tasks
 import server/scenarios { Reply, TestClient }
-import ./scenes { admin, with_server }
+import ./scenes { admin, mark, with_server }
 import ./steady_town {
   add_count, changed, estimate_of, monday, planner_of_town, send, steady, stored,
 }
@@ -85,8 +85,7 @@ test "a marked day can keep a run out, but isn't itself left out as stuck" with 
   with_server(() => {
     planner = admin()
     add_count(planner, "r", monday, stuck_week())
-    mark = `{"reason":"closure","from":"DAY","through":"DAY"}`.replace("DAY", marked)
-    expect planner.post("/marks", mark).status() == 201
+    _ = mark(planner, "closure", marked)
     expect delete(planner, "r", "2025-05-08").status() == status
   })
 }

@@ -18,13 +18,44 @@ pub fn log_in(name: Str) -> TestClient {
 
 pub fn admin() -> TestClient { log_in("admin") }
 
-// A site in Oslo where both modes are counted northbound and southbound.
-pub fn site_json(kind: Str) -> Text {
-  counter = `{"kind":"KIND","directions":["north","south"]}`.replace("KIND", kind)
-  `{"name":"A street","time_zone":"Europe/Oslo","bicycle":BOTH,"vehicle":BOTH}`.replace(
-    "BOTH",
-    counter,
-  )
+// Adds a planner that `log_in` can sign in as, and returns their id.
+pub fn add_planner(boss: TestClient, name: Str) -> Text {
+  account = json.object().put("name", name).put("password", "{name} password")
+  boss.post("/planners", account.finish()).text_at("id")
+}
+
+// Each of `modes` gets a counter of this kind.
+pub fn site_json(
+  kind: Str,
+  time_zone: Str = "Europe/Oslo",
+  directions: List<Text> = ["north", "south"],
+  modes: List<Mode> = [:bicycle, :vehicle],
+) -> Text {
+  var site = json.object().put("name", "A street").put("time_zone", time_zone)
+  for mode in modes {
+    site = site.object(mode.name, json.object().put("kind", kind).put("directions", directions))
+  }
+
+  site.finish()
+}
+
+// Adds a site for short counts of both modes, northbound and southbound.
+pub fn add_two_way_street(planner: TestClient, id: Str, time_zone: Str = "Europe/Oslo") {
+  expect planner.put("/sites/{id}", site_json("short", time_zone)).status() == 201
+}
+
+// Adds a northbound street that counts both modes. By default, its clocks never change.
+pub fn add_street(planner: TestClient, id: Str, kind: Str, time_zone: Str = "UTC") {
+  expect planner.put("/sites/{id}", site_json(kind, time_zone, ["north"])).status() == 201
+}
+
+// Marks one day at a site or, without one, in the whole city. Returns the mark's id.
+pub fn mark(planner: TestClient, reason: Str, day: Str, site_id: Str? = none) -> Text {
+  var body = json.object().put("reason", reason).put("from", day).put("through", day)
+  if site_id is some(id) { body = body.put("site", id) }
+  added = planner.post("/marks", body.finish())
+  expect added.status() == 201
+  added.text_at("id")
 }
 
 // `counts` is a JSON list.
@@ -37,12 +68,6 @@ pub fn add_source(planner: TestClient, id: Str, site_id: Str) -> TestClient {
   _ = planner.put("/sources/{id}", "\{\"sites\":[\"{site_id}\"]}")
   key = planner.post("/sources/{id}/key", "\{}").text_at("key")
   as_user(id).with_header("authorization", "Bearer {key}")
-}
-
-// Adds a one-way street in a zone whose clocks never change.
-pub fn add_street(planner: TestClient, id: Str, kind: Str) {
-  site = site_json(kind).replace(`,"south"`, "").replace("Europe/Oslo", "UTC")
-  expect planner.put("/sites/{id}", site).status() == 201
 }
 
 // Posts the made-up town's traffic for consecutive dates. Every other hour has one traveler more,

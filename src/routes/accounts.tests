@@ -1,12 +1,12 @@
 import server/scenarios { anonymous }
-import /src/scenes { admin, site_json, with_server }
+import /src/scenes { add_planner, admin, site_json, with_server }
 
 with scenarios
 
 test "only the administrator adds and removes planners, and a removed one is signed out" {
   with_server(() => {
     boss = admin()
-    id = boss.post("/planners", `{"name":"ann","password":"ann password"}`).text_at("id")
+    id = add_planner(boss, "ann")
     ann = scenes.log_in("ann")
     expect ann.put("/sites/elm", site_json("short")).status() == 201
     expect ann.get("/planners").int_at("planners.size") == 2

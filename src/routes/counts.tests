@@ -1,6 +1,6 @@
 import tasks
 import server/scenarios { Reply, TestClient }
-import /src/scenes { admin, site_json, upload_json, with_server }
+import /src/scenes { add_two_way_street, admin, site_json, upload_json, with_server }
 
 with scenarios
 
@@ -10,7 +10,7 @@ const late_evening = "2026-05-04T22:00:00+02:00"
 
 fn planner_with_site() -> TestClient {
   planner = admin()
-  expect planner.put("/sites/elm", site_json("short")).status() == 201
+  add_two_way_street(planner, "elm")
   planner
 }
 
@@ -82,10 +82,9 @@ test "a counter's directions and time zone are fixed while it has counts" {
   with_server(() => {
     planner = planner_with_site()
     _ = send(planner, late_evening, "[7]")
-    site = site_json("short")
-    swapped = site.replace(`"north","south"`, `"south","north"`)
+    swapped = site_json("short", directions: ["south", "north"])
     expect planner.put("/sites/elm", swapped).status() == 409
-    expect planner.put("/sites/elm", site.replace("Oslo", "London")).status() == 409
+    expect planner.put("/sites/elm", site_json("short", "Europe/London")).status() == 409
     expect planner.put("/sites/elm", site_json("permanent")).status() == 200
 
     expect planner.delete("{bicycles}/2026-05-05").status() == 404
@@ -97,11 +96,10 @@ test "a counter's directions and time zone are fixed while it has counts" {
 test "a counter of either mode is fixed by its own counts" {
   with_server(() => {
     planner = planner_with_site()
-    (counted, other) = each(("bicycle", "vehicle"), ("vehicle", "bicycle"))
-    _ = planner.post("/sites/elm/counts/{counted}", upload_json("north", late_evening, "[7]"))
+    (counted, other) = each((Mode.bicycle, Mode.vehicle), (Mode.vehicle, Mode.bicycle))
+    _ = planner.post("/sites/elm/counts/{counted.name}", upload_json("north", late_evening, "[7]"))
     for (kept, status) in [(other, 409), (counted, 200)] {
-      site = `{"name":"Elm","time_zone":"Europe/Oslo","MODE":{"kind":"short","directions":["north","south"]}}`
-      expect planner.put("/sites/elm", site.replace("MODE", kept)).status() == status
+      expect planner.put("/sites/elm", site_json("short", modes: [kept])).status() == status
     }
   })
 }
@@ -109,7 +107,7 @@ test "a counter of either mode is fixed by its own counts" {
 test "removing a day leaves the other days, the other mode and the other sites" {
   with_server(() => {
     planner = planner_with_site()
-    _ = planner.put("/sites/oak", site_json("short"))
+    add_two_way_street(planner, "oak")
     paths = [bicycles, "/sites/elm/counts/vehicle", "/sites/oak/counts/bicycle"]
     for path in paths {
       _ = planner.post(path, upload_json("north", late_evening, "[7,8,9]"))

@@ -2,7 +2,8 @@ import time { Date }
 import server/scenarios { Reply, TestClient }
 import /src/method/town { on, true_average }
 import /src/scenes {
-  add_permanent, add_source, add_street, admin, post_traffic, upload_json, with_server,
+  add_permanent, add_source, add_street, admin, mark, post_traffic, site_json, upload_json,
+  with_server,
 }
 import /src/steady_town { send, steady }
 
@@ -61,7 +62,7 @@ test "missing, stuck and marked days leave the estimate where it was, and are na
       upload_json("north", "2026-05-05T10:00:00Z", "[999,999,999,999,999,999]"),
     )
     post_traffic(planner, "elm", :leisure, 500, [on(5, 9)])
-    _ = planner.post("/marks", `{"reason":"festival","from":"2026-05-09","through":"2026-05-09"}`)
+    _ = mark(planner, "festival", "2026-05-09")
 
     shown = planner.get(elm)
     expect is_true_average(shown, :leisure, 3) and shown.int_at("days.size") == 5
@@ -231,8 +232,7 @@ test "a site that counts just one mode is in that mode's list alone" {
   with_server(() => {
     planner = admin()
     (counted, other) = each((Mode.bicycle, Mode.vehicle), (Mode.vehicle, Mode.bicycle))
-    site = `{"name":"Lake","time_zone":"UTC","MODE":{"kind":"permanent","directions":["north"]}}`
-    _ = planner.put("/sites/lake", site.replace("MODE", counted.name))
+    _ = planner.put("/sites/lake", site_json("permanent", "UTC", ["north"], [counted]))
     post_traffic(planner, "lake", :leisure, 10, town.whole_year(), counted)
     expect planner.get("/years/2026/{counted.name}/estimates").text_at("estimates.0.site") == "lake"
     expect planner.get("/years/2026/{other.name}/estimates").int_at("estimates.size") == 0

@@ -1,7 +1,10 @@
 // Options in the address that a route doesn't take.
 import json
 import server/scenarios { anonymous }
-import /src/scenes { add_source, add_street, admin, site_json, upload_json, with_server }
+import /src/scenes {
+  add_planner, add_source, add_street, add_two_way_street, admin, mark, site_json, upload_json,
+  with_server,
+}
 import /src/steady_town { monday, steady, stored }
 
 with scenarios
@@ -11,7 +14,7 @@ const festival = `{"reason":"festival","from":"2025-05-09","through":"2025-05-09
 test "an option that belongs in the body, or doesn't exist, changes no count or mark" {
   with_server(() => {
     planner = admin()
-    _ = planner.put("/sites/u", site_json("short").replace("Europe/Oslo", "UTC"))
+    add_two_way_street(planner, "u", "UTC")
     (counts, start) = ("/sites/u/counts/bicycle", "{monday}T00:00:00Z")
     for direction in ["north", "south"] {
       week = upload_json(direction, start, json.encode(steady(7)))
@@ -40,8 +43,8 @@ test "each route refuses the other routes' query names, and then works without t
   with_server(() => {
     var planner = admin()
     add_street(planner, "u", "short")
-    ann = planner.post("/planners", `{"name":"ann","password":"ann password"}`).text_at("id")
-    mark = planner.post("/marks", festival).text_at("id")
+    ann = add_planner(planner, "ann")
+    mark_id = mark(planner, "festival", "2025-05-09")
     (counts, paging) = ("/sites/u/counts/bicycle", "limit cursor")
     passwords = `{"old_password":"admin password","new_password":"a better secret"}`
 
@@ -63,7 +66,7 @@ test "each route refuses the other routes' query names, and then works without t
       ("DELETE", "{counts}/{monday}", "", "force"),
       ("GET", "/marks", "", paging),
       ("POST", "/marks", festival, ""),
-      ("DELETE", "/marks/{mark}", "", ""),
+      ("DELETE", "/marks/{mark_id}", "", ""),
       ("PUT", "/me/password", passwords, ""),
       ("POST", "/logout", "", ""),
     ]

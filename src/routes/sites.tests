@@ -1,5 +1,5 @@
 import server/scenarios { anonymous, kill, start }
-import /src/scenes { admin, site_json, with_server }
+import /src/scenes { add_two_way_street, admin, site_json, with_server }
 
 with scenarios
 
@@ -24,13 +24,12 @@ test "a stranger can't save a site" {
 test "a site needs a counter, a real time zone and distinct directions" {
   with_server(() => {
     planner = admin()
-    good = site_json("short")
     for body in [
-      `{"name":"Elm Street","time_zone":"Europe/Oslo"}`,
-      good.replace("Europe/Oslo", "Europe/Atlantis"),
-      good.replace("south", "north"),
-      good.replace(`"north","south"`, ""),
-      good.replace("north", "North!"),
+      site_json("short", modes: []),
+      site_json("short", "Europe/Atlantis"),
+      site_json("short", directions: ["north", "north"]),
+      site_json("short", directions: []),
+      site_json("short", directions: ["North!", "south"]),
     ] {
       expect planner.put("/sites/elm", body).status() == 400
     }
@@ -40,7 +39,7 @@ test "a site needs a counter, a real time zone and distinct directions" {
 test "sites are listed a page at a time" {
   with_server(() => {
     planner = admin()
-    for id in ["oak", "elm", "ash"] { _ = planner.put("/sites/{id}", site_json("short")) }
+    for id in ["oak", "elm", "ash"] { add_two_way_street(planner, id) }
     first = planner.get("/sites?limit=2")
     expect first.int_at("sites.size") == 2 and first.text_at("sites.0.id") == "ash"
     expect planner.get("/sites?cursor={first.text_at("next")}").text_at("sites.0.id") == "oak"

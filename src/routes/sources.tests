@@ -1,12 +1,14 @@
 import tasks
 import server/scenarios { TestClient, as_user, day, kill, start, wait }
-import /src/scenes { add_source, admin, log_in, site_json, upload_json, with_server }
+import /src/scenes {
+  add_planner, add_source, add_two_way_street, admin, log_in, upload_json, with_server,
+}
 
 with scenarios
 
 fn planner_with_sites() -> TestClient {
   planner = admin()
-  for id in ["elm", "oak"] { _ = planner.put("/sites/{id}", site_json("short")) }
+  for id in ["elm", "oak"] { add_two_way_street(planner, id) }
   planner
 }
 
@@ -61,7 +63,7 @@ test "a source can't post for a site with a similar name, or for another source'
     planner = planner_with_sites()
     acme = add_source(planner, "acme", "elm")
     for id in ["el", "elm-north", "old-elm"] {
-      _ = planner.put("/sites/{id}", site_json("short"))
+      add_two_way_street(planner, id)
       expect post_count(add_source(planner, id, id), id) == 200 and post_count(acme, id) == 403
     }
   })
@@ -74,7 +76,7 @@ fn listed_issuer(planner: TestClient) -> Text {
 test "a source names who issued its present key, even after they've left" {
   with_server(() => {
     boss = planner_with_sites()
-    bo_id = boss.post("/planners", `{"name":"bo","password":"bo password"}`).text_at("id")
+    bo_id = add_planner(boss, "bo")
     expect boss.put("/sources/acme", `{"sites":["elm"]}`).json_at("key_issued_by") == "null"
 
     issued = log_in("bo").post("/sources/acme/key", `{}`)
@@ -98,7 +100,7 @@ test "a source names who issued its present key, even after they've left" {
 test "when two planners issue keys at once, the one whose key works is named" {
   with_server(() => {
     boss = planner_with_sites()
-    _ = boss.post("/planners", `{"name":"bo","password":"bo password"}`)
+    _ = add_planner(boss, "bo")
     _ = boss.put("/sources/acme", `{"sites":["elm"]}`)
     planners = [boss, log_in("bo")]
     simulate(only: [], () => {

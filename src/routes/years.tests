@@ -2,7 +2,8 @@ import server/scenarios { TestClient }
 import /src/method/town { on }
 import /src/model/site { Mode }
 import /src/scenes {
-  add_permanent, add_street, post_traffic, admin, site_json, upload_json, with_server,
+  add_permanent, add_street, add_two_way_street, admin, mark, post_traffic, upload_json,
+  with_server,
 }
 
 with scenarios
@@ -18,7 +19,7 @@ fn working(hours: Size) -> List<Int?> { List.filled_by(hours, hour => some(10 + 
 test "the days when the clocks change are whole with 23 and 25 hours" {
   with_server(() => {
     planner = admin()
-    _ = planner.put("/sites/elm", site_json("short"))
+    add_two_way_street(planner, "elm")
     post_both_ways(planner, "/sites/elm/counts/bicycle", "2026-03-29T00:00:00+01:00", working(23))
     post_both_ways(planner, "/sites/elm/counts/bicycle", "2026-10-25T00:00:00+02:00", working(24))
     days = planner.get("/years/2026/bicycle/days/elm")
@@ -30,7 +31,7 @@ test "the days when the clocks change are whole with 23 and 25 hours" {
 test "a counter that sticks over New Year spoils a day of each year" {
   with_server(() => {
     planner = admin()
-    _ = planner.put("/sites/elm", site_json("short"))
+    add_two_way_street(planner, "elm")
     hours = working(21) + List<Int?>.filled(6, 40) + working(21)
     post_both_ways(planner, "/sites/elm/counts/vehicle", "2025-12-31T00:00:00+01:00", hours)
     expect planner.get("/years/2025/vehicle/days/elm").json_at("left_out")
@@ -44,7 +45,7 @@ test "a site's mark applies there, and the city's everywhere" {
   with_server(() => {
     planner = admin()
     for id in ["elm", "oak"] {
-      _ = planner.put("/sites/{id}", site_json("short"))
+      add_two_way_street(planner, id)
       post_both_ways(
         planner,
         "/sites/{id}/counts/bicycle",
@@ -53,10 +54,7 @@ test "a site's mark applies there, and the city's everywhere" {
       )
     }
 
-    _ = planner.post(
-      "/marks",
-      `{"reason":"closure","from":"2026-05-04","through":"2026-05-04","site":"elm"}`,
-    )
+    _ = mark(planner, "closure", "2026-05-04", "elm")
     _ = planner.post("/marks", `{"reason":"festival","from":"2026-05-06","through":"2029-01-01"}`)
     expect planner.get("/years/2026/bicycle/days/elm").int_at("usable.size") == 1
     expect planner.get("/years/2026/bicycle/days/oak").json_at("left_out")
