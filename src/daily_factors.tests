@@ -1,9 +1,7 @@
 // Daily factors in a town where May 6, 2025 was wet and May 13 was fine.
-import json
 import time { Date }
 import server/scenarios { Reply, TestClient }
-import ./model/site { Mode }
-import ./scenes { add_source, add_street, admin, mark, upload_json, with_server }
+import ./scenes { add_source, add_street, admin, mark, post, with_server }
 
 with scenarios
 
@@ -11,11 +9,6 @@ fn date(text: Str) -> Date { Date.parse(text) else panic("that's a date") }
 
 // A day at `level` has that and one more in alternate hours, which is 24 × level + 12 in all.
 fn at(level: Int) -> List<Int> { List.filled_by(24, hour => level + hour % 2) }
-
-fn post(planner: TestClient, id: Str, from: Str, hours: [Int], mode: Mode = :bicycle) {
-  upload = upload_json("north", "{from}T00:00:00Z", json.encode(hours))
-  expect planner.post("/sites/{id}/counts/{mode.name}", upload).status() == 200
-}
 
 fn days_at(level: Int, days: Size) -> List<Int> {
   List.filled_by(days * 24, hour => level + hour % 2)
@@ -39,7 +32,7 @@ fn planner_of_town() -> TestClient {
 // A permanent vehicle counter, and a permanent bicycle counter on a leisure route.
 fn add_unrelated_counters(planner: TestClient) {
   add_street(planner, "cars", "permanent")
-  post(planner, "cars", "2025-01-01", days_at(50, 365), :vehicle)
+  post(planner, "cars", "2025-01-01", days_at(50, 365), mode: :vehicle)
   add_street(planner, "park", "permanent")
   year = date("2025-01-01").through(date("2025-12-31"))
   post(
@@ -92,7 +85,7 @@ test "a date's factor names its lenders, which are of its own group and mode" {
     expect planner.get(wet_day).json_at("groups") == "[{commuters}]"
 
     add_unrelated_counters(planner)
-    post(planner, "a", "2025-05-06", at(900), :vehicle)
+    post(planner, "a", "2025-05-06", at(900), mode: :vehicle)
     shown = planner.get(wet_day)
     expect shown.int_at("groups.size") == 2 and shown.json_at("groups.0") == commuters
     expect shown.text_at("groups.1.pattern") == "leisure"

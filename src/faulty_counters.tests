@@ -1,7 +1,6 @@
 // What a planner is told about a week's count in which the counter went wrong.
-import json
 import server/scenarios { TestClient }
-import ./scenes { add_street, admin, mark, upload_json, with_server }
+import ./scenes { add_street, admin, mark, post, with_server }
 
 with scenarios
 
@@ -12,11 +11,6 @@ fn steady(days: Size) -> List<Int> { List.filled_by(days * 24, hour => 10 + hour
 fn changed(take week: List<Int>, day: Int, hour: Int, counts: [Int]) -> List<Int> {
   for index, count in counts { week[(day - 4) * 24 + hour + index] = count }
   week
-}
-
-fn post(planner: TestClient, site_id: Str, date: Str, counts: [Int]) {
-  upload = upload_json("north", "{date}T00:00:00Z", json.encode(counts))
-  expect planner.post("/sites/{site_id}/counts/bicycle", upload).status() == 200
 }
 
 // Elm Street has this week, in a city where every factor is 1.

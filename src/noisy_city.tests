@@ -8,7 +8,7 @@ import server/scenarios { Reply, TestClient }
 import ./method/shape { Pattern }
 import ./method/town { on, whole_year }
 import ./model/site { Mode }
-import ./scenes { add_street, admin, upload_json, with_server }
+import ./scenes { add_street, admin, post, with_server }
 
 with scenarios
 
@@ -127,8 +127,7 @@ fn post_noisy(
     })
   }
 
-  upload = upload_json("north", "{dates[0]}T00:00:00Z", json.encode(counts))
-  expect planner.post("/sites/{id}/counts/{mode.name}", upload).status() == 200
+  post(planner, id, "{dates[0]}", counts, mode: mode)
   usable
 }
 

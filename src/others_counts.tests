@@ -1,8 +1,8 @@
 // Which stored counts a source may change.
 import tasks
 import server/scenarios { Reply, TestClient }
-import ./scenes { add_source, add_street, add_two_way_street, admin, upload_json, with_server }
-import ./steady_town { estimate_of, monday, planner_of_town, send, steady, stored }
+import ./scenes { add_source, add_street, add_two_way_street, admin, send, with_server }
+import ./steady_town { estimate_of, monday, planner_of_town, steady, stored }
 
 with scenarios
 
@@ -40,11 +40,11 @@ test "a source changes the days that it had a part in, and an upload that goes f
       expect send(client, "s", "2025-05-19", [count]).int_at("replaced") == 1
     }
 
-    _ = send(planner, "s", "2025-05-20", [5], hour: 1)
-    before = stored(planner, "s")
-    expect is_refused_for(send(acme, "s", "2025-05-19", [9, 7, 6], hour: 23), "2025-05-20")
-    expect stored(planner, "s") == before
-    expect send(acme, "s", "2025-05-19", [9, 7, 5], hour: 23).body
+    _ = send(planner, "s", "2025-05-20T01:00:00Z", [5])
+    before = stored(planner, "s").body
+    expect is_refused_for(send(acme, "s", "2025-05-19T23:00:00Z", [9, 7, 6]), "2025-05-20")
+    expect stored(planner, "s").body == before
+    expect send(acme, "s", "2025-05-19T23:00:00Z", [9, 7, 5]).body
       == `{"added":2,"replaced":0,"unchanged":1}`
   })
 }
@@ -63,10 +63,9 @@ test "a part in a day covers its other direction, and not the other mode" {
     add_two_way_street(planner, "s")
     acme = add_source(planner, "acme", "s")
     _ = send(planner, "s", monday, [5])
-    southbound = upload_json("south", "{monday}T00:00:00Z", "[3]")
-    expect acme.post("/sites/s/counts/vehicle", southbound).int_at("added") == 1
+    expect send(acme, "s", monday, [3], direction: "south", mode: :vehicle).int_at("added") == 1
     expect is_refused_for(send(acme, "s", monday, [6]), monday)
-    expect acme.post("/sites/s/counts/bicycle", southbound).int_at("added") == 1
+    expect send(acme, "s", monday, [3], direction: "south").int_at("added") == 1
     expect send(acme, "s", monday, [6]).int_at("replaced") == 1
   })
 }
@@ -74,12 +73,12 @@ test "a part in a day covers its other direction, and not the other mode" {
 test "an upload's other refusals come first, even for a later hour" {
   with_server(() => {
     (planner, acme) = planner_and_source()
-    today = "2027-03-01"  // It's just after 09:00 UTC.
-    _ = send(planner, "s", today, [5], hour: 8)
-    expect send(acme, "s", today, [6, 6], hour: 8).text_at("error") == "future_hour"
-    expect send(acme, "s", today, [6, 100_001], hour: 8).status() == 400
+    last_hour = "2027-03-01T08:00:00Z"  // It's just after 09:00 UTC.
+    _ = send(planner, "s", last_hour, [5])
+    expect send(acme, "s", last_hour, [6, 6]).text_at("error") == "future_hour"
+    expect send(acme, "s", last_hour, [6, 100_001]).status() == 400
     _ = planner.put("/sources/acme", `{"sites":[]}`)
-    expect send(acme, "s", today, [6], hour: 8).text_at("error") == "not_assigned"
+    expect send(acme, "s", last_hour, [6]).text_at("error") == "not_assigned"
   })
 }
 

@@ -1,10 +1,8 @@
 // Removing a day that's part of a stuck run.
 import tasks
 import server/scenarios { Reply, TestClient }
-import ./scenes { admin, mark, with_server }
-import ./steady_town {
-  add_count, changed, estimate_of, monday, planner_of_town, send, steady, stored,
-}
+import ./scenes { admin, mark, send, with_server }
+import ./steady_town { add_count, changed, estimate_of, monday, planner_of_town, steady, stored }
 
 fn delete(planner: TestClient, id: Str, day_and_query: Str) -> Reply {
   planner.delete("/sites/{id}/counts/bicycle/{day_and_query}")
@@ -24,7 +22,7 @@ test "a stuck day that keeps the rest of its run out is only removed by force" w
   with_server(() => {
     planner = planner_of_town()
     add_count(planner, "r", monday, stuck_week())
-    before = stored(planner, "r")
+    before = stored(planner, "r").body
     for query in ["", "?force=false"] {
       expect is_refused_for(delete(planner, "r", "2025-05-08{query}"), "2025-05-07")
     }
@@ -35,7 +33,7 @@ test "a stuck day that keeps the rest of its run out is only removed by force" w
 
     kept = estimate_of(planner, "r")
     expect kept.int_at("daily_average") == 252 and kept.int_at("days.size") == 5
-    expect stored(planner, "r") == before
+    expect stored(planner, "r").body == before
 
     expect delete(planner, "r", "2025-05-08?force=true").status() == 204
     expect estimate_of(planner, "r").int_at("daily_average") == 368

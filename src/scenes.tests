@@ -1,7 +1,7 @@
 // Helpers for the tests that run the whole server.
-import json
+import json { Json }
 import time { Date }
-import server/scenarios { TestClient, anonymous, as_user }
+import server/scenarios { Reply, TestClient, anonymous, as_user }
 import ./main
 import ./method/shape { Pattern }
 import ./method/town
@@ -58,9 +58,41 @@ pub fn mark(planner: TestClient, reason: Str, day: Str, site_id: Str? = none) ->
   added.text_at("id")
 }
 
-// `counts` is a JSON list.
-pub fn upload_json(direction: Str, start: Str, counts: Str) -> Text {
-  "\{\"direction\":\"{direction}\",\"start\":\"{start}\",\"counts\":{counts}}"
+// `start` is a time, or else a date that stands for its midnight in UTC.
+pub fn upload_json<T: Json>(
+  start: Str,
+  counts: [T],
+  minutes: Int? = none,
+  direction: Str = "north",
+) -> Text {
+  time_of_day = if start.contains("T") { "" } else { "T00:00:00Z" }
+  var upload = json.object().put("direction", direction).put("start", "{start}{time_of_day}")
+  if minutes is some(length) { upload = upload.put("minutes", length) }
+  upload.put("counts", counts).finish()
+}
+
+pub fn send<T: Json>(
+  client: TestClient,
+  site_id: Str,
+  start: Str,
+  counts: [T],
+  minutes: Int? = none,
+  direction: Str = "north",
+  mode: Mode = :bicycle,
+) -> Reply {
+  client.post("/sites/{site_id}/counts/{mode.name}", upload_json(start, counts, minutes, direction))
+}
+
+// Sends hourly counts that have to be accepted.
+pub fn post<T: Json>(
+  client: TestClient,
+  site_id: Str,
+  start: Str,
+  counts: [T],
+  direction: Str = "north",
+  mode: Mode = :bicycle,
+) {
+  expect send(client, site_id, start, counts, direction: direction, mode: mode).status() == 200
 }
 
 // Adds a source that's assigned to one site, and signs in with its key.
@@ -83,8 +115,7 @@ pub fn post_traffic(
   counts = dates.flat_map(
     date => List.filled_by(24, hour => size * town.units(pattern, date, hour) + hour % 2 * 2 - 1)
   )
-  upload = upload_json("north", "{dates[0]}T00:00:00Z", json.encode(counts))
-  expect client.post("/sites/{site_id}/counts/{mode.name}", upload).status() == 200
+  post(client, site_id, "{dates[0]}", counts, mode: mode)
 }
 
 pub fn add_permanent(

@@ -1,8 +1,7 @@
 // Helpers for scenes in 2025, in a town whose streets mostly carry the same traffic every day.
-import json
 import time { Date }
 import server/scenarios { Reply, TestClient }
-import ./scenes { add_street, admin, upload_json }
+import ./scenes { add_street, admin, send }
 
 pub const monday = "2025-05-05"
 
@@ -25,13 +24,10 @@ pub fn changed(take hours: List<Int>, from: Size, counts: [Int]) -> List<Int> {
   hours
 }
 
-pub fn send(client: TestClient, id: Str, day: Str, counts: [Int], hour: Int = 0) -> Reply {
-  upload = upload_json("north", "{day}T{hour.zero_pad(2)}:00:00Z", json.encode(counts))
-  client.post("/sites/{id}/counts/bicycle", upload)
-}
-
-pub fn stored(planner: TestClient, id: Str) -> Text {
-  planner.get("/sites/{id}/counts/bicycle?from=2025-01-01&through=2026-01-01").json_at("days")
+pub fn stored(planner: TestClient, id: Str) -> Reply {
+  shown = planner.get("/sites/{id}/counts/bicycle?from=2025-01-01&through=2026-01-01")
+  expect shown.status() == 200
+  shown
 }
 
 pub fn add_count(planner: TestClient, id: Str, day: Str, counts: [Int], kind: Str = "short") {

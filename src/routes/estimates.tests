@@ -2,10 +2,9 @@ import time { Date }
 import server/scenarios { Reply, TestClient }
 import /src/method/town { on, true_average }
 import /src/scenes {
-  add_permanent, add_source, add_street, admin, mark, post_traffic, site_json, upload_json,
-  with_server,
+  add_permanent, add_source, add_street, admin, mark, post, post_traffic, site_json, with_server,
 }
-import /src/steady_town { send, steady }
+import /src/steady_town { steady }
 
 with scenarios
 
@@ -55,12 +54,8 @@ test "missing, stuck and marked days leave the estimate where it was, and are na
   with_server(() => {
     planner = planner_with_count()
     add_permanent(planner, "lake", :leisure, 10)
-    counts = "/sites/elm/counts/bicycle"
-    _ = planner.post(counts, upload_json("north", "2026-05-11T00:00:00Z", "[1,2,3]"))
-    _ = planner.post(
-      counts,
-      upload_json("north", "2026-05-05T10:00:00Z", "[999,999,999,999,999,999]"),
-    )
+    post(planner, "elm", "2026-05-11", [1, 2, 3])
+    post(planner, "elm", "2026-05-05T10:00:00Z", [999; 6])
     post_traffic(planner, "elm", :leisure, 500, [on(5, 9)])
     _ = mark(planner, "festival", "2026-05-09")
 
@@ -75,10 +70,7 @@ test "a counter that's dead from one evening until after the morning rush isn't 
   with_server(() => {
     planner = planner_with_count()
     add_permanent(planner, "lake", :leisure, 10)
-    _ = planner.post(
-      "/sites/elm/counts/bicycle",
-      upload_json("north", "2026-05-05T18:00:00Z", json.encode(List.filled(15, 0))),
-    )
+    post(planner, "elm", "2026-05-05T18:00:00Z", [0; 15])
 
     shown = planner.get(elm)
     expect is_true_average(shown, :leisure, 3)
@@ -104,19 +96,15 @@ test "a count that can't show its pattern is told which hours it lacks" {
     add_permanent(planner, "lake", :leisure, 10)
     add_street(planner, "elm", "short")
     afternoons = List.filled_by(24, hour => if hour is 14..=17 { 3 } else { 0 })
-    monday = upload_json("north", "2026-05-04T00:00:00Z", json.encode(afternoons))
-    _ = planner.post("/sites/elm/counts/bicycle", monday)
+    post(planner, "elm", "2026-05-04", afternoons)
     refused = planner.get(elm)
     expect refused.text_at("error") == "pattern_unknown"
     expect refused.contains("07:00-09:00 or 11:00-13:00") and refused.contains("a weekend day")
 
     // Either a weekday's midday or a Saturday's afternoon is enough.
     (date, from) = each(("05-05", 12), ("05-09", 14))
-    more = json.encode(List.filled_by(24, hour => if from <= hour < from + 4 { 3 } else { 0 }))
-    _ = planner.post(
-      "/sites/elm/counts/bicycle",
-      upload_json("north", "2026-{date}T00:00:00Z", more),
-    )
+    more = List.filled_by(24, hour => if from <= hour < from + 4 { 3 } else { 0 })
+    post(planner, "elm", "2026-{date}", more)
     expect planner.get(elm).int_at("days.size") == 2
   })
 }
@@ -212,8 +200,7 @@ test "errors are those of the group that scaled the count, in the year that it b
     // it's nearer to the commuters.
     add_street(planner, "elm", "short")
     week = List.filled_by(7 * 24, hour => hour % 2 + if hour < 5 * 24 { 20 } else { 22 })
-    upload = upload_json("north", "2025-05-05T00:00:00Z", json.encode(week))
-    _ = planner.post("/sites/elm/counts/bicycle", upload)
+    post(planner, "elm", "2025-05-05", week)
 
     path = "/years/2025/bicycle/estimates/elm?factor_year=2026"
     unlike = planner.get(path)
@@ -221,7 +208,7 @@ test "errors are those of the group that scaled the count, in the year that it b
     expect unlike.json_at("poor_fit") == "true" and unlike.json_at("errors") == "null"
 
     // It fits them once they have no morning rush either.
-    for id in ["bridge", "station"] { _ = send(planner, id, "2026-01-01", steady(365)) }
+    for id in ["bridge", "station"] { post(planner, id, "2026-01-01", steady(365)) }
     shown = planner.get(path)
     expect shown.json_at("group.sites") == `["bridge","station"]`
     expect shown.json_at("errors.tested_on") == `["bridge","station"]`

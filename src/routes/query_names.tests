@@ -1,9 +1,8 @@
 // Options in the address that a route doesn't take.
-import json
 import server/scenarios { anonymous }
 import /src/scenes {
-  add_planner, add_source, add_street, add_two_way_street, admin, mark, site_json, upload_json,
-  with_server,
+  add_planner, add_source, add_street, add_two_way_street, admin, mark, send, site_json,
+  upload_json, with_server,
 }
 import /src/steady_town { monday, steady, stored }
 
@@ -15,20 +14,19 @@ test "an option that belongs in the body, or doesn't exist, changes no count or 
   with_server(() => {
     planner = admin()
     add_two_way_street(planner, "u", "UTC")
-    (counts, start) = ("/sites/u/counts/bicycle", "{monday}T00:00:00Z")
+    counts = "/sites/u/counts/bicycle"
     for direction in ["north", "south"] {
-      week = upload_json(direction, start, json.encode(steady(7)))
-      expect planner.post(counts, week).int_at("added") == 168
+      expect send(planner, "u", monday, steady(7), direction: direction).int_at("added") == 168
     }
 
-    before = stored(planner, "u")
-    quarters = upload_json("north", start, json.encode(steady(4 * 7)))
+    before = stored(planner, "u").body
+    quarters = upload_json(monday, steady(4 * 7))
     expect planner.post("{counts}?minutes=15", quarters).status() == 400
     expect add_source(planner, "acme", "u").post("{counts}?minutes=15", quarters).status() == 400
     expect planner.delete("{counts}/{monday}?direction=south").status() == 400
     expect planner.post("/marks?site=u", festival).status() == 400
     expect planner.get("/marks?site=u").status() == 400
-    expect stored(planner, "u") == before and planner.get("/marks").int_at("marks.size") == 0
+    expect stored(planner, "u").body == before and planner.get("/marks").int_at("marks.size") == 0
 
     for list in ["sites", "sources", "marks"] {
       expect planner.get("/{list}?limit=1&cursor=").status() == 200
@@ -61,7 +59,7 @@ test "each route refuses the other routes' query names, and then works without t
       ("PUT", "/sources/acme", `{"sites":[]}`, ""),
       ("POST", "/sources/acme/key", `{}`, ""),
       ("DELETE", "/sources/acme/key", "", ""),
-      ("POST", counts, upload_json("north", "{monday}T00:00:00Z", "[5]"), ""),
+      ("POST", counts, upload_json(monday, [5]), ""),
       ("GET", "{counts}?from={monday}&through={monday}", "", "from through"),
       ("DELETE", "{counts}/{monday}", "", "force"),
       ("GET", "/marks", "", paging),

@@ -1,8 +1,6 @@
 import tasks
 import server/scenarios { TestClient, as_user, day, kill, start, wait }
-import /src/scenes {
-  add_planner, add_source, add_two_way_street, admin, log_in, upload_json, with_server,
-}
+import /src/scenes { add_planner, add_source, add_two_way_street, admin, log_in, send, with_server }
 
 with scenarios
 
@@ -13,8 +11,7 @@ fn planner_with_sites() -> TestClient {
 }
 
 fn post_count(client: TestClient, site_id: Str) -> Int {
-  upload = upload_json("north", "2026-05-04T08:00:00Z", "[5]")
-  client.post("/sites/{site_id}/counts/bicycle", upload).status()
+  send(client, site_id, "2026-05-04T08:00:00Z", [5]).status()
 }
 
 test "a source posts for the sites that it's assigned to now, and does nothing else" {

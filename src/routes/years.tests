@@ -2,26 +2,22 @@ import server/scenarios { TestClient }
 import /src/method/town { on }
 import /src/model/site { Mode }
 import /src/scenes {
-  add_permanent, add_street, add_two_way_street, admin, mark, post_traffic, upload_json,
-  with_server,
+  add_permanent, add_street, add_two_way_street, admin, mark, post, post_traffic, with_server,
 }
+import /src/steady_town { changed, steady }
 
 with scenarios
 
-fn post_both_ways(client: TestClient, path: Str, start: Str, counts: [Int?]) {
-  for direction in ["north", "south"] {
-    expect client.post(path, upload_json(direction, start, json.encode(counts))).status() == 200
-  }
+fn post_both_ways(client: TestClient, id: Str, start: Str, counts: [Int], mode: Mode = :bicycle) {
+  for direction in ["north", "south"] { post(client, id, start, counts, direction, mode) }
 }
-
-fn working(hours: Size) -> List<Int?> { List.filled_by(hours, hour => some(10 + hour % 2)) }
 
 test "the days when the clocks change are whole with 23 and 25 hours" {
   with_server(() => {
     planner = admin()
     add_two_way_street(planner, "elm")
-    post_both_ways(planner, "/sites/elm/counts/bicycle", "2026-03-29T00:00:00+01:00", working(23))
-    post_both_ways(planner, "/sites/elm/counts/bicycle", "2026-10-25T00:00:00+02:00", working(24))
+    post_both_ways(planner, "elm", "2026-03-29T00:00:00+01:00", steady(1)[..23])
+    post_both_ways(planner, "elm", "2026-10-25T00:00:00+02:00", steady(1))
     days = planner.get("/years/2026/bicycle/days/elm")
     expect days.json_at("usable") == `[{"date":"2026-03-29","count":482}]`
     expect days.json_at("left_out") == `[{"date":"2026-10-25","reason":"missing_hours"}]`
@@ -32,8 +28,8 @@ test "a counter that sticks over New Year spoils a day of each year" {
   with_server(() => {
     planner = admin()
     add_two_way_street(planner, "elm")
-    hours = working(21) + List<Int?>.filled(6, 40) + working(21)
-    post_both_ways(planner, "/sites/elm/counts/vehicle", "2025-12-31T00:00:00+01:00", hours)
+    hours = changed(steady(2), 21, [40; 6])
+    post_both_ways(planner, "elm", "2025-12-31T00:00:00+01:00", hours, :vehicle)
     expect planner.get("/years/2025/vehicle/days/elm").json_at("left_out")
       == `[{"date":"2025-12-31","reason":"stuck"}]`
     expect planner.get("/years/2026/vehicle/days/elm").json_at("left_out")
@@ -46,12 +42,7 @@ test "a site's mark applies there, and the city's everywhere" {
     planner = admin()
     for id in ["elm", "oak"] {
       add_two_way_street(planner, id)
-      post_both_ways(
-        planner,
-        "/sites/{id}/counts/bicycle",
-        "2026-05-04T00:00:00+02:00",
-        working(72),
-      )
+      post_both_ways(planner, id, "2026-05-04T00:00:00+02:00", steady(3))
     }
 
     _ = mark(planner, "closure", "2026-05-04", "elm")
@@ -124,8 +115,7 @@ test "a wild hour at a permanent counter changes neither the factors nor its own
     factors = planner.get("{reports}/groups").json_at("groups.0.factors")
     average = planner.get("{reports}/estimates/lake").int_at("daily_average")
 
-    upload = upload_json("north", "2026-06-20T02:00:00Z", "[9999]")
-    expect planner.post("/sites/lake/counts/{mode.name}", upload).status() == 200
+    post(planner, "lake", "2026-06-20T02:00:00Z", [9999], mode: mode)
     expect planner.get("{reports}/groups").json_at("groups.0.factors") == factors
     measured = planner.get("{reports}/estimates/lake")
     expect measured.int_at("daily_average") == average
