@@ -1,58 +1,49 @@
 // Daily factors in a town where May 6, 2025 was wet and May 13 was fine.
-import time { Date }
 import server/scenarios { Reply, TestClient }
 import ./scenes { add_source, add_street, admin, mark, post, with_server }
+import ./steady_town { date, steady }
 
 with scenarios
 
-fn date(text: Str) -> Date { Date.parse(text) else panic("that's a date") }
-
-// A day at `level` has that and one more in alternate hours, which is 24 × level + 12 in all.
-fn at(level: Int) -> List<Int> { List.filled_by(24, hour => level + hour % 2) }
-
-fn days_at(level: Int, days: Size) -> List<Int> {
-  List.filled_by(days * 24, hour => level + hour % 2)
-}
-
 // The permanent counters a and b average 252 and 492. The short count s had the wet day.
-fn planner_of_town() -> TestClient {
+fn planner_of_wet_town() -> TestClient {
   planner = admin()
   for (id, level) in [("a", 10), ("b", 20)] {
     add_street(planner, id, "permanent")
-    post(planner, id, "2025-01-01", days_at(level, 365))
-    post(planner, id, "2025-05-06", at(level / 2))
-    post(planner, id, "2025-05-13", at(level * 3 / 2))
+    post(planner, id, "2025-01-01", steady(365, level))
+    post(planner, id, "2025-05-06", steady(1, level / 2))
+    post(planner, id, "2025-05-13", steady(1, level * 3 / 2))
   }
 
   add_street(planner, "s", "short")
-  post(planner, "s", "2025-05-05", at(10) + at(5) + days_at(10, 5))
+  post(planner, "s", "2025-05-05", steady(1) + steady(1, level: 5) + steady(5))
   planner
 }
 
 // A permanent vehicle counter, and a permanent bicycle counter on a leisure route.
 fn add_unrelated_counters(planner: TestClient) {
   add_street(planner, "cars", "permanent")
-  post(planner, "cars", "2025-01-01", days_at(50, 365), mode: :vehicle)
+  post(planner, "cars", "2025-01-01", steady(365, level: 50), mode: :vehicle)
   add_street(planner, "park", "permanent")
   year = date("2025-01-01").through(date("2025-12-31"))
   post(
     planner,
     "park",
     "2025-01-01",
-    year.flat_map(day => at(if day.weekday() > 5 { 90 } else { 30 })),
+    year.flat_map(day => steady(1, level: if day.weekday() > 5 { 90 } else { 30 })),
   )
 }
 
 // In one week of May 2026, a and b have about twice last year's traffic.
 fn report_in_2026(planner: TestClient) {
-  post(planner, "a", "2026-05-04", days_at(20, 7))
-  post(planner, "b", "2026-05-04", days_at(40, 7))
+  post(planner, "a", "2026-05-04", steady(7, level: 20))
+  post(planner, "b", "2026-05-04", steady(7, level: 40))
 }
 
 // The short count t is from the same week.
 fn add_count_in_2026(planner: TestClient) {
   add_street(planner, "t", "short")
-  post(planner, "t", "2026-05-04", days_at(30, 7))
+  post(planner, "t", "2026-05-04", steady(7, level: 30))
 }
 
 // Each day's basis, factor and absent sites.
@@ -75,7 +66,7 @@ const wet_day = "/years/2025/bicycle/factors/2025-05-06"
 
 test "a date's factor names its lenders, which are of its own group and mode" {
   with_server(() => {
-    planner = planner_of_town()
+    planner = planner_of_wet_town()
     lenders = `[{"site":"a","count":132,"yearly_average":252},{"site":"b","count":252,"yearly_average":492}]`
     commuters =
       `{"pattern":"commuter","factor":1.930493,"basis":"daily","absent":[],"lenders":ALL}`.replace(
@@ -85,7 +76,7 @@ test "a date's factor names its lenders, which are of its own group and mode" {
     expect planner.get(wet_day).json_at("groups") == "[{commuters}]"
 
     add_unrelated_counters(planner)
-    post(planner, "a", "2025-05-06", at(900), mode: :vehicle)
+    post(planner, "a", "2025-05-06", steady(1, level: 900), mode: :vehicle)
     shown = planner.get(wet_day)
     expect shown.int_at("groups.size") == 2 and shown.json_at("groups.0") == commuters
     expect shown.text_at("groups.1.pattern") == "leisure"
@@ -104,7 +95,7 @@ fn spoil_wet_day_at_b(planner: TestClient, spoiler: Spoiler) {
     :stuck => post(planner, "b", "2025-05-06", [7, 7, 7, 7, 7, 7])
     :missing_hour => {
       expect planner.delete("/sites/b/counts/bicycle/2025-05-06").status() == 204
-      post(planner, "b", "2025-05-06", at(10)[..23])
+      post(planner, "b", "2025-05-06", steady(1)[..23])
     }
   }
 }
@@ -112,7 +103,7 @@ fn spoil_wet_day_at_b(planner: TestClient, spoiler: Spoiler) {
 test "a site doesn't lend a day that isn't usable" {
   spoiler = each(Spoiler.all)
   with_server(() => {
-    planner = planner_of_town()
+    planner = planner_of_wet_town()
     spoil_wet_day_at_b(planner, spoiler)
     shown = planner.get(wet_day)
     expect shown.json_at("groups.0.factor") == "1.909091"
@@ -127,7 +118,7 @@ test "a site doesn't lend a day that isn't usable" {
 
 test "a date in the running year has last year's groups and averages, and its own counts" {
   with_server(() => {
-    planner = planner_of_town()
+    planner = planner_of_wet_town()
     report_in_2026(planner)
     path = "/years/2026/bicycle/factors/2026-05-04"
     expect planner.get(path).body == `{"groups":[]}`
@@ -142,7 +133,7 @@ test "a date in the running year has last year's groups and averages, and its ow
 
 test "only planners see a date's factors, and only under its own year" {
   with_server(() => {
-    planner = planner_of_town()
+    planner = planner_of_wet_town()
     expect add_source(planner, "acme", "s").get(wet_day).status() == 401
     expect scenarios.anonymous().get(wet_day).status() == 401
     for path in ["2026-05-06", "2026-05-06?factor_year=2026", "2024-12-31", "2025-02-29"] {
@@ -155,7 +146,7 @@ test "only planners see a date's factors, and only under its own year" {
 
 test "the accuracy report has the same trials with daily factors, and smaller errors" {
   with_server(() => {
-    planner = planner_of_town()
+    planner = planner_of_wet_town()
     path = "/years/2025/bicycle/accuracy"
     (monthly, daily) = (planner.get(path), planner.get("{path}?factors=daily"))
     expect planner.get("{path}?factors=monthly").body == monthly.body
@@ -172,7 +163,7 @@ test "the accuracy report has the same trials with daily factors, and smaller er
 
 test "a wet day makes a street look quiet by monthly factors, and not by daily ones" {
   with_server(() => {
-    planner = planner_of_town()
+    planner = planner_of_wet_town()
     path = "/years/2025/bicycle/estimates"
     monthly = planner.get("{path}/s")
     expect monthly.int_at("daily_average") == 235 and errors(monthly) == "18 1.5 6.9"
@@ -200,7 +191,7 @@ test "a wet day makes a street look quiet by monthly factors, and not by daily o
 
 test "a day with no lenders falls back to the monthly factor" {
   with_server(() => {
-    planner = planner_of_town()
+    planner = planner_of_wet_town()
     for id in ["a", "b"] { _ = mark(planner, "festival", "2025-05-06", id) }
     estimate = planner.get(daily_s)
     expect estimate.int_at("daily_average") == 233
@@ -210,7 +201,7 @@ test "a day with no lenders falls back to the monthly factor" {
 
 test "growth that a street shares with its lenders cancels out, and no site lends to itself" {
   with_server(() => {
-    planner = planner_of_town()
+    planner = planner_of_wet_town()
     report_in_2026(planner)
     add_count_in_2026(planner)
     path = "/years/2026/bicycle/estimates"
@@ -232,7 +223,7 @@ test "growth that a street shares with its lenders cancels out, and no site lend
 
 test "lenders need 20 travelers in all, and aren't absent if they have fewer" {
   with_server(() => {
-    planner = planner_of_town()
+    planner = planner_of_wet_town()
     report_in_2026(planner)
     add_count_in_2026(planner)
     _ = mark(planner, "festival", "2026-05-05", "b")
@@ -246,7 +237,7 @@ test "lenders need 20 travelers in all, and aren't absent if they have fewer" {
 
 test "a count that got no help shows the errors of monthly factors" {
   with_server(() => {
-    planner = planner_of_town()
+    planner = planner_of_wet_town()
     add_count_in_2026(planner)
     count = planner.get(daily_t)
     expect count.int_at("daily_average") == 732 and errors(count) == "18 1.5 6.9"
@@ -255,9 +246,9 @@ test "a count that got no help shows the errors of monthly factors" {
       == planner.get("/years/2026/bicycle/estimates/t?factor_year=2025").json_at("errors")
 
     // The wet day and the fine one were Tuesdays, so that's the day that needs help.
-    post(planner, "a", "2026-05-04", at(20))
+    post(planner, "a", "2026-05-04", steady(1, level: 20))
     expect errors(planner.get(daily_t)) == "18 1.5 6.9"
-    post(planner, "a", "2026-05-05", at(20))
+    post(planner, "a", "2026-05-05", steady(1, level: 20))
     expect errors(planner.get(daily_t)) == "18 0.1 0.4"
   })
 }

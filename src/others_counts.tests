@@ -25,7 +25,7 @@ test "a source can't wipe out a permanent counter's week, even after sending the
     acme = add_source(planner, "acme", "a")
     expect send(acme, "a", monday, steady(7)).int_at("unchanged") == 168
 
-    busy = steady(7).map(count => count + 490)
+    busy = steady(7, level: 500)
     expect is_refused_for(send(acme, "a", monday, busy), monday)
     expect estimate_of(planner, "a").int_at("daily_average") == 252
     expect send(planner, "a", monday, busy).int_at("replaced") == 168

@@ -2,7 +2,9 @@
 import tasks
 import server/scenarios { Reply, TestClient }
 import ./scenes { admin, mark, send, with_server }
-import ./steady_town { add_count, changed, estimate_of, monday, planner_of_town, steady, stored }
+import ./steady_town {
+  add_count, changed, estimate_of, in_may, monday, planner_of_town, steady, stored,
+}
 
 fn delete(planner: TestClient, id: Str, day_and_query: Str) -> Reply {
   planner.delete("/sites/{id}/counts/bicycle/{day_and_query}")
@@ -16,7 +18,7 @@ fn is_refused_for(reply: Reply, day: Str) -> Bool {
 }
 
 // It's stuck at 150 for 20 hours, from Wednesday, May 7 at 19:00.
-fn stuck_week() -> List<Int> { changed(steady(7), 2 * 24 + 19, [150; 20]) }
+fn stuck_week() -> List<Int> { changed(steady(7), in_may(7, 19), [150; 20]) }
 
 test "a stuck day that keeps the rest of its run out is only removed by force" with scenarios {
   with_server(() => {
@@ -52,7 +54,7 @@ test "a run's days are removed without force if the short end goes first" with s
 test "a run of zeros is kept out too" with scenarios {
   with_server(() => {
     planner = admin()
-    add_count(planner, "r", monday, changed(steady(7), 2 * 24 + 15, [0; 24]))
+    add_count(planner, "r", monday, changed(steady(7), in_may(7, 15), [0; 24]))
     expect is_refused_for(delete(planner, "r", "2025-05-08"), "2025-05-07")
   })
 }
@@ -92,7 +94,7 @@ test "a removal needs no force if the stuck day is still left out for another re
     with scenarios {
   with_server(() => {
     planner = admin()
-    add_count(planner, "r", monday, changed(stuck_week(), 2 * 24, [9999]))
+    add_count(planner, "r", monday, changed(stuck_week(), in_may(7, 0), [9999]))
     expect delete(planner, "r", "2025-05-08").status() == 204
     expect planner.get("/years/2025/bicycle/days/r").json_at("left_out")
       == `[{"date":"2025-05-07","reason":"spike"}]`

@@ -7,8 +7,10 @@ pub const monday = "2025-05-05"
 
 pub fn date(text: Str) -> Date { Date.parse(text) else panic("that's a date") }
 
-// These come to 252 a day.
-pub fn steady(days: Size) -> List<Int> { List.filled_by(days * 24, hour => 10 + hour % 2) }
+// The hours have `level` and one more in turn. That's 24 × level + 12 a day, or 252 by default.
+pub fn steady(days: Size, level: Int = 10) -> List<Int> {
+  List.filled_by(days * 24, hour => level + hour % 2)
+}
 
 // Steady traffic, with weekends tripled, and May to August quadrupled. It averages 799 a day.
 pub fn leisure(from: Str, through: Str) -> List<Int> {
@@ -23,6 +25,9 @@ pub fn changed(take hours: List<Int>, from: Size, counts: [Int]) -> List<Int> {
   for index, count in counts { hours[from + index] = count }
   hours
 }
+
+// The position of an hour on this day of May, in a count that begins on `monday`.
+pub fn in_may(day: Size, hour: Size) -> Size { (day - 5) * 24 + hour }
 
 pub fn stored(planner: TestClient, id: Str) -> Reply {
   shown = planner.get("/sites/{id}/counts/bicycle?from=2025-01-01&through=2026-01-01")

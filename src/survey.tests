@@ -1,7 +1,6 @@
 import ./method/town { on }
 import ./model/counts { Count, CountedDay }
-
-fn date(text: Str) -> Date { Date.parse(text) else panic("that's a date") }
+import ./steady_town { date }
 
 fn put_day(edit state: State, site_id: Str, mode: Mode, on_date: Date, count: fn(Int) -> Int) {
   hours = List<Count?>.filled_by(24, hour => Count.of(count(hour)))
