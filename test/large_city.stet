@@ -2,45 +2,14 @@
 // The running year is the slow one, since its permanent counters are scaled and tested too.
 import exec
 import json { Json }
-import settings
 import web
+import ./built_server
 
-data Login is Json { name: Text, password: Text }
-data Session is Json { token: Text }
 data Upload is Json { direction: Text, start: Text, counts: List<Int> }
 data Receipt is Json { added: Int }
 data Day is Json { basis: Text? }
 data Estimate is Json { daily_average: Int, days: List<Day> }
 data Page is Json { estimates: List<Estimate> }
-
-const password = "a long password"
-
-// Starts the server, and waits until it says that it's ready.
-fn start() -> exec.Child {
-  program = settings.program("PROGRAM") else panic("PROGRAM isn't set")
-  options = exec.Start {
-    output: :pipe,
-    error: :inherit,
-    env: [
-      exec.Variable { name: "ADMIN_NAME", value: "admin" },
-      exec.Variable { name: "ADMIN_PASSWORD", value: password },
-    ],
-    overrides: exec.any_environment(),
-  }
-
-  :started(server) = exec.start(program, options) else panic("the server didn't start")
-  if Exec.stream(server, :output)?.next() is none { panic("the server didn't start") }
-  server
-}
-
-fn add_site(api: web.Client, id: Str, kind: Str) {
-  counter = json.object().put("kind", kind).put("directions", ["north"])
-  site = json.object().put("name", id).put("time_zone", "UTC").object("bicycle", counter).finish()
-  _ = api.request("/sites/{id}", web.Request {
-    method: "PUT",
-    body: :bytes("application/json", site),
-  })
-}
 
 // Each day has 252 travelers in 2024, and twice that in 2025.
 fn post(api: web.Client, id: Str, year: Int, month: Int, days: Size) {
@@ -65,20 +34,18 @@ fn time_page(api: web.Client, year: Int) -> Duration {
 }
 
 fn main() {
-  url = settings.url("URL") else panic("URL isn't set")
-  var api = web.Client { site: web.site(url) }, server = start()
-  token = api.post_json<Session>("/login", json.encode(Login { name: "admin", password })).token
-  api.auth = web.bearer_from_secret(copy token, url)
+  server = built_server.start()
+  api = built_server.log_in()
 
   // The permanent counters sort first, so they're all on the page.
   for n in 0..60 {
-    add_site(api, "permanent-{n}", "permanent")
+    built_server.add_site(api, "permanent-{n}", "bicycle", "permanent", ["north"])
     post(api, "permanent-{n}", 2024, 1, 366)
     post(api, "permanent-{n}", 2025, 1, 334)
   }
 
   for n in 0..2000 {
-    add_site(api, "short-{n}", "short")
+    built_server.add_site(api, "short-{n}", "bicycle", "short", ["north"])
     for year in [2024, 2025] { post(api, "short-{n}", year, n % 11 + 1, 7) }
   }
 

@@ -1,49 +1,21 @@
 // A short check of the built server, for what a simulation can't show: real sockets and files, and
-// the largest upload. It starts in an empty folder, with the program's path in PROGRAM and its
-// address in URL.
+// the largest upload.
 import exec
 import json { Json }
-import settings
 import unix
 import web
+import ./built_server
 
-data Login is Json { name: Text, password: Text }
-data Session is Json { token: Text }
 data Upload is Json { direction: Text, start: Text, minutes: Int?, counts: List<Int> }
 data Receipt is Json { added: Int }
 data Estimate is Json { daily_average: Int, method: Text }
 
-const password = "a long password"
 const directions = ["north", "south", "east", "west"]
 const periods: List<Int?> = [none, 60, 30, 15]  // each direction's `minutes`
 
-// Starts the server, and waits until it says that it's ready.
-fn start() -> exec.Child {
-  program = settings.program("PROGRAM") else panic("PROGRAM isn't set")
-  options = exec.Start {
-    output: :pipe,
-    error: :inherit,
-    env: [
-      exec.Variable { name: "ADMIN_NAME", value: "admin" },
-      exec.Variable { name: "ADMIN_PASSWORD", value: password },
-    ],
-    overrides: exec.any_environment(),
-  }
-
-  :started(server) = exec.start(program, options) else panic("the server didn't start")
-  if Exec.stream(server, :output)?.next() is none { panic("the server didn't start") }
-  server
-}
-
 // Counts from the start of 2024, which is a leap year, at `peak` and 2 less in alternate hours.
-fn add_site(api: web.Client, id: Str, kind: Str, days: Size, peak: Int) {
-  counter = json.object().put("kind", kind).put("directions", directions)
-  site = json.object().put("name", id).put("time_zone", "UTC").object("vehicle", counter).finish()
-  _ = api.request("/sites/{id}", web.Request {
-    method: "PUT",
-    body: :bytes("application/json", site),
-  })
-
+fn add_counted_site(api: web.Client, id: Str, kind: Str, days: Size, peak: Int) {
+  built_server.add_site(api, id, "vehicle", kind, directions)
   for index, direction in directions {
     minutes = periods[index]
     per_hour = 60 / (minutes else 60)
@@ -65,16 +37,14 @@ fn expect_estimate(api: web.Client, id: Str, daily_average: Int, method: Str) {
 }
 
 fn main() {
-  url = settings.url("URL") else panic("URL isn't set")
-  var api = web.Client { site: web.site(url) }, server = start()
-  token = api.post_json<Session>("/login", json.encode(Login { name: "admin", password })).token
-  api.auth = web.bearer_from_secret(copy token, url)
-  add_site(api, "motorway", "permanent", 366, 100_000)
-  add_site(api, "elm", "short", 7, 11)
+  var server = built_server.start()
+  api = built_server.log_in()
+  add_counted_site(api, "motorway", "permanent", 366, 100_000)
+  add_counted_site(api, "elm", "short", 7, 11)
 
   // The counts are really on the disk.
   _ = exec.stop(server, :kill, 0s)
-  server = start()
+  server = built_server.start()
   expect_estimate(api, "motorway", 4 * 24 * 99_999, "measured")
   expect_estimate(api, "elm", 4 * 24 * 10, "expanded")
 
