@@ -1,7 +1,7 @@
 // Daily factors in a town where May 6, 2025 was wet and May 13 was fine.
 import server/scenarios { Reply, TestClient }
 import ./scenes { add_source, add_street, admin, mark, post, with_server }
-import ./steady_town { date, steady }
+import ./steady_town { date, planner_of_town, steady }
 
 with scenarios
 
@@ -128,6 +128,21 @@ test "a date in the running year has last year's groups and averages, and its ow
 
     expect planner.get("/years/2026/bicycle/factors/2026-05-11?factor_year=2025").json_at("groups")
       == `[{"pattern":"commuter","factor":1.000000,"basis":"monthly","absent":["a","b"],"lenders":[]}]`
+  })
+}
+
+test "a lender's date is the one in its own time zone" {
+  with_server(() => {
+    planner = planner_of_town()
+    add_street(planner, "tokyo", "permanent", "Asia/Tokyo")
+    post(planner, "tokyo", "2025-01-01T00:00:00+09:00", steady(365))
+    post(planner, "tokyo", "2025-05-06T00:00:00+09:00", steady(1, level: 20))
+    for (day, count, factor) in [("05", 252, "1.000868"), ("06", 492, "0.760013")] {
+      shown = planner.get("/years/2025/bicycle/factors/2025-05-{day}")
+      expect shown.text_at("groups.0.lenders.2.site") == "tokyo"
+      expect shown.int_at("groups.0.lenders.2.count") == count
+      expect shown.json_at("groups.0.factor") == factor
+    }
   })
 }
 

@@ -62,3 +62,27 @@ pub fn estimate_of(planner: TestClient, id: Str) -> Reply {
   expect planner.get("{path}?factors=daily").body.contains(daily.body)
   monthly
 }
+
+// The town, where every factor is 1, with a short count s that has this week from `monday`.
+pub fn planner_with_week(week: [Int]) -> TestClient {
+  planner = planner_of_town()
+  add_count(planner, "s", monday, week)
+  planner
+}
+
+// The estimate of s, then each day of May that's used and isn't at 252, and then each that's left
+// out. Together they have to be a whole week.
+pub fn outcome(planner: TestClient) -> Text {
+  reply = planner.get("/years/2025/bicycle/estimates/s")
+  expect reply.int_at("days.size") + reply.int_at("left_out.size") == 7
+  var parts: List<Text> = [reply.json_at("daily_average")]
+  for (list, field) in [("days", "count"), ("left_out", "reason")] {
+    for index in 0..reply.int_at("{list}.size") {
+      day = reply.text_at("{list}.{index}.date").trim_prefix("2025-05-").trim_prefix("0")
+      value = reply.text_at("{list}.{index}.{field}")
+      if value != "252" { parts.push("{day}:{value}") }
+    }
+  }
+
+  parts.join(" ")
+}
