@@ -4,7 +4,7 @@ import json { Json }
 import time { Date }
 import /src/model/site { Mode }
 import ./daily { Basis, DateFactor, Readings }
-import ./estimate
+import ./estimate { Expansion }
 import ./groups { Factor, Group }
 import ./profile { Profile, Sample, kind_of }
 import ./screening { UsableDay }
@@ -112,8 +112,10 @@ const nearby_weeks = 4
 pub fn Holdout.trials_like(self, count: Sample, fallbacks: [Date] = []) -> List<Trial> {
   days = @site.sample.days
   (first, own_first) = (count.days.first() else return [], days.first() else return [])
-  year_shift = time.days_between(new_year(first.date), new_year(own_first.date))
-  same_week = (year_shift + 3).floor_div(7)
+
+  // The count may be from another year than this site's days. Moving it by whole weeks keeps its
+  // days of the week, and puts it within three days of the same time of year.
+  same_week = nearest_weeks(time.days_between(new_year(first.date), new_year(own_first.date)))
 
   var trials = List<Trial>()
   for week in same_week - nearby_weeks..=same_week + nearby_weeks {
@@ -126,6 +128,9 @@ pub fn Holdout.trials_like(self, count: Sample, fallbacks: [Date] = []) -> List<
 
   trials
 }
+
+// Up to three days over a whole number of weeks round down, and four or more round up.
+fn nearest_weeks(days: Int) -> Int { (days + 3).floor_div(7) }
 
 fn new_year(date: Date) -> Date { Date { year: date.year, month: 1, day: 1 } }
 
@@ -155,6 +160,19 @@ pub fn Errors.of(trials: [Trial]) -> Errors? {
     mean_percent: rounded(sizes.sum() / F64(sizes.size)),
     p90_percent: rounded(sizes[(sizes.size * 9).ceil_div(10) - 1]),
   }
+}
+
+// How the method does on counts like this one, at the sites of the group that scaled it.
+pub fn Errors.like(count: Sample, found: Expansion, held_out: [Holdout]) -> Errors? {
+  fallbacks = found.estimate.fallbacks()
+  var trials = List<Trial>()
+  for holdout in held_out {
+    if holdout.site.shape.pattern() == found.group.pattern {
+      trials.append(holdout.trials_like(count, fallbacks))
+    }
+  }
+
+  Errors.of(trials)
 }
 
 fn rounded(percent: F64) -> Percent {

@@ -33,22 +33,24 @@ fn Estimate.of(take days: List<ScaledDay>) -> Estimate {
   require days.size > 0
   claim result.days == days
 
-  var total: i128 = 0
-  for day in days { total += i128(day.count) * i128(day.factor.units) }
-  Estimate { daily_average: whole_mean(total, days.size), days }
+  Estimate { daily_average: mean_product(days, day => day.count, day => day.factor), days }
 }
 
 // The `daily_average` that these days would get, without the cost of listing them.
 pub fn average_of(days: [UsableDay], factor_on: fn(Date) -> Factor) -> Int {
   require days.size > 0
 
-  var total: i128 = 0
-  for day in days { total += i128(day.total) * i128(factor_on(day.date).units) }
-  whole_mean(total, days.size)
+  mean_product(days, day => day.total, day => factor_on(day.date))
 }
 
-fn whole_mean(total_millionths: i128, days: Size) -> Int {
-  divisor = i128(days) * 1_000_000
+// The mean of each day's count times its factor, to the nearest whole number.
+fn mean_product<T>(days: [T], count_of: fn(T) -> Volume, factor_of: fn(T) -> Factor) -> Int {
+  var total_millionths: i128 = 0
+  for day in days {
+    total_millionths += i128(count_of(day)) * i128(factor_of(day).units)
+  }
+
+  divisor = i128(days.size) * 1_000_000
   Int((total_millionths + divisor / 2) / divisor)
 }
 
@@ -112,10 +114,24 @@ pub fn measure(profile: Profile) -> Estimate {
 pub type Obstacle = no_usable_days | no_permanent_counters | pattern_unknown
 pub Obstacle is Json
 
-pub data Expansion { estimate: Estimate, group: read Group }
+// Which factors scale a short count. Daily ones need what the lenders counted in the count's year.
+pub type Scaling = monthly | daily(Readings)
+
+pub spec fn Scaling.basis(self) -> Basis {
+  match self {
+    :monthly => :monthly
+    :daily(_) => :daily
+  }
+}
+
+// `shape` is the count's own.
+pub data Expansion { estimate: Estimate, shape: Shape, group: read Group }
+
+// Even the closest group may be nothing like the street.
+pub fn Expansion.is_poor_fit(self) -> Bool { @shape.is_far_from(@group.shape) }
 
 // Scales a short count by the group of its own mode whose shape is closest to it.
-pub fn expand(sample: Sample, candidates: [Group]) -> Expansion {
+pub fn expand(sample: Sample, candidates: [Group], scaling: Scaling) -> Expansion {
   // Only counters of the count's own mode lend it factors.
   claim if succeeds {
     every member in result.group.members { member.sample.mode == sample.mode }
@@ -123,7 +139,11 @@ pub fn expand(sample: Sample, candidates: [Group]) -> Expansion {
 
   // The estimate lists each of the count's days, with the named group's factor for that day.
   claim if succeeds {
-    lists(result.estimate.days, sample.days) and has_factors_of(result.estimate.days, result.group)
+    lists(result.estimate.days, sample.days) and match scaling {
+      :monthly => has_factors_of(result.estimate.days, result.group)
+      :daily(readings) =>
+        has_date_factors(result.estimate.days, sample.site_id, result.group, readings)
+    }
   }
 
   spec shape = Shape.of(sample.days)
@@ -144,12 +164,23 @@ pub fn expand(sample: Sample, candidates: [Group]) -> Expansion {
   }
 
   group = choose_group(sample, candidates)
-  estimate = Estimate.of(sample.days.map(day => scale(day, group.factors[kind_of(day.date)])))
-  Expansion { estimate, group }
+  estimate = match scaling {
+    :monthly => scale_by_months(sample, group)
+    :daily(readings) => scale_by_dates(sample, group, readings)
+  }
+
+  Expansion { estimate, shape: Shape.of(sample.days), group }
+}
+
+// Scales a count by its group's factors for the same kinds of day.
+fn scale_by_months(sample: Sample, group: Group) -> Estimate {
+  require sample.days.size > 0
+
+  Estimate.of(sample.days.map(day => scale(day, group.factors[kind_of(day.date)])))
 }
 
 // Scales a count by what its group's other sites counted on the same dates.
-pub fn scale_by_dates(sample: Sample, group: Group, readings: Readings) -> Estimate {
+fn scale_by_dates(sample: Sample, group: Group, readings: Readings) -> Estimate {
   require sample.days.size > 0
   claim lists(result.days, sample.days)
   claim has_date_factors(result.days, sample.site_id, group, readings)
@@ -172,7 +203,8 @@ pub fn choose_group(sample: Sample, candidates: [Group]) -> read Group {
   closest(candidates, sample.mode, Shape.of(sample.days)) else fail Obstacle.pattern_unknown
 }
 
-// How far a group is from a count, or none if they can't be compared.
+// How far a group is from a count, or none if they can't be compared. A real distance is at most 2,
+// but a Shape's type allows any float, so this has to rule out infinity and NaN.
 spec fn gap(group: Group, mode: Mode, shape: Shape) -> F64? {
   distance = try shape.distance(group.shape)
   if group.mode == mode and distance < F64.infinity() { distance } else { none }
@@ -197,6 +229,7 @@ fn closest(candidates: [Group], mode: Mode, shape: Shape) -> read Group? {
     none => every group in candidates { gap(group, mode, shape) is none }
   }
 
+  // Every real distance is below infinity, so the first group that can be compared takes the lead.
   var best: Size? = none, least = F64.infinity()
   for index, group in candidates {
     invariant match best {

@@ -16,7 +16,7 @@ test "a week in any season gives the true average of a street that follows a pat
   (pattern, first) = (each(Pattern.all), each(on(1, 12), on(3, 28), on(7, 1)))
   week = first.through(first.plus_days(6) else panic("that's a date"))
   candidates = town_groups(:bicycle)
-  expansion = expand(sample("elm", pattern, 5, week), candidates)
+  expansion = expand(sample("elm", pattern, 5, week), candidates, :monthly)
   expect expansion.group.pattern == pattern
   expect is_rounded(expansion.estimate, true_average(pattern, 5))
   expect expansion.estimate.days.map(day => day.date) == week
@@ -28,12 +28,14 @@ test "a week in any season gives the true average of a street that follows a pat
 
 test "weekdays alone show the pattern, and a weekend alone doesn't" {
   candidates = town_groups(:bicycle)
-  expect expand(sample("elm", :leisure, 5, [on(5, 5)]), candidates).group.pattern == :leisure
+  expect expand(sample("elm", :leisure, 5, [on(5, 5)]), candidates, :monthly).group.pattern
+    == :leisure
   expect expand(
     sample("elm", :leisure, 5, [on(5, 9), on(5, 10)]),
     candidates,
+    :monthly,
   ) fails :pattern_unknown
-  expect expand(sample("elm", :leisure, 5, []), candidates) fails :no_usable_days
+  expect expand(sample("elm", :leisure, 5, []), candidates, :monthly) fails :no_usable_days
 }
 
 data QuietDay { is_weekend: Bool, has_morning: Bool, has_midday: Bool, has_evening: Bool }
@@ -59,9 +61,9 @@ test "a count is refused only if it shows neither a time of day nor a part of th
     and days.any(day => day.total > 0)
   (counted, candidates) = (Sample { site_id: "elm", mode: :bicycle, days }, town_groups(:bicycle))
   if shows_time or shows_week {
-    expect expand(counted, candidates).estimate.days.size == quiet.size
+    expect expand(counted, candidates, :monthly).estimate.days.size == quiet.size
   } else {
-    expect expand(counted, candidates) fails :pattern_unknown
+    expect expand(counted, candidates, :monthly) fails :pattern_unknown
   }
 }
 
@@ -75,7 +77,7 @@ fn pattern_chosen(morning: Volume, weekend_total: Volume?) -> Pattern {
     counted.days.push(UsableDay { ..weekday, date: on(5, 9), total })
   }
 
-  expand(counted, town_groups(:bicycle)).group.pattern
+  expand(counted, town_groups(:bicycle), :monthly).group.pattern
 }
 
 // Either share can outweigh the other, and a tie goes to the commuters.
@@ -92,10 +94,10 @@ test pattern_chosen {
 test "a bicycle count takes a poor bicycle match, or none, before a perfect match among cars" {
   counted = sample("elm", :commuter, 5, on(5, 4).through(on(5, 10)))
   cars = town_groups(:vehicle)
-  expect expand(counted, cars) fails :no_permanent_counters
+  expect expand(counted, cars, :monthly) fails :no_permanent_counters
 
   mixed = cars + groups.group([permanent("lake", :leisure, 4)], :bicycle)
-  expect expand(counted, mixed).group.mode == :bicycle
+  expect expand(counted, mixed, :monthly).group.mode == :bicycle
 }
 
 test "a permanent counter's factors only make up for its gaps" {

@@ -1,12 +1,11 @@
 // The routes for yearly daily averages.
 import error
 import json { Json }
-import time { Date }
 import server/http { Request, SignedIn }
 import server/verbs { Verbs }
 import /src/method/accuracy { Errors, Holdout }
 import /src/method/daily { Basis, Readings }
-import /src/method/estimate { Estimate, Obstacle, ScaledDay }
+import /src/method/estimate { Obstacle, ScaledDay, Scaling }
 import /src/method/groups { Group }
 import /src/method/profile { Profile, Sample, has_every_kind }
 import /src/method/screening { LeftOutDay, Screened, UsableDay }
@@ -30,18 +29,14 @@ pub fn add_routes(edit router: http.Router<Text>) {
 data Borrowing is http.Query { factor_year: Year?, factors: Basis = :monthly }
 
 // The permanent counters that short counts borrow from, and that the method is tested on.
-// `readings` are for daily factors. They're from the counts' own year, which needn't be `year`.
-data Reference { year: Year, groups: List<Group>, holdouts: List<Holdout>, readings: Readings? }
-
-spec fn Reference.factors(self) -> Basis {
-  if @readings is none { :monthly } else { :daily }
-}
+// The readings in `scaling` are from the counts' own year, which needn't be `year`.
+data Reference { year: Year, groups: List<Group>, holdouts: List<Holdout>, scaling: Scaling }
 
 // Whether it's what the store gives for counts in `count_year`.
 spec fn Reference.is_on_record(self, state: State, mode: Mode, count_year: Year) -> Bool {
   every group in @groups {
     on_record.is_group(group, state, mode, @year)
-      and if @readings is some(readings) {
+      and if @scaling is :daily(readings) {
         on_record.are_readings(readings, group.members, state, mode, count_year)
       }
   }
@@ -50,7 +45,7 @@ spec fn Reference.is_on_record(self, state: State, mode: Mode, count_year: Year)
 // `survey` has the counts that are to be scaled.
 fn Reference.new(survey: Survey, borrowing: Borrowing) -> Reference {
   claim result.year == (borrowing.factor_year else survey.year)
-  claim result.factors() == borrowing.factors
+  claim result.scaling.basis() == borrowing.factors
   claim result.is_on_record(survey.state, survey.mode, survey.year)
 
   (mode, year) = (survey.mode, borrowing.factor_year else survey.year)
@@ -59,20 +54,11 @@ fn Reference.new(survey: Survey, borrowing: Borrowing) -> Reference {
     year,
     groups: groups.group(profiles, mode),
     holdouts: accuracy.holdouts(profiles, mode, borrowing.factors),
-    readings: if borrowing.factors == :daily { survey.readings(profiles) } else { none },
+    scaling: match borrowing.factors {
+      :monthly => :monthly
+      :daily => :daily(survey.readings(profiles))
+    },
   }
-}
-
-// How the method does on counts like this one, at the sites of the group that scaled it.
-fn Reference.errors(self, count: Sample, fallbacks: [Date], pattern: Pattern) -> Errors? {
-  var trials = List<accuracy.Trial>()
-  for holdout in @holdouts {
-    if holdout.site.shape.pattern() == pattern {
-      trials.append(holdout.trials_like(count, fallbacks))
-    }
-  }
-
-  Errors.of(trials)
 }
 
 type Method = measured | expanded
@@ -180,7 +166,7 @@ fn estimate_site(
 
   claim if succeeds {
     result.site == site_id
-      and result.is_on_record(state, mode, year, reference.year, reference.factors())
+      and result.is_on_record(state, mode, year, reference.year, reference.scaling.basis())
   }
 
   claim (succeeds and result.method == :measured)
@@ -188,43 +174,45 @@ fn estimate_site(
 
   sample = Sample { site_id, mode: survey.mode, days: screened.usable }
   if kind == :permanent and Profile.of(sample, survey.year) is some(profile) {
-    return EstimateReply.of(
-      estimate.measure(profile),
-      :measured,
-      sample,
-      survey.year,
-      screened.left_out,
-    )
+    return EstimateReply.measured(profile, survey.year, screened.left_out)
   }
 
-  expansion = estimate.expand(sample, reference.groups)
-  found = match reference.readings {
-    some(readings) => estimate.scale_by_dates(sample, expansion.group, readings)
-    none => expansion.estimate
-  }
-
-  reply = EstimateReply.of(found, :expanded, sample, survey.year, screened.left_out)
-  group = GroupUsed.of(expansion.group, reference.year)
-  poor_fit = reply.shape.is_far_from(group.shape)
-  errors = if poor_fit { none } else { reference.errors(sample, found.fallbacks(), group.pattern) }
-  EstimateReply { ..reply, group, poor_fit, errors }
+  EstimateReply.expanded(sample, reference, survey.year, screened.left_out)
 }
 
-fn EstimateReply.of(
-  found: Estimate,
-  method: Method,
+fn EstimateReply.measured(profile: Profile, year: Year, left_out: [LeftOutDay]) -> EstimateReply {
+  found = estimate.measure(profile)
+  EstimateReply {
+    site: profile.sample.site_id,
+    mode: profile.sample.mode,
+    year,
+    daily_average: found.daily_average,
+    method: :measured,
+    shape: profile.shape,
+    days: found.days,
+    left_out,
+  }
+}
+
+fn EstimateReply.expanded(
   sample: Sample,
+  reference: Reference,
   year: Year,
   left_out: [LeftOutDay],
 ) -> EstimateReply {
+  found = estimate.expand(sample, reference.groups, reference.scaling)
+  poor_fit = found.is_poor_fit()
   EstimateReply {
     site: sample.site_id,
     mode: sample.mode,
     year,
-    daily_average: found.daily_average,
-    method,
-    shape: Shape.of(sample.days),
-    days: found.days,
+    daily_average: found.estimate.daily_average,
+    errors: if poor_fit { none } else { Errors.like(sample, found, reference.holdouts) },
+    poor_fit,
+    method: :expanded,
+    shape: found.shape,
+    group: GroupUsed.of(found.group, reference.year),
+    days: found.estimate.days,
     left_out,
   }
 }
