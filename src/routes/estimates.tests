@@ -1,5 +1,6 @@
 import time { Date }
 import server/scenarios { Reply, TestClient }
+import /src/method/shape { Pattern }
 import /src/method/town { on, true_average }
 import /src/scenes {
   add_permanent, add_source, add_street, admin, mark, post, post_traffic, site_json, with_server,
