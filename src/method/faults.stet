@@ -4,6 +4,8 @@ import time { Date }
 import /src/model/counts { Count, DatedCounts }
 import /src/model/site { max_directions }
 
+part proofs/faults
+
 // How many counted hours on each side of a spike or a run of zeros show what the street carries.
 const nearby_hours = 72
 
@@ -71,63 +73,6 @@ pub fn Faults.of(days: [DatedCounts], repeats: [CountedHour]) -> Faults {
   Faults { stuck, spiked }
 }
 
-// Whether these hours all have one number, from 5 up for 6 hours or from 1 up for 12.
-spec fn is_long_repeat(hours: [CountedHour], from: Int, to: Int) -> Bool {
-  0 <= from
-    and from + 6 <= to <= hours.size
-    and (hours[from].count >= 5 or (hours[from].count >= 1 and from + 12 <= to))
-    and every at in from..to { hours[at].count == hours[from].count }
-}
-
-spec fn is_in_long_repeat(hours: [CountedHour], at: Int) -> Bool {
-  opaque
-
-  any from in 0..at + 1 {
-    any to in at + 1..hours.size + 1 { is_long_repeat(hours, from, to) }
-  }
-}
-
-spec fn repeats_in_direction(days: [DatedCounts], direction: Int) -> List<CountedHour> {
-  size = Size.of(direction) else return []
-  hours = days.flat_map(day => counted_on(day, size))
-  repeats_before(hours.size, hours)
-}
-
-spec fn repeats_before(end: Int, hours: [CountedHour]) -> List<CountedHour> {
-  claim every hour in result { hours.has(hour) }
-
-  if end <= 0 or end > hours.size { return [] }
-  earlier = repeats_before(end - 1, hours)
-  if is_in_long_repeat(hours, end - 1) { earlier + [hours[end - 1]] } else { earlier }
-}
-
-spec fn is_between_runs(hours: [CountedHour], at: Int) -> Bool {
-  at == 0 or at == hours.size or (0 < at < hours.size and hours[at - 1].count != hours[at].count)
-}
-
-// A long repeat makes its whole run one.
-proof fn a_run_is_judged_whole(hours: [CountedHour], start: Int, end: Int) {
-  require 0 <= start < end <= hours.size
-    and is_between_runs(hours, start)
-    and is_between_runs(hours, end)
-  require every at in start..end { hours[at].count == hours[start].count }
-
-  claim every at in start..end {
-    is_in_long_repeat(hours, at) == is_long_repeat(hours, start, end)
-  }
-}
-
-proof fn all_or_none(hours: [CountedHour], start: Int, end: Int, are_repeats: Bool) {
-  require 0 <= start <= end <= hours.size
-  require every at in start..end { is_in_long_repeat(hours, at) == are_repeats }
-
-  spec earlier = repeats_before(start, hours)
-  claim repeats_before(end, hours)
-    == if are_repeats { earlier + hours[start..end] } else { earlier }
-
-  if start < end { all_or_none(hours, start, end - 1, are_repeats) }
-}
-
 fn repeats_among(hours: [CountedHour]) -> List<CountedHour> {
   claim result == repeats_before(hours.size, hours)
 
@@ -139,18 +84,9 @@ fn repeats_among(hours: [CountedHour]) -> List<CountedHour> {
       and identical(runs[done..], hours[start..].chunks_by(hour => hour.count))
       and repeats == repeats_before(start, hours)
 
-    end = start + run.size
-
-    // These are the only facts about `chunks_by` that the rest needs.
-    prove end <= hours.size
-      and identical(run, hours[start..end])
-      and is_between_runs(hours, end)
-      and every at in start..end { hours[at].count == hours[start].count }
-
+    proof next_run(hours, start, runs[done..])
     if run[0].count > 0 and run.size >= too_many_repeats(run[0].count) { repeats.extend(run) }
-    proof a_run_is_judged_whole(hours, start, end)
-    proof all_or_none(hours, start, end, is_long_repeat(hours, start, end))
-    start = end
+    start += run.size
   }
 
   repeats
@@ -220,25 +156,6 @@ fn add_dates(edit stuck: Set<Date>, run: [CountedHour]) {
   claim every hour in run { stuck.has(hour.date) }
 
   for hour in run { stuck.add(hour.date) }
-}
-
-spec fn counted_on(day: DatedCounts, direction: Size) -> List<CountedHour> {
-  hours = day.counts.directions.get(direction) else return []
-  counted_before(hours.size, hours, direction, day.date)
-}
-
-spec fn counted_before(
-  end: Int,
-  hours: [Count?],
-  direction: Size,
-  date: Date,
-) -> List<CountedHour> {
-  range_list(0, end).filter_map(hour => CountedHour {
-    direction,
-    date,
-    time: hour,
-    count: try (try hours.get(hour)),
-  })
 }
 
 fn counted_hours(days: [DatedCounts], direction: Size) -> List<CountedHour> {
