@@ -78,6 +78,17 @@ test "a counter that sticks on a large number doesn't spoil a quiet street's oth
   expect found_in([around(1, 80) + repeated(9999, 6) + around(1, 82)]) == [on(1, 4)]
 }
 
+test "each direction's repeats are left out before its own zeros are judged" {
+  quiet = around(1, 80) + repeated(9999, 6) + around(1, 82)
+  expect found_in([quiet, quiet]) == [on(1, 4)]
+}
+
+test "27 daytime hours of zeros are stuck on a quiet street, even with a repeat among them" {
+  (after, stuck) = each((18, on(1, 1).through(on(1, 4))), (17, on(1, 3).through(on(1, 3))))
+  hours = repeated(0, 48) + repeated(7, 24) + repeated(0, after) + repeated(1, 1) + repeated(0, 1)
+  expect found_in([hours]) == stuck
+}
+
 test "a dead counter's zeros don't vouch for a day between two stray counts" {
   (dead, stray) = (repeated(0, 4 * 24 - 1), repeated(1, 1))
   hours = around(500, 24) + dead + stray + repeated(0, 24) + stray + dead + around(500, 24)
