@@ -12,6 +12,8 @@ import ./model/site { Mode }
 import ./on_record
 import ./state { day_key, State }
 
+part proofs/survey
+
 pub type Year = Int where 1970 <= it <= 9998
 
 pub type Survey {
@@ -92,57 +94,8 @@ pub fn Survey.screen(self, site_id: Str) -> Screened {
     ).filter(used => used.date.year == @year)
 
   (days, marks) = (@days_at(site_id), @marks_at(site_id))
-  prove every day in days {
-    @first <= day.date <= @last and on_record.counted(@state, site_id, @mode, day.date) == day
-  }
-
-  prove every date: Date {
-    if date.year == @year and on_record.counted(@state, site_id, @mode, date) is some(day) {
-      days.has(day)
-    }
-  }
-
-  proof filter_same(
-    days,
-    day => not screening.is_marked(day.date, marks),
-    day => not on_record.is_marked(@state, site_id, day.date),
-  )
   screened = screening.screen(days, marks)
-  prove identical(
-    days.filter(day => not screening.is_marked(day.date, marks)),
-    on_record.ordinary_days(@state, site_id, @mode, @year),
-  )
-  spec repeats = faults.long_repeats(days)
-  prove every hour in repeats { @first <= hour.date <= @last }
-  proof filter_same(
-    repeats,
-    hour => not screening.is_marked(hour.date, marks),
-    hour => not on_record.is_marked(@state, site_id, hour.date),
-  )
-  prove identical(
-    repeats.filter(hour => not screening.is_marked(hour.date, marks)),
-    on_record.ordinary_repeats(@state, site_id, @mode, @year),
-  )
-  spec found = on_record.faults_at(@state, site_id, @mode, @year)
-  prove every used in screened.usable {
-    on_record.counted(@state, site_id, @mode, used.date) is some(day)
-      and on_record.is_sound(day, @state, site_id, found)
-      and screening.is_whole_sum(used, day)
-  }
-
-  prove every left in screened.left_out {
-    on_record.counted(@state, site_id, @mode, left.date) is some(day)
-      and on_record.is_reason(left.reason, day, @state, site_id, found)
-  }
-
-  prove every day in days {
-    if on_record.is_sound(day, @state, site_id, found) {
-      any used in screened.usable { used.date == day.date }
-    } else {
-      any left in screened.left_out { left.date == day.date }
-    }
-  }
-
+  proof screening_is_on_record(self, site_id, days, marks, screened)
   proof date_order.filter_keeps_order(
     screened.usable,
     used => used.date,
@@ -153,62 +106,6 @@ pub fn Survey.screen(self, site_id: Str) -> Screened {
 
 pub fn Survey.sample(self, site_id: Str) -> Sample {
   Sample { site_id, mode: @mode, days: @screen(site_id).usable }
-}
-
-// A counter's usable days depend only on its own unmarked days, and on which of their hours are in
-// a long run of a number from 1 up. So that's the only way in which a marked day's counts matter.
-pub proof fn marked_days_only_show_repeats(a: Survey, b: Survey, site_id: Str) {
-  require a.mode == b.mode and a.year == b.year
-  require identical(a.state.marks, b.state.marks)
-  require every date: Date {
-    on_record.is_marked(a.state, site_id, date)
-      or on_record.counted(a.state, site_id, a.mode, date)
-        == on_record.counted(b.state, site_id, a.mode, date)
-  }
-
-  require identical(
-    on_record.ordinary_repeats(a.state, site_id, a.mode, a.year),
-    on_record.ordinary_repeats(b.state, site_id, a.mode, a.year),
-  )
-
-  claim if a.sample(site_id) returns first {
-    if b.sample(site_id) returns second { first == second }
-  }
-
-  same_ordinary_days(a.state, b.state, site_id, a.mode, a.first.through(a.last))
-}
-
-// They don't depend on what was counted at another site or in the other mode at all.
-pub proof fn only_its_own_counts_matter(a: Survey, b: Survey, site_id: Str) {
-  require a.mode == b.mode and a.year == b.year
-  require identical(a.state.marks, b.state.marks)
-  require every date: Date {
-    on_record.counted(a.state, site_id, a.mode, date)
-      == on_record.counted(b.state, site_id, a.mode, date)
-  }
-
-  claim if a.sample(site_id) returns first {
-    if b.sample(site_id) returns second { first == second }
-  }
-
-  marked_days_only_show_repeats(a, b, site_id)
-}
-
-proof fn same_ordinary_days(a: State, b: State, site_id: Str, mode: Mode, dates: [Date]) {
-  require every date in dates {
-    on_record.is_marked(a, site_id, date) == on_record.is_marked(b, site_id, date)
-      and (on_record.is_marked(a, site_id, date)
-        or on_record.counted(a, site_id, mode, date) == on_record.counted(b, site_id, mode, date))
-  }
-
-  claim identical(
-    on_record.ordinary_on(dates, a, site_id, mode),
-    on_record.ordinary_on(dates, b, site_id, mode),
-  )
-
-  if dates.size > 0 {
-    same_ordinary_days(a, b, site_id, mode, dates[..dates.size - 1])
-  }
 }
 
 // The permanent counters. Those in `patchy` have too many gaps this year to lend their patterns.

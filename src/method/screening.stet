@@ -76,7 +76,9 @@ pub fn screen(days: [DatedCounts], marks: [Mark]) -> Screened {
 }
 
 // What was counted on marked days, if anything, matters to the days that are used in just one way:
-// it may decide which unmarked hours are in a long run of a number from 1 up.
+// it may decide which unmarked hours are in a long run of a number from 1 up. This is about the
+// method alone, and holds for any days and marks, whoever gathers them. The lemma of this name in
+// src/proofs/survey.stet only holds for the days that a survey reads, but goes back to the store.
 pub proof fn marked_days_only_show_repeats(a: [DatedCounts], b: [DatedCounts], marks: [Mark]) {
   require identical(unmarked(a, marks), unmarked(b, marks))
   require identical(unmarked_repeats(a, marks), unmarked_repeats(b, marks))
