@@ -49,17 +49,14 @@ pub fn remove(edit state: State, site_id: Str, mode: Mode, date: Date, is_forced
       )
   }
 
-  for nearby in date.year - 1..date.year + 2 {
-    invariant every done: Year {
-      if done < nearby and on_record.is_searched(date, done) {
-        every other: Date { not unsticks(before, state, site_id, mode, done, other) }
-      }
+  years = survey.years_that_search(date)
+  for at, year in years {
+    invariant every done in years[..at] {
+      every other: Date { not unsticks(before, state, site_id, mode, done, other) }
     }
 
-    year = Year.of(nearby) else continue
-    with_day = Survey(before, mode, year)
-    if not with_day.searches(date) { continue }
-    if first_unstuck(with_day, Survey(state, mode, year), site_id) is some(unstuck) {
+    (with_day, without_day) = (Survey(before, mode, year), Survey(state, mode, year))
+    if first_unstuck(with_day, without_day, site_id) is some(unstuck) {
       fail error.conflict(
         "{sentences.date(unstuck)} is stuck, and would become usable without this day. To remove it anyway, add force=true",
         code: "would_unstick",

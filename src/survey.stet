@@ -16,6 +16,23 @@ part proofs/survey
 
 pub type Year = Int where 1970 <= it <= 9998
 
+// The first and last dates that a year's screening sees. A counter may stick over New Year, so they
+// take in a week of the years on either side.
+fn searched_span(year: Year) -> (Date, Date) {
+  (Date { year: year - 1, month: 12, day: 25 }, Date { year: year + 1, month: 1, day: 7 })
+}
+
+// The years whose screening a count on this date could sway, earliest first.
+pub fn years_that_search(date: Date) -> List<Year> {
+  claim every year: Year { result.has(year) == on_record.is_searched(date, year) }
+
+  // A span reaches no further than the years next to its own.
+  [date.year - 1, date.year, date.year + 1].filter_map(year => Year.of(year)).filter(year => {
+    (first, last) = searched_span(year)
+    first <= date <= last
+  })
+}
+
 pub type Survey {
   pub readonly state: read State,
   pub readonly mode: Mode,
@@ -39,15 +56,10 @@ pub type Survey {
 pub fn Survey.new(state: State, mode: Mode, year: Year) -> Survey {
   claim identical(result.state, state) and result.mode == mode and result.year == year
 
-  // A counter may stick over New Year, so screening sees a week of the years on either side.
-  first = Date { year: year - 1, month: 12, day: 25 }
-  last = Date { year: year + 1, month: 1, day: 7 }
+  (first, last) = searched_span(year)
   marks = state.marks.all().values().filter(mark => mark.from <= last and first <= mark.through)
   Survey { state, mode, year, first, last, marks }
 }
-
-// Whether a count on this date could sway the year's screening.
-pub fn Survey.searches(self, date: Date) -> Bool { @first <= date <= @last }
 
 // This looks up each date, since a proof can't tell which dates a walk between two keys covers.
 fn Survey.days_at(self, site_id: Str) -> List<DatedCounts> {

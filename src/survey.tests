@@ -51,3 +51,13 @@ test "a run is followed across a gap for a week outside the year, and no further
 
   expect Survey(state, :bicycle, 2026).sample("elm").days.is_empty() == is_seen
 }
+
+fn years_searching(day: Str) -> List<Year> { years_that_search(date(day)) }
+
+test years_searching {
+  "2026-01-07" => [2025, 2026]
+  "2026-01-08" => [2026]
+  "2026-12-24" => [2026]
+  "2026-12-25" => [2026, 2027]
+  "1970-01-01" => [1970]
+}

@@ -3,11 +3,13 @@ import json { Json }
 import time { Date }
 import /src/model/counts { Count, CountedDay, DatedCounts }
 import /src/model/mark { Mark }
+import /src/model/site { max_directions }
 import ./date_order { dates_rise }
 import ./faults { CountedHour, Faults }
 
-// Travelers in all of a site's directions, over a day or a part of one.
-pub type Volume = Int where 0 <= it <= 10_400_000
+// Travelers in all of a site's directions, over a day or a part of one. The most is for the longest
+// day, of 26 hours, with the largest Count in each hour and direction.
+pub type Volume = Int where 0 <= it <= max_directions * 26 * 100_000
 
 // `morning` is from 07:00 to 09:00, and `midday` from 11:00 to 13:00.
 pub data UsableDay {
