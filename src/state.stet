@@ -89,7 +89,7 @@ pub State is saved_state.Stored {
     only_own_days = is_planner
       or days.all_changes(before.days, ((site_id, _, _), old_day, new_day) => {
         (earlier, later) = (old_day else return true, new_day else return false)
-        later.has_counts_of(earlier)
+        later.changes_no_count_of(earlier)
           or (before.poster(tx, site_id) is some(poster) and earlier.posted_by.has(poster.name))
       })
 
@@ -113,7 +113,7 @@ pub State is saved_state.Stored {
     // A planner may still remove a whole day.
     keeps_hours = days.all_changes(before.days, (_, old_day, new_day) => {
       (earlier, later) = (old_day else return true, new_day else return true)
-      later.has_hours_of(earlier)
+      later.loses_no_hour_of(earlier)
     })
 
     tx.guard_rule("an hour that was counted stays counted", keeps_hours)

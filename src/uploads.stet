@@ -8,6 +8,8 @@ import ./model/site { Mode, Slug }
 import ./sentences
 import ./state { day_key, Poster, State }
 
+part proofs/uploads
+
 pub const max_days = 366
 pub const max_hours = max_days * 24
 
@@ -34,35 +36,8 @@ pub data Receipt is Json {
 // One direction of one counter.
 data Lane { site_id: Text, mode: Mode, direction: Size }
 
-// An hour anywhere in the store.
-data Place { lane: Lane, date: Date, hour: Size }
-
-spec fn Lane.at(self, slot: Slot) -> Place {
-  Place { lane: self, date: slot.date, hour: slot.hour }
-}
-
-spec fn Place.count_in(self, state: State) -> Count? {
-  (try state.days.row((@lane.site_id, @lane.mode.name, @date))).count_at(@lane.direction, @hour)
-}
-
-spec fn Upload.slot(self, index: Size, zone: Zone) -> Slot? {
-  counts.slot_at(zone, @start + 1h * index)
-}
-
-// Each count is stored at its own hour, just as it was sent. Every other hour is as it was, so a
-// null erases nothing, and an hour that wasn't counted doesn't become 0.
-spec fn Upload.is_filed(self, lane: Lane, zone: Zone, before: State, after: State) -> Bool {
-  (every index, sent in @hours {
-    if sent is :counted(count) {
-      @slot(index, zone) is some(slot) and lane.at(slot).count_in(after) == count
-    }
-  })
-    and every place: Place {
-      place.count_in(after) == place.count_in(before) or any index, sent in @hours {
-        sent is :counted(_) and @slot(index, zone) is some(slot) and place == lane.at(slot)
-      }
-    }
-}
+// One of an upload's counts, with the slot on the site's clock that it belongs in.
+data SlottedCount { slot: Slot, count: Count }
 
 // This may fail after it has filed some days, so the change that it's in has to fail too.
 pub fn save(
@@ -93,59 +68,38 @@ pub fn save(
   )
 
   (lane, zone) = (Lane { site_id, mode, direction }, site.zone())
-  readings = readings_in(upload, zone, now)
-  receipt = file(edit state, lane, counter.directions.size, readings, poster)
-  prove every reading in readings { lane.at(reading.slot).count_in(state) == reading.count }
+  slotted = slotted_counts(upload, zone, now)
+  receipt = file(edit state, lane, counter.directions.size, slotted, poster)
+  prove every item in slotted { lane.at(item.slot).count_in(state) == item.count }
   prove upload.is_filed(lane, zone, old state, state)
   incomplete = upload.hours.count(hour => hour is :incomplete)
   if incomplete > 0 { Receipt { ..receipt, incomplete } } else { receipt }
-}
-
-data Reading { slot: Slot, count: Count }
-
-spec fn Lane.has_read(self, readings: [Reading], place: Place, count: Count?) -> Bool {
-  any reading in readings { place == @at(reading.slot) and count == reading.count }
-}
-
-spec fn Lane.has_filed(self, done: [Reading], readings: [Reading], state: State) -> Bool {
-  every reading in done {
-    @has_read(readings, @at(reading.slot), @at(reading.slot).count_in(state))
-  }
-}
-
-spec fn Lane.only_files(self, readings: [Reading], before: State, after: State) -> Bool {
-  every place: Place {
-    place.count_in(after) == place.count_in(before)
-      or @has_read(readings, place, place.count_in(after))
-  }
 }
 
 fn file(
   edit state: State,
   lane: Lane,
   directions: Size,
-  readings: [Reading],
+  slotted: [SlottedCount],
   poster: Poster,
 ) -> Receipt {
-  claim if succeeds { lane.has_filed(readings, readings, state) }
-  claim lane.only_files(readings, old state, state)
+  claim if succeeds { lane.has_filed(slotted, slotted, state) }
+  claim lane.only_files(slotted, old state, state)
 
   var receipt = Receipt {}
-  runs = readings.chunks_by(reading => reading.slot.date)
+  runs = slotted.chunks_by(item => item.slot.date)
   prove every run in runs {
-    every reading in run {
-      readings.has(reading) and reading.slot.date == run[0].slot.date
-    }
+    every item in run { slotted.has(item) and item.slot.date == run[0].slot.date }
   }
 
-  prove every reading in readings {
-    any run in runs { run.has(reading) }
+  prove every item in slotted {
+    any run in runs { run.has(item) }
   }
 
   for done, of_day in runs {
     // The earlier days are filed, and nothing else has changed.
-    invariant every run in runs[..done] { lane.has_filed(run, readings, state) }
-      and lane.only_files(readings, old state, state)
+    invariant every run in runs[..done] { lane.has_filed(run, slotted, state) }
+      and lane.only_files(slotted, old state, state)
 
     Slot { date, day_length, .. } = of_day[0].slot
     key = day_key(lane.site_id, lane.mode, date)
@@ -153,10 +107,10 @@ fn file(
 
     // This comes first, since adding an hour gives the poster a part in the day.
     may_replace = poster.is_planner or day.posted_by.has(poster.name)
-    for at, reading in of_day {
+    for at, item in of_day {
       invariant every earlier in of_day[..at] {
-        lane.has_read(
-          readings,
+        lane.has_count_for(
+          slotted,
           lane.at(earlier.slot),
           day.count_at(lane.direction, earlier.slot.hour),
         )
@@ -165,11 +119,11 @@ fn file(
       invariant every place: Place {
         count = day.count_at(place.lane.direction, place.hour)
         if day_key(place.lane.site_id, place.lane.mode, place.date) == key {
-          count == place.count_in(state) or lane.has_read(readings, place, count)
+          count == place.count_in(state) or lane.has_count_for(slotted, place, count)
         }
       }
 
-      match day.record(lane.direction, reading.slot.hour, reading.count, poster.name) {
+      match day.record(lane.direction, item.slot.hour, item.count, poster.name) {
         :added => receipt.added += 1
         :replaced if may_replace => receipt.replaced += 1
         :replaced => fail error.conflict(
@@ -186,25 +140,21 @@ fn file(
   receipt
 }
 
-spec fn Reading.is_from(self, upload: Upload, index: Size, zone: Zone) -> Bool {
-  upload.hours.get(index) == some(Hour.counted(@count)) and upload.slot(index, zone) == @slot
-}
-
 // An hour that isn't over is refused, since its count can only be partial, or a device's padding.
-fn readings_in(upload: Upload, zone: Zone, now: Moment) -> List<Reading> {
+fn slotted_counts(upload: Upload, zone: Zone, now: Moment) -> List<SlottedCount> {
   claim if succeeds {
-    every reading in result {
-      any index in 0..upload.hours.size { reading.is_from(upload, index, zone) }
+    every item in result {
+      any index in 0..upload.hours.size { item.is_from(upload, index, zone) }
     }
   }
 
   claim if succeeds {
     every index, sent in upload.hours {
-      sent is not :counted(_) or any reading in result { reading.is_from(upload, index, zone) }
+      sent is not :counted(_) or any item in result { item.is_from(upload, index, zone) }
     }
   }
 
-  // No reading overwrites another.
+  // No count overwrites another.
   claim if succeeds {
     every a in result {
       every b in result {
@@ -214,7 +164,7 @@ fn readings_in(upload: Upload, zone: Zone, now: Moment) -> List<Reading> {
   }
 
   error.check(upload.start >= Moment.epoch(), "counts can't start before 1970")
-  var readings = List<Reading>()
+  var slotted = List<SlottedCount>()
   for index, sent in upload.hours {
     if sent is :uncounted { continue }
     start = upload.start + 1h * index
@@ -227,8 +177,8 @@ fn readings_in(upload: Upload, zone: Zone, now: Moment) -> List<Reading> {
       "{start} doesn't begin an hour of the site's day",
       code: "not_on_the_hour",
     )
-    if sent is :counted(count) { readings.push(Reading { slot, count }) }
+    if sent is :counted(count) { slotted.push(SlottedCount { slot, count }) }
   }
 
-  readings
+  slotted
 }

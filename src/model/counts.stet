@@ -57,22 +57,28 @@ pub spec fn CountedDay.count_at(self, direction: Int, hour: Int) -> Count? {
   try (try @directions.get(direction)).get(hour)
 }
 
-// Whether it has a count, though maybe another one, for each hour that `earlier` has one for.
-pub fn CountedDay.has_hours_of(self, earlier: CountedDay) -> Bool {
-  @covers(earlier, (_, _) => true)
+// For the rule that an hour that was counted stays counted. Its count may have changed.
+pub fn CountedDay.loses_no_hour_of(self, earlier: CountedDay) -> Bool {
+  @keeps_each_hour(earlier, (_, _) => true)
 }
 
-// Whether it has each of `earlier`'s counts unchanged, and maybe more hours besides.
-pub fn CountedDay.has_counts_of(self, earlier: CountedDay) -> Bool {
-  @covers(earlier, (was, now) => was == now)
+// For the rule that a source only changes counts on days that it had a part in. Adding hours isn't
+// changing a count.
+pub fn CountedDay.changes_no_count_of(self, earlier: CountedDay) -> Bool {
+  @keeps_each_hour(earlier, (was, now) => was == now)
 }
 
-fn CountedDay.covers(self, earlier: CountedDay, agree: fn(Count, Count) -> Bool) -> Bool {
+// Whether each of `earlier`'s counted hours still has a count, and one that `is_allowed`.
+fn CountedDay.keeps_each_hour(
+  self,
+  earlier: CountedDay,
+  is_allowed: fn(Count, Count) -> Bool,
+) -> Bool {
   for direction, hours in earlier.directions {
     for hour, count in hours {
       was = count else continue
       some(some(now)) = @directions.get(direction)?.get(hour) else return false
-      if not agree(was, now) { return false }
+      if not is_allowed(was, now) { return false }
     }
   }
 
