@@ -3,7 +3,7 @@ import error
 import json { Json }
 import time { Date }
 import zone { Zone }
-import ./model/counts { Count, CountedDay, Slot }
+import ./model/counts { Count, CountedDay, Outcome, Slot }
 import ./model/site { Mode, Slug }
 import ./sentences
 import ./state { day_key, Poster, State }
@@ -26,11 +26,16 @@ pub type Series = List<Hour> where 1 <= it.size <= max_hours
 pub data Upload { direction: Slug, start: Moment, hours: Series }
 
 // These count hours. `incomplete` ones weren't accepted, and are only mentioned if there were any.
-pub data Receipt is Json {
-  added: Int = 0,
-  replaced: Int = 0,
-  unchanged: Int = 0,
-  incomplete: Int? = none,
+pub data Receipt is Json { added: Int, replaced: Int, unchanged: Int, incomplete: Int? }
+
+fn Receipt.of(upload: Upload, outcomes: [Outcome]) -> Receipt {
+  incomplete = upload.hours.count(hour => hour is :incomplete)
+  Receipt {
+    added: outcomes.count(outcome => outcome == :added),
+    replaced: outcomes.count(outcome => outcome == :replaced),
+    unchanged: outcomes.count(outcome => outcome == :unchanged),
+    incomplete: if incomplete > 0 { incomplete } else { none },
+  }
 }
 
 // One direction of one counter.
@@ -69,75 +74,96 @@ pub fn save(
 
   (lane, zone) = (Lane { site_id, mode, direction }, site.zone())
   slotted = slotted_counts(upload, zone, now)
-  receipt = file(edit state, lane, counter.directions.size, slotted, poster)
+  outcomes = file(edit state, lane, counter.directions.size, slotted, poster)
   prove every item in slotted { lane.at(item.slot).count_in(state) == item.count }
   prove upload.is_filed(lane, zone, old state, state)
-  incomplete = upload.hours.count(hour => hour is :incomplete)
-  if incomplete > 0 { Receipt { ..receipt, incomplete } } else { receipt }
+  Receipt.of(upload, outcomes)
 }
 
+// Files the counts a day at a time, and returns what became of each.
 fn file(
   edit state: State,
   lane: Lane,
   directions: Size,
   slotted: [SlottedCount],
   poster: Poster,
-) -> Receipt {
+) -> List<Outcome> {
   claim if succeeds { lane.has_filed(slotted, slotted, state) }
   claim lane.only_files(slotted, old state, state)
 
-  var receipt = Receipt {}
-  runs = slotted.chunks_by(item => item.slot.date)
-  prove every run in runs {
-    every item in run { slotted.has(item) and item.slot.date == run[0].slot.date }
+  var outcomes = List<Outcome>()
+  days = slotted.chunks_by(item => item.slot.date)
+  prove every of_day in days {
+    every item in of_day { slotted.has(item) and item.slot.date == of_day[0].slot.date }
   }
 
   prove every item in slotted {
-    any run in runs { run.has(item) }
+    any of_day in days { of_day.has(item) }
   }
 
-  for done, of_day in runs {
+  for done, of_day in days {
     // The earlier days are filed, and nothing else has changed.
-    invariant every run in runs[..done] { lane.has_filed(run, slotted, state) }
+    invariant every earlier in days[..done] { lane.has_filed(earlier, slotted, state) }
       and lane.only_files(slotted, old state, state)
 
-    Slot { date, day_length, .. } = of_day[0].slot
-    key = day_key(lane.site_id, lane.mode, date)
-    var day = state.days.get(key) else CountedDay.blank(directions, day_length)
-
-    // This comes first, since adding an hour gives the poster a part in the day.
-    may_replace = poster.is_planner or day.posted_by.has(poster.name)
-    for at, item in of_day {
-      invariant every earlier in of_day[..at] {
-        lane.has_count_for(
-          slotted,
-          lane.at(earlier.slot),
-          day.count_at(lane.direction, earlier.slot.hour),
-        )
-      }
-
-      invariant every place: Place {
-        count = day.count_at(place.lane.direction, place.hour)
-        if day_key(place.lane.site_id, place.lane.mode, place.date) == key {
-          count == place.count_in(state) or lane.has_count_for(slotted, place, count)
-        }
-      }
-
-      match day.record(lane.direction, item.slot.hour, item.count, poster.name) {
-        :added => receipt.added += 1
-        :replaced if may_replace => receipt.replaced += 1
-        :replaced => fail error.conflict(
-          "this source had no part in {sentences.date(date)}, so it can't change that day's counts",
-          code: "not_your_counts",
-        )
-        :unchanged => receipt.unchanged += 1
-      }
-    }
-
-    state.days.put(key, day)
+    outcomes.append(file_day(edit state, lane, directions, of_day, poster))
   }
 
-  receipt
+  outcomes
+}
+
+fn file_day(
+  edit state: State,
+  lane: Lane,
+  directions: Size,
+  of_day: [SlottedCount],
+  poster: Poster,
+) -> List<Outcome> {
+  proved require every item in of_day { item.slot.date == of_day[0].slot.date }
+  claim if succeeds { lane.has_filed(of_day, of_day, state) }
+  claim lane.only_files(of_day, old state, state)
+
+  Slot { date, day_length, .. } = of_day[0].slot
+  key = day_key(lane.site_id, lane.mode, date)
+  var day = state.days.get(key) else CountedDay.blank(directions, day_length)
+
+  // This comes first, since adding an hour gives the poster a part in the day.
+  may_replace = may_replace_counts(poster, day)
+  outcomes = record_each(edit day, lane.direction, of_day, poster.name)
+  if not may_replace and outcomes.has(:replaced) { fail not_your_counts(date) }
+  state.days.put(key, day)
+  outcomes
+}
+
+fn record_each(
+  edit day: CountedDay,
+  direction: Size,
+  of_day: [SlottedCount],
+  poster: Str,
+) -> List<Outcome> {
+  claim has_recorded(of_day, direction, old day, day)
+
+  var outcomes = List<Outcome>()
+  outcomes.reserve(of_day.size)
+  for done, item in of_day {
+    invariant has_recorded(of_day[..done], direction, old day, day)
+
+    outcomes.push(day.record(direction, item.slot.hour, item.count, poster))
+  }
+
+  outcomes
+}
+
+// A planner may replace any count, and a source those of a day that it had a part in.
+fn may_replace_counts(poster: Poster, day: CountedDay) -> Bool {
+  poster.is_planner or day.posted_by.has(poster.name)
+}
+
+fn not_your_counts(date: Date) -> error.Error {
+  error.conflict(
+    "this source had no part in {sentences.date(date)}, so it can't change that day's counts",
+    code: "not_your_counts",
+  )
 }
 
 // An hour that isn't over is refused, since its count can only be partial, or a device's padding.

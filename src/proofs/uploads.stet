@@ -51,3 +51,21 @@ spec fn Lane.only_files(self, slotted: [SlottedCount], before: State, after: Sta
       or @has_count_for(slotted, place, place.count_in(after))
   }
 }
+
+// An hour that any of these counts is for now has one of them, and every other is as it was.
+spec fn has_recorded(
+  slotted: [SlottedCount],
+  direction: Size,
+  before: CountedDay,
+  after: CountedDay,
+) -> Bool {
+  every d: Size {
+    every h: Size {
+      if d == direction and slotted.any(item => item.slot.hour == h) {
+        any item in slotted { item.slot.hour == h and after.count_at(d, h) == item.count }
+      } else {
+        after.count_at(d, h) == before.count_at(d, h)
+      }
+    }
+  }
+}
