@@ -10,11 +10,12 @@ import server/http
 import server/members
 import server/saved_state
 import ./routes/accounts
+import ./routes/common/limits
+import ./routes/common/query_names
 import ./routes/counts
 import ./routes/estimates
 import ./routes/factors
 import ./routes/marks
-import ./routes/query_names
 import ./routes/sites
 import ./routes/sources
 import ./routes/years
@@ -48,7 +49,7 @@ fn main() {
   host = settings.host("HOST") else "127.0.0.1"
   port = settings.port("PORT") else 8080
   http_config = http.Config {
-    max_body: counts.max_hourly_body,
+    max_body: limits.max_hourly_body,
     staff_role: accounts.admin_role,
     logged_params: ["id", "site_id"],
   }

@@ -3,6 +3,7 @@ import error
 import json { Json }
 import time { Date }
 import zone { Zone }
+import ./counters
 import ./model/counts { Count, CountedDay, Outcome, Slot }
 import ./model/site { Mode, Slug }
 import ./sentences
@@ -64,8 +65,7 @@ pub fn save(
       )
   }
 
-  site = error.found(state.sites.get(site_id))
-  counter = error.found(site.counter(mode))
+  (site, counter) = counters.find(state, site_id, mode)
   direction = error.check_field(
     "direction",
     counter.directions.find(upload.direction),

@@ -5,7 +5,7 @@ import server/http { Anyone, Created, NoLimit, Reply, Request, Response, SignedI
 import server/members { Member }
 import server/verbs { Verbs }
 import /src/state { database }
-import ./query_names
+import ./common/query_names
 
 pub const admin_role = 1
 

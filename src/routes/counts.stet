@@ -4,17 +4,15 @@ import json { Json }
 import time { Date }
 import server/http { Request, Response, SignedIn }
 import server/verbs { Verbs }
+import /src/counters
 import /src/model/counts { Hours }
 import /src/model/site { Mode, Slug }
 import /src/periods { Periods }
 import /src/removals
 import /src/state { database, day_key }
 import /src/uploads { max_days }
-import ./query_names
-
-// A year of hours takes about 60 KB, or more if it's indented. Shorter periods get as much room for
-// each number.
-pub const max_hourly_body = 262_144
+import ./common/limits { max_hourly_body }
+import ./common/query_names
 
 pub fn add_routes(edit router: http.Router<Text>) {
   router.read("GET /sites/:site_id/counts/:mode", list)
@@ -58,7 +56,7 @@ fn list(_: SignedIn<Text>, request: Request, site_id: Slug, mode: Mode, span: Sp
   is_short = 0 <= time.days_between(span.from, span.through) < max_days
   error.check(is_short, "ask for 1 to {max_days} days at a time")
   database.read(request, state => {
-    counter = error.found(error.found(state.sites.get(site_id)).counter(mode))
+    (_, counter) = counters.find(state, site_id, mode)
     var days = List<DayReply>()
     for date in span.from.through(span.through) {
       day = state.days.get(day_key(site_id, mode, date)) else continue

@@ -3,6 +3,7 @@ import error
 import json { Json }
 import server/http { Request, SignedIn }
 import server/verbs { Verbs }
+import /src/counters
 import /src/estimate_reply { EstimateReply, estimate_site }
 import /src/method/daily { Basis }
 import /src/method/estimate { Obstacle }
@@ -10,12 +11,12 @@ import /src/model/site { Mode, Slug }
 import /src/reference { Reference }
 import /src/state { database, State }
 import /src/survey { Survey, Year }
-import ./paging { Paging }
-import ./query_names
-import ./years
+import ./common/limits
+import ./common/paging { Paging }
+import ./common/query_names
 
 pub fn add_routes(edit router: http.Router<Text>) {
-  router.with(years.report_limits, group => {
+  router.with(limits.for_reports, group => {
     group.read("GET /years/:year/:mode/estimates", list)
     group.read("GET /years/:year/:mode/estimates/:site_id", show)
   })
@@ -48,7 +49,7 @@ fn one_estimate(
       and result.is_on_record(state, mode, year, borrowing.factor_year else year, borrowing.factors)
   }
 
-  counter = years.find_counter(state, site_id, mode)
+  (_, counter) = counters.find(state, site_id, mode)
   survey = Survey(state, mode, year)
   reference = Reference(survey, borrowing.factor_year else year, borrowing.factors)
   estimate_site(survey, reference, site_id, counter.kind, survey.screen(site_id)) catch obstacle {

@@ -11,11 +11,11 @@ import /src/model/site { Mode }
 import /src/on_record
 import /src/state { database, State }
 import /src/survey { Survey, Year }
-import ./query_names
-import ./years
+import ./common/limits
+import ./common/query_names
 
 pub fn add_routes(edit router: http.Router<Text>) {
-  router.with(years.report_limits, group => {
+  router.with(limits.for_reports, group => {
     group.read("GET /years/:year/:mode/factors/:date", show)
   })
 }

@@ -6,8 +6,8 @@ import server/http { Request, Response, SignedIn }
 import server/verbs { Verbs }
 import /src/model/mark { Mark }
 import /src/state { database }
-import ./paging { Paging }
-import ./query_names
+import ./common/paging { Paging }
+import ./common/query_names
 
 pub fn add_routes(edit router: http.Router<Text>) {
   router.read("GET /marks", list)

@@ -5,9 +5,9 @@ import json { Json }
 import server/http { Request, Response, SignedIn }
 import server/verbs { Verbs }
 import /src/model/site { Site, Slug }
-import ./paging { Paging }
+import ./common/paging { Paging }
 import /src/state { database }
-import ./query_names
+import ./common/query_names
 
 pub fn add_routes(edit router: http.Router<Text>) {
   router.read("GET /sites", list)

@@ -8,8 +8,8 @@ import server/members
 import server/verbs { Verbs }
 import /src/model/site { Slug }
 import /src/state { database, Source }
-import ./paging { Paging }
-import ./query_names
+import ./common/paging { Paging }
+import ./common/query_names
 
 pub fn add_routes(edit router: http.Router<Text>) {
   router.read("GET /sources", list)

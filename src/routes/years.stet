@@ -1,33 +1,27 @@
 // The routes that report on one mode in one year.
-import error
 import json { Json }
 import time { Date }
 import server/http { Request, SignedIn }
 import server/verbs { Verbs }
+import /src/counters
 import /src/method/accuracy { Errors, Trial }
 import /src/method/daily { Basis }
 import /src/method/groups { Factor, Group }
 import /src/method/screening { LeftOutDay, UsableDay }
 import /src/method/shape { Pattern, Shape }
-import /src/model/site { Counter, Mode, Slug }
+import /src/model/site { Mode, Slug }
 import /src/on_record
 import /src/state { database, State }
 import /src/survey { Survey, Year }
-import ./query_names
-
-// A report may screen a whole year of every permanent counter.
-pub const report_limits = http.Options { cpu: 30s }
+import ./common/limits
+import ./common/query_names
 
 pub fn add_routes(edit router: http.Router<Text>) {
-  router.with(report_limits, group => {
+  router.with(limits.for_reports, group => {
     group.read("GET /years/:year/:mode/days/:site_id", show_days)
     group.read("GET /years/:year/:mode/groups", show_groups)
     group.read("GET /years/:year/:mode/accuracy", show_accuracy)
   })
-}
-
-pub fn find_counter(state: State, site_id: Str, mode: Mode) -> Counter {
-  error.found(error.found(state.sites.get(site_id)).counter(mode))
 }
 
 data DayTotal is Json { date: Date, count: Int }
@@ -56,7 +50,7 @@ fn screened_days(state: State, year: Year, mode: Mode, site_id: Str) -> DaysRepl
     }
   }
 
-  _ = find_counter(state, site_id, mode)
+  _ = counters.find(state, site_id, mode)
   screened = Survey(state, mode, year).screen(site_id)
   DaysReply {
     usable: screened.usable.map(day => DayTotal { date: day.date, count: day.total }),
