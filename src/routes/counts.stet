@@ -52,7 +52,7 @@ data DayReply is Json { date: Date, hours: Map<Text, Hours>, posted_by: List<Tex
 data DaysReply is Json { days: List<DayReply> }
 
 fn list(_: SignedIn<Text>, request: Request, site_id: Slug, mode: Mode, span: Span) -> DaysReply {
-  query_names.check(request, takes: ["from", "through"])
+  query_names.check(request, takes: query_names.of<Span>)
   is_short = 0 <= time.days_between(span.from, span.through) < max_days
   error.check(is_short, "ask for 1 to {max_days} days at a time")
   database.read(request, state => {
@@ -82,7 +82,7 @@ fn delete(
   date: Date,
   forcing: Forcing,
 ) -> Response {
-  query_names.check(request, takes: ["force"])
+  query_names.check(request, takes: query_names.of<Forcing>)
   database.write(request, caller, (state, _) => {
     removals.remove(edit state, site_id, mode, date, forcing.force == "true")
     http.empty(204)

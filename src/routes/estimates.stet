@@ -33,7 +33,7 @@ fn show(
   site_id: Slug,
   borrowing: Borrowing,
 ) -> EstimateReply {
-  query_names.check(request, takes: ["factor_year", "factors"])
+  query_names.check(request, takes: query_names.of<Borrowing>)
   database.read(request, state => one_estimate(state, year, mode, site_id, borrowing))
 }
 
@@ -92,7 +92,7 @@ fn list(
   borrowing: Borrowing,
   paging: Paging,
 ) -> EstimatesReply {
-  query_names.check(request, takes: ["factor_year", "factors", "limit", "cursor"])
+  query_names.check(request, takes: query_names.of<Borrowing> + query_names.of<Paging>)
   database.read(request, state => page_of_estimates(state, year, mode, borrowing, paging))
 }
 

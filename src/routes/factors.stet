@@ -54,7 +54,7 @@ fn show(
   date: Date,
   query: FactorQuery,
 ) -> FactorsReply {
-  query_names.check(request, takes: ["factor_year"])
+  query_names.check(request, takes: query_names.of<FactorQuery>)
   if date.year != year { fail error.not_found() }
   database.read(request, state => factors_on(state, year, mode, date, query.factor_year else year))
 }

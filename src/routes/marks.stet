@@ -21,7 +21,7 @@ data MarkReply is Json { id: Text, mark: Flat<Mark> }
 data MarksReply is Json { marks: List<MarkReply>, next: Text? }
 
 fn list(_: SignedIn<Text>, request: Request, paging: Paging) -> MarksReply {
-  query_names.check(request, takes: ["limit", "cursor"])
+  query_names.check(request, takes: query_names.of<Paging>)
   database.read(request, state => {
     page = state.marks.all()
       .page(paging.cursor, paging.limit, (id, mark) => MarkReply { id, mark: Flat(mark) })

@@ -21,7 +21,7 @@ data SiteReply is Json { id: Text, site: Flat<Site> }
 data SitesReply is Json { sites: List<SiteReply>, next: Text? }
 
 fn list(_: SignedIn<Text>, request: Request, paging: Paging) -> SitesReply {
-  query_names.check(request, takes: ["limit", "cursor"])
+  query_names.check(request, takes: query_names.of<Paging>)
   database.read(request, state => {
     page = state.sites.all()
       .page(paging.cursor, paging.limit, (id, site) => SiteReply { id, site: Flat(site) })

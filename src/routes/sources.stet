@@ -35,7 +35,7 @@ fn SourceReply.of(id: Str, source: Source) -> SourceReply {
 }
 
 fn list(_: SignedIn<Text>, request: Request, paging: Paging) -> SourcesReply {
-  query_names.check(request, takes: ["limit", "cursor"])
+  query_names.check(request, takes: query_names.of<Paging>)
   database.read(request, state => {
     page = state.sources.all()
       .page(paging.cursor, paging.limit, (id, source) => SourceReply.of(id, source))

@@ -130,7 +130,7 @@ fn show_accuracy(
   mode: Mode,
   query: AccuracyQuery,
 ) -> AccuracyReply {
-  query_names.check(request, takes: ["factors"])
+  query_names.check(request, takes: query_names.of<AccuracyQuery>)
   database.read(request, state => {
     profiles = Survey(state, mode, year).network().profiles
     var by_site = List<SiteErrors>(), trials = List<Trial>()
