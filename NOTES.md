@@ -32,8 +32,6 @@
 - Each hour that's sent, even an `incomplete` one, has to start on the site's clock, be in 1970 or
   later, be over, and add up to 100,000 at most. A device's clock may be five minutes fast.
 - A `minutes` that's null gets 400, like any value but 15, 30 and 60.
-- An upload's body may be 256 KiB by the hour, 512 KiB by the half hour or 1 MiB by the quarter hour,
-  and a larger one gets 413.
 - A day runs from midnight to midnight in the site's time zone, so it may have 23 or 25 hours. On
   those days, times of day are taken as hours since midnight. A day on which the clocks change by
   part of an hour can't be posted.
@@ -54,12 +52,10 @@
 - Runs of a number from 1 up are found as if there were no marks. Everything else skips marked days,
   so a closure's zeros never make its neighbors look stuck.
 - Screening looks no more than a week outside the year.
-- A removal is judged by the reasons that days are left out for just then. A marked day isn't left out
-  as `stuck`, so the rest of its run can be removed without force, and it may be usable once unmarked.
+- A removal is judged by the reasons that days are left out for just then.
 - A day with no counts at all is listed as neither usable nor left out.
 - The weekend is Saturday and Sunday. A public holiday is an ordinary day unless it's marked.
-- A mark covers both modes. One that takes all of a month's Sundays, say, leaves that counter without
-  a whole year, and if it covers the city, that year has no factors.
+- A mark covers both modes.
 - A site has one estimate for each mode and calendar year, from all of its usable days in that year.
   It needs traffic on a weekday at 07:00–09:00 or 11:00–13:00, or else a weekday and a weekend day
   with traffic on either. Other counts, such as a weekend alone, get 422 `pattern_unknown`.
@@ -76,6 +72,4 @@
   `lenders` to work its factor out again.
 - A lender's date is the one in its own time zone.
 - A query name with no value is refused like any other stray one. An empty `factors=` gets 400 too.
-- A counter's `kind` applies to all of its years, so making a permanent one `short` takes it out of
-  the earlier years' factors too.
 - Sites and sources can't be removed.
