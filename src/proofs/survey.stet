@@ -75,17 +75,10 @@ proof fn reads_are_on_record(survey: Survey, site_id: Str, days: [DatedCounts], 
     on_record.ordinary_repeats(state, site_id, mode, year),
   )
 
-  prove every day in days { survey.first <= day.date <= survey.last }
   filter_same(
     days,
     day => not screening.is_marked(day.date, marks),
     day => not on_record.is_marked(state, site_id, day.date),
-  )
-  prove every hour in repeats { survey.first <= hour.date <= survey.last }
-  filter_same(
-    repeats,
-    hour => not screening.is_marked(hour.date, marks),
-    hour => not on_record.is_marked(state, site_id, hour.date),
   )
 }
 

@@ -97,6 +97,7 @@ proof fn next_run(hours: [CountedHour], start: Int, runs: [[CountedHour]]) {
     and is_between_runs(hours, end)
     and every at in start..end { hours[at].count == hours[start].count }
 
+  // Either all of the run's hours are in a long repeat, or none is.
   a_run_is_judged_whole(hours, start, end)
   all_or_none(hours, start, end, is_long_repeat(hours, start, end))
 }
